@@ -1,0 +1,23 @@
+# Notes
+
+## Open questions about the spec
+
+- **What does removing a branch do?** Here it loses its signing key at one instant. The replicas
+  aren't told, and what it signed earlier can still be sent by anyone. Telling only a quorum of
+  replicas instead wouldn't keep rule 3: one that hadn't heard could complete a second certificate.
+- **Which writes count as surfacing later?** Those that a quorum hadn't stored when the branch was
+  removed. A write that was finished by then is an ordinary part of the record's history.
+- **Does someone else's newer write free a writer from finishing its own?** Here it doesn't. So a
+  cheat that splits the replicas, leaving no value with a quorum, locks itself out of that record.
+- **May replicas cheat too?** The spec names only clients. Here fewer than a third of the replicas
+  may be corrupt as well, and the rules are promised only within that limit.
+
+## Rules that must always hold
+
+1. Two different values never earn certificates for the same version and writer.
+2. A new version number is exactly one above a certified one. A blank record counts as version 0.
+3. A removed writer can have at most one prepared write per record surface later.
+4. A writer finishes each certified write before it can earn a certificate for another.
+5. A read never goes back: it gives nothing older than a write or a read that ended before it began.
+6. Nobody can write in another branch's name.
+7. Cheats can't stop an honest branch from reading and writing while a quorum of honest replicas runs.
