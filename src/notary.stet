@@ -1,0 +1,70 @@
+// Stands in for digital signatures. The notary remembers who really endorsed or signed what, so
+// evidence that names anyone else doesn't verify.
+import ./quorums { ReplicaCount, quorum }
+import ./writes { Evidence, Proposal, Stage, Write }
+
+pub data Endorsement { replica: Size, stage: Stage, write: Write }
+
+// A writer's signature covers the write, and the receipt that it shows for its last one.
+pub data Signature { write: Write, after: Write? }
+
+pub type Notary {
+  pub readonly replicas: ReplicaCount,
+  pub readonly endorsements: Set<Endorsement> = Set(),
+  pub readonly signatures: Set<Signature> = Set(),
+  pub readonly removed: Set<Text> = Set(),  // the branches that have lost their keys
+}
+
+pub fn Notary.new(replicas: ReplicaCount) -> Notary { Notary { replicas } }
+
+pub fn Notary.has_endorsed(self, replica: Size, stage: Stage, write: Write) -> Bool {
+  @endorsements.has(Endorsement { replica, stage, write })
+}
+
+// Whether a quorum has endorsed the write, even if nobody has collected the evidence.
+pub spec fn Notary.has_quorum(self, stage: Stage, write: Write) -> Bool {
+  range_list(0, @replicas).count(replica => @has_endorsed(replica, stage, write))
+    >= quorum(@replicas)
+}
+
+pub fn Notary.verifies(self, stage: Stage, evidence: Evidence) -> Bool {
+  // Evidence can't be forged.
+  claim if result { @has_quorum(stage, evidence.write) }
+
+  var genuine = 0
+  for replica in 0..@replicas {
+    invariant genuine
+      <= range_list(0, replica).count(at => @has_endorsed(at, stage, evidence.write))
+
+    if evidence.signers.has(replica) and @has_endorsed(replica, stage, evidence.write) {
+      genuine += 1
+    }
+  }
+
+  genuine >= quorum(@replicas)
+}
+
+pub fn Notary.endorse(edit self, replica: Size, stage: Stage, write: Write) {
+  @endorsements.add(Endorsement { replica, stage, write })
+}
+
+// Signs a proposal with its writer's key, unless the writer has been removed.
+//
+// Real endorsements can't be guessed, so a real signature can't cover a receipt that doesn't exist
+// yet. Evidence here is only a list of names, so such a receipt is left out of the signature.
+pub fn Notary.sign(edit self, proposal: Proposal) {
+  if @removed.has(proposal.write.writer) { return }
+  after: Write? = if proposal.receipt is some(receipt) and @verifies(:stored, receipt) {
+    receipt.write
+  } else {
+    none
+  }
+
+  @signatures.add(Signature { write: proposal.write, after })
+}
+
+pub fn Notary.is_signed(self, proposal: Proposal) -> Bool {
+  @signatures.has(Signature { write: proposal.write, after: proposal.receipt?.write })
+}
+
+pub fn Notary.remove(edit self, branch: Str) { @removed.add(branch) }
