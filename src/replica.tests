@@ -1,0 +1,102 @@
+import ./samples { endorse_by_quorum, evidence, proposal, write }
+
+const first = write(1, "north", "A")
+const second = write(2, "north", "B")
+const third = write(3, "north", "C")
+
+// One replica, and a notary in which the other replicas' endorsements are set up by hand.
+type Bench { replica: Replica = Replica(), notary: Notary = Notary(4) }
+
+fn Bench.certify(edit self, write: Write) { endorse_by_quorum(edit @notary, :approved, write) }
+
+fn Bench.finish(edit self, write: Write) {
+  @certify(write)
+  endorse_by_quorum(edit @notary, :stored, write)
+}
+
+fn Bench.ask(edit self, request: Request) -> Reply { @replica.answer(request, @notary) }
+
+fn Bench.propose(edit self, proposal: Proposal) -> Reply {
+  @notary.sign(proposal)
+  @ask(:prepare(proposal))
+}
+
+test "one value is approved for a version, as often as it's asked for" {
+  var bench = Bench {}
+  expect bench.propose(proposal(first)) == :endorsed
+  expect bench.propose(proposal(write(1, "north", "Z"))) == :refused(:conflicting_value)
+  expect bench.propose(proposal(first)) == :endorsed
+  expect bench.propose(proposal(write(1, "south", "Z"))) == :endorsed
+  expect bench.propose(proposal(Write { ..first, record: "maths", value: "Z" })) == :endorsed
+}
+
+test "a version can't be given a second value after it's finished or overtaken" {
+  var bench = Bench {}
+  expect bench.propose(proposal(first)) == :endorsed
+  bench.finish(first)
+  other_value = proposal(write(1, "north", "Z"), receipt: first)
+  expect bench.propose(other_value) == :refused(:conflicting_value)
+  expect bench.propose(proposal(second, first, first)) == :endorsed
+  expect bench.propose(other_value) == :refused(:old_number)
+}
+
+test "a number has to be exactly one above a certificate of the same record" {
+  var bench = Bench {}
+  elsewhere = Write { ..second, record: "maths" }
+  bench.certify(first)
+  bench.certify(elsewhere)
+  skipping = each(
+    proposal(second),
+    proposal(first, base: first),
+    proposal(third, base: first),
+    proposal(third, base: elsewhere),
+    proposal(write(Int.max_value(), "north", "Z"), base: first),
+  )
+  expect bench.propose(skipping) == :refused(:skipped_number)
+  expect bench.propose(proposal(third, base: second)) == :refused(:forged_certificate)
+  expect bench.propose(proposal(second, base: first)) == :endorsed
+}
+
+test "only the receipt for its own last write lets a writer prepare another" {
+  var bench = Bench {}
+  bench.finish(first)
+  expect bench.propose(proposal(second, first, first)) == :endorsed
+  bench.certify(second)
+  expect bench.propose(proposal(third, second)) == :refused(:unfinished_write)
+  expect bench.propose(proposal(third, second, second)) == :refused(:forged_receipt)
+
+  unrelated = each(first, write(2, "south", "B"), Write { ..second, record: "maths" })
+  bench.finish(unrelated)
+  expect bench.propose(proposal(third, second, unrelated)) == :refused(:unfinished_write)
+
+  bench.finish(second)
+  expect bench.propose(proposal(third, second, second)) == :endorsed
+}
+
+test "a replica that missed a write accepts the receipt for it" {
+  var bench = Bench {}
+  expect bench.propose(proposal(first)) == :endorsed
+  bench.finish(second)
+  expect bench.propose(proposal(third, second, second)) == :endorsed
+}
+
+test "an unsigned proposal is refused, and doesn't get in its writer's way" {
+  var bench = Bench {}
+  expect bench.ask(:prepare(proposal(write(1, "north", "Z")))) == :refused(:unsigned)
+  expect bench.propose(proposal(first)) == :endorsed
+}
+
+test "a replica holds the newest certified write, whatever order they come in" {
+  var bench = Bench {}
+  expect bench.ask(:store(evidence(third))) == :refused(:forged_certificate)
+  expect bench.ask(:query("physics")) == :holds(none)
+
+  tied = write(2, "south", "A")
+  arrivals: List<Write> = each([first, second, tied], [tied, second, first], [second, tied, first])
+  for arrival in arrivals {
+    bench.certify(arrival)
+    expect bench.ask(:store(evidence(arrival))) == :endorsed
+  }
+
+  expect bench.ask(:query("physics")) == :holds(evidence(tied))
+}
