@@ -1,11 +1,20 @@
 // The rules that an honest replica follows.
 import ./notary { Notary }
-import ./writes { Evidence, Proposal, Write }
+import ./writes { Evidence, Proposal, Stage, Write }
 
 pub type Request =
   | query(record: Text)           // What's the newest certificate that you hold?
   | prepare(Proposal)             // Approve this write.
   | store(certificate: Evidence)  // Store this write. Anyone may ask, so that readers can.
+
+// What a request asks the replica to endorse.
+pub fn Request.subject(self) -> (Stage, Write)? {
+  match self {
+    :query(_) => none
+    :prepare(proposal) => (:approved, proposal.write)
+    :store(certificate) => (:stored, certificate.write)
+  }
+}
 
 pub type Reply =
   | holds(certificate: Evidence?)  // This is none for a blank record.

@@ -1,0 +1,45 @@
+// The replicas and the notary together. Whatever branches, corrupt replicas and the network do,
+// they can only change a cluster through the methods here, so what's claimed of it covers them all.
+import ./notary { Notary }
+import ./quorums { ReplicaCount, tolerated }
+import ./replica { Replica, Reply, Request }
+import ./writes { Proposal, Stage, Write }
+
+// Replicas are numbered from 0. The honest ones come first, and the rest are corrupt.
+pub type Cluster { pub readonly notary: Notary, honest: List<Replica> }
+
+pub fn Cluster.new(replicas: ReplicaCount, corrupt: Size) -> Cluster {
+  require corrupt <= replicas
+
+  Cluster { notary: Notary(replicas), honest: List.filled(replicas - corrupt, Replica()) }
+}
+
+pub fn Cluster.is_honest(self, replica: Size) -> Bool { replica < @honest.size }
+
+// The rules are only promised if this is true.
+pub fn Cluster.has_few_corrupt(self) -> Bool {
+  @notary.replicas - @honest.size <= tolerated(@notary.replicas)
+}
+
+// Hands a request to an honest replica. This is the only way to get its endorsement.
+pub fn Cluster.deliver(edit self, replica: Size, request: Request) -> Reply {
+  require @is_honest(replica)
+
+  reply = @honest[replica].answer(request, @notary)
+  if reply is :endorsed and request.subject() is some((stage, write)) {
+    @notary.endorse(replica, stage, write)
+  }
+
+  reply
+}
+
+// A corrupt replica may endorse anything at any time, but only in its own name.
+pub fn Cluster.endorse_corruptly(edit self, replica: Size, stage: Stage, write: Write) {
+  require not @is_honest(replica)
+
+  @notary.endorse(replica, stage, write)
+}
+
+pub fn Cluster.sign(edit self, proposal: Proposal) { @notary.sign(proposal) }
+
+pub fn Cluster.remove(edit self, branch: Str) { @notary.remove(branch) }
