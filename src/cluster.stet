@@ -1,12 +1,17 @@
 // The replicas and the notary together. Whatever branches, corrupt replicas and the network do,
 // they can only change a cluster through the methods here, so what's claimed of it covers them all.
+part safety
+
 import ./notary { Notary }
-import ./quorums { ReplicaCount, tolerated }
+import ./quorums { ReplicaCount, quorum, tolerated }
 import ./replica { Replica, Reply, Request }
 import ./writes { Proposal, Stage, Write }
 
 // Replicas are numbered from 0. The honest ones come first, and the rest are corrupt.
 pub type Cluster { pub readonly notary: Notary, honest: List<Replica> }
+  claim @honest.size <= @notary.replicas
+  claim every id, replica in @honest { remembers_approvals(replica, id, @notary) }
+  claim every id in 0..@honest.size { approves_one_value(id, @notary) }
 
 pub fn Cluster.new(replicas: ReplicaCount, corrupt: Size) -> Cluster {
   require corrupt <= replicas

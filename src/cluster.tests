@@ -7,7 +7,9 @@ const rival = write(1, "east", "Z")
 // Names every replica, so it verifies just when a quorum has endorsed the write.
 fn by_all(write: Write) -> Evidence { Evidence { write, signers: Set.of([0, 1, 2, 3]) } }
 
-fn Cluster.is_certified(self, write: Write) -> Bool { @notary.verifies(:approved, by_all(write)) }
+fn Cluster.has_certificate(self, write: Write) -> Bool {
+  @notary.verifies(:approved, by_all(write))
+}
 
 // Sends a request to some replicas. The corrupt ones among them endorse it unseen.
 fn Cluster.send(edit self, replicas: [Size], request: Request) {
@@ -28,9 +30,9 @@ fn Cluster.propose(edit self, replicas: [Size], proposal: Proposal) {
 test "a write is certified by a quorum's approvals, and finished once a quorum stores it" {
   var cluster = Cluster(4, corrupt: 0)
   cluster.propose([0, 1], proposal(first))
-  expect not cluster.is_certified(first)
+  expect not cluster.has_certificate(first)
   cluster.propose([3], proposal(first))
-  expect cluster.is_certified(first)
+  expect cluster.has_certificate(first)
 
   cluster.send([1, 2], :store(by_all(first)))
   expect not cluster.notary.verifies(:stored, by_all(first))
@@ -43,8 +45,8 @@ test "one corrupt replica of four can't get two values certified, but two can" {
   var cluster = Cluster(4, corrupt)
   cluster.propose([0, 2, 3], proposal(first))
   cluster.propose([0, 1, 2, 3], proposal(rival))
-  expect cluster.is_certified(first)
-  expect cluster.is_certified(rival) == (corrupt == 2)
+  expect cluster.has_certificate(first)
+  expect cluster.has_certificate(rival) == (corrupt == 2)
   expect cluster.has_few_corrupt() == (corrupt < 2)
 }
 
@@ -61,5 +63,5 @@ test "a removed writer's accomplice can't finish one write to unlock a second" {
 
   cluster.send([0, 1, 2, 3], :store(by_all(first)))
   cluster.propose([0, 1, 2, 3], unlocked)
-  expect not cluster.is_certified(second)
+  expect not cluster.has_certificate(second)
 }

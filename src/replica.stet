@@ -67,8 +67,7 @@ fn Replica.store(edit self, certificate: Evidence, notary: Notary) -> Reply {
   if not notary.verifies(:approved, certificate) { return :refused(:forged_certificate) }
 
   write = certificate.write
-  held = @certificates.get(write.record)
-  if held is not some(newest) or write.is_newer_than(newest.write) {
+  if @certificates.get(write.record) is not some(newest) or write.is_newer_than(newest.write) {
     @certificates[write.record] = certificate
   }
 

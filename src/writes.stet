@@ -27,4 +27,9 @@ pub fn Write.is_newer_than(self, other: Write) -> Bool {
   @number > other.number or (@number == other.number and @writer > other.writer)
 }
 
+// Whether both are by the same writer, to the same record.
+pub fn Write.is_in_series_with(self, other: Write) -> Bool {
+  @record == other.record and @writer == other.writer
+}
+
 pub fn Write.text(self) -> Text { "{@record} v{@number}/{@writer} = {@value}" }
