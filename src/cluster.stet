@@ -2,7 +2,7 @@
 // they can only change a cluster through the methods here, so what's claimed of it covers them all.
 part safety
 
-import ./notary { Notary }
+import ./notary { Notary, Signature }
 import ./quorums { ReplicaCount, quorum, tolerated }
 import ./replica { Replica, Reply, Request }
 import ./writes { Proposal, Stage, Write }
@@ -12,6 +12,8 @@ pub type Cluster { pub readonly notary: Notary, honest: List<Replica> }
   claim @honest.size <= @notary.replicas
   claim every id, replica in @honest { remembers_approvals(replica, id, @notary) }
   claim every id in 0..@honest.size { approves_one_value(id, @notary) }
+  claim every id in 0..@honest.size { approves_next_numbers(id, @notary) }
+  claim every id in 0..@honest.size { approves_signed_writes(id, @notary) }
 
 pub fn Cluster.new(replicas: ReplicaCount, corrupt: Size) -> Cluster {
   require corrupt <= replicas

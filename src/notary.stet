@@ -27,6 +27,14 @@ pub spec fn Notary.has_quorum(self, stage: Stage, write: Write) -> Bool {
     >= quorum(@replicas)
 }
 
+pub spec fn Notary.keeps_quorums_of(self, earlier: Notary) -> Bool {
+  every stage: Stage {
+    every write: Write {
+      if earlier.has_quorum(stage, write) { @has_quorum(stage, write) }
+    }
+  }
+}
+
 pub fn Notary.verifies(self, stage: Stage, evidence: Evidence) -> Bool {
   // Evidence can't be forged.
   claim if result { @has_quorum(stage, evidence.write) }
@@ -45,6 +53,8 @@ pub fn Notary.verifies(self, stage: Stage, evidence: Evidence) -> Bool {
 }
 
 pub fn Notary.endorse(edit self, replica: Size, stage: Stage, write: Write) {
+  claim @keeps_quorums_of(old self)
+
   @endorsements.add(Endorsement { replica, stage, write })
 }
 

@@ -14,6 +14,24 @@ pub proof fn one_value_for_each_version(cluster: Cluster, a: Write, b: Write) {
   quorums_share_an_honest_replica(cluster, :approved, a, b)
 }
 
+// A new version number is exactly one above a certified one, or is 1.
+pub proof fn no_number_is_skipped(cluster: Cluster, write: Write) {
+  require cluster.has_few_corrupt(), cluster.is_certified(write)
+  claim write.number == 1 or any base: Write {
+    cluster.is_certified(base) and base.record == write.record and base.number + 1 == write.number
+  }
+
+  quorums_share_an_honest_replica(cluster, :approved, write, write)
+}
+
+// Nothing is certified in a branch's name unless it was signed with that branch's key.
+pub proof fn no_write_is_unsigned(cluster: Cluster, write: Write) {
+  require cluster.has_few_corrupt(), cluster.is_certified(write)
+  claim any signature in cluster.notary.signatures { signature.write == write }
+
+  quorums_share_an_honest_replica(cluster, :approved, write, write)
+}
+
 // What's true of each honest replica. Cluster claims these.
 
 // Its latest approval in each series is the highest that it has given.
@@ -32,6 +50,26 @@ spec fn approves_one_value(id: Size, notary: Notary) -> Bool {
       if notary.has_endorsed(id, :approved, a) and notary.has_endorsed(id, :approved, b) {
         if a.is_in_series_with(b) and a.number == b.number { a == b }
       }
+    }
+  }
+}
+
+spec fn approves_next_numbers(id: Size, notary: Notary) -> Bool {
+  every write: Write {
+    if notary.has_endorsed(id, :approved, write) and write.number > 1 {
+      any base: Write {
+        notary.has_quorum(:approved, base)
+          and base.record == write.record
+          and base.number + 1 == write.number
+      }
+    }
+  }
+}
+
+spec fn approves_signed_writes(id: Size, notary: Notary) -> Bool {
+  every write: Write {
+    if notary.has_endorsed(id, :approved, write) {
+      any signature in notary.signatures { signature.write == write }
     }
   }
 }
