@@ -10,10 +10,15 @@ import ./writes { Proposal, Stage, Write }
 // Replicas are numbered from 0. The honest ones come first, and the rest are corrupt.
 pub type Cluster { pub readonly notary: Notary, honest: List<Replica> }
   claim @honest.size <= @notary.replicas
+  claim signed_receipts_are_genuine(@notary)
   claim every id, replica in @honest { remembers_approvals(replica, id, @notary) }
+  claim every id, replica in @honest { invents_no_approvals(replica, id, @notary) }
   claim every id in 0..@honest.size { approves_one_value(id, @notary) }
   claim every id in 0..@honest.size { approves_next_numbers(id, @notary) }
   claim every id in 0..@honest.size { approves_signed_writes(id, @notary) }
+  claim every id in 0..@honest.size { approves_one_at_a_time(id, @notary) }
+  claim every id in 0..@honest.size { stores_certified_writes(id, @notary) }
+  claim every method { @follows(old self) }
 
 pub fn Cluster.new(replicas: ReplicaCount, corrupt: Size) -> Cluster {
   require corrupt <= replicas

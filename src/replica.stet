@@ -102,6 +102,6 @@ fn clash(proposal: Proposal, latest: Write) -> Refusal? {
   // The receipt may be for a later write than `latest`, since this replica may have missed some.
   receipt = proposal.receipt else return :unfinished_write
   finished = receipt.write
-  is_own = finished.record == write.record and finished.writer == write.writer
-  if is_own and latest.number <= finished.number < write.number { none } else { :unfinished_write }
+  is_between = latest.number <= finished.number < write.number
+  if finished.is_in_series_with(write) and is_between { none } else { :unfinished_write }
 }

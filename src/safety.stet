@@ -4,6 +4,24 @@ part of cluster
 
 spec fn Cluster.is_certified(self, write: Write) -> Bool { @notary.has_quorum(:approved, write) }
 
+spec fn Cluster.is_finished(self, write: Write) -> Bool { @notary.has_quorum(:stored, write) }
+
+// As time passes, removed branches stay removed, and sign nothing new.
+spec fn Cluster.follows(self, earlier: Cluster) -> Bool {
+  (every branch in earlier.notary.removed { @notary.removed.has(branch) })
+    and every signature in @notary.signatures {
+      if earlier.notary.removed.has(signature.write.writer) {
+        earlier.notary.signatures.has(signature)
+      }
+    }
+}
+
+// Cluster claims `follows` of each single step, and this extends it to any number of them.
+pub proof fn follows_is_transitive(first: Cluster, second: Cluster, third: Cluster) {
+  require second.follows(first), third.follows(second)
+  claim third.follows(first)
+}
+
 // Two different values never earn certificates for the same version and writer.
 pub proof fn one_value_for_each_version(cluster: Cluster, a: Write, b: Write) {
   require cluster.has_few_corrupt()
@@ -24,6 +42,63 @@ pub proof fn no_number_is_skipped(cluster: Cluster, write: Write) {
   quorums_share_an_honest_replica(cluster, :approved, write, write)
 }
 
+// Of all a removed writer's writes to a record that ever earn certificates, at most one was
+// unfinished when it was removed.
+pub proof fn at_most_one_write_lurks(at_removal: Cluster, later: Cluster, a: Write, b: Write) {
+  require later.has_few_corrupt(), later.follows(at_removal)
+  require at_removal.notary.removed.has(a.writer), a.writer == b.writer, a.record == b.record
+  require later.is_certified(a), not at_removal.is_finished(a)
+  require later.is_certified(b), not at_removal.is_finished(b)
+  claim a == b
+
+  if a.number < b.number {
+    earlier_write_is_finished(later, a, b)
+  } else if b.number < a.number {
+    earlier_write_is_finished(later, b, a)
+  } else {
+    one_value_for_each_version(later, a, b)
+  }
+}
+
+// A writer with certificates for two writes to a record has finished the earlier one, and has
+// shown its receipt.
+pub proof fn earlier_write_is_finished(cluster: Cluster, earlier: Write, later: Write) {
+  require cluster.has_few_corrupt(), cluster.is_certified(earlier), cluster.is_certified(later)
+  require earlier.record == later.record, earlier.writer == later.writer
+  require earlier.number < later.number
+  claim cluster.is_finished(earlier)
+  claim any signature in cluster.notary.signatures {
+    signature.write.writer == earlier.writer and signature.after == earlier
+  }
+
+  decreases later.number
+
+  // An honest replica approved both, so it was shown the receipt for some write between them. That
+  // write is certified too, so either it's `earlier`, or the same argument applies to it.
+  quorums_share_an_honest_replica(cluster, :approved, earlier, later)
+  prove every between: Write {
+    if was_shown_between(cluster.notary, earlier, between, later) {
+      any signature in cluster.notary.signatures {
+        signature.write.writer == earlier.writer and signature.after == earlier
+      }
+    }
+  } by {
+    finished_write_is_certified(cluster, between)
+    if between.number == earlier.number {
+      one_value_for_each_version(cluster, earlier, between)
+    } else {
+      earlier_write_is_finished(cluster, earlier, between)
+    }
+  }
+}
+
+pub proof fn finished_write_is_certified(cluster: Cluster, write: Write) {
+  require cluster.has_few_corrupt(), cluster.is_finished(write)
+  claim cluster.is_certified(write)
+
+  quorums_share_an_honest_replica(cluster, :stored, write, write)
+}
+
 // Nothing is certified in a branch's name unless it was signed with that branch's key.
 pub proof fn no_write_is_unsigned(cluster: Cluster, write: Write) {
   require cluster.has_few_corrupt(), cluster.is_certified(write)
@@ -32,9 +107,15 @@ pub proof fn no_write_is_unsigned(cluster: Cluster, write: Write) {
   quorums_share_an_honest_replica(cluster, :approved, write, write)
 }
 
-// What's true of each honest replica. Cluster claims these.
+// Cluster claims the facts below, and the rules above follow from them.
 
-// Its latest approval in each series is the highest that it has given.
+spec fn signed_receipts_are_genuine(notary: Notary) -> Bool {
+  every signature in notary.signatures {
+    if signature.after is some(finished) { notary.has_quorum(:stored, finished) }
+  }
+}
+
+// An honest replica's latest approval in each series is the highest that it has given.
 spec fn remembers_approvals(replica: Replica, id: Size, notary: Notary) -> Bool {
   every write: Write {
     if notary.has_endorsed(id, :approved, write) {
@@ -42,6 +123,10 @@ spec fn remembers_approvals(replica: Replica, id: Size, notary: Notary) -> Bool 
         and (latest == write or latest.number > write.number)
     }
   }
+}
+
+spec fn invents_no_approvals(replica: Replica, id: Size, notary: Notary) -> Bool {
+  every _, latest in replica.approvals { notary.has_endorsed(id, :approved, latest) }
 }
 
 spec fn approves_one_value(id: Size, notary: Notary) -> Bool {
@@ -71,6 +156,31 @@ spec fn approves_signed_writes(id: Size, notary: Notary) -> Bool {
     if notary.has_endorsed(id, :approved, write) {
       any signature in notary.signatures { signature.write == write }
     }
+  }
+}
+
+// Between any two approvals in a series, it was shown a receipt.
+spec fn approves_one_at_a_time(id: Size, notary: Notary) -> Bool {
+  every a: Write {
+    every b: Write {
+      if notary.has_endorsed(id, :approved, a) and notary.has_endorsed(id, :approved, b) {
+        if a.is_in_series_with(b) and a.number < b.number {
+          any between: Write { was_shown_between(notary, a, between, b) }
+        }
+      }
+    }
+  }
+}
+
+spec fn was_shown_between(notary: Notary, earlier: Write, between: Write, later: Write) -> Bool {
+  notary.signatures.has(Signature { write: later, after: between })
+    and between.is_in_series_with(later)
+    and earlier.number <= between.number < later.number
+}
+
+spec fn stores_certified_writes(id: Size, notary: Notary) -> Bool {
+  every write: Write {
+    if notary.has_endorsed(id, :stored, write) { notary.has_quorum(:approved, write) }
   }
 }
 
