@@ -1,0 +1,78 @@
+// One request from a branch to some replicas, and the replies that it has had so far.
+import ./notary { Notary }
+import ./quorums { quorum }
+import ./replica { Refusal, Reply, Request }
+import ./writes { Evidence }
+
+pub data Ask { request: Request, replicas: List<Size> }
+
+pub fn Ask.everyone(request: Request, notary: Notary) -> Ask {
+  Ask { request, replicas: List.filled_by(notary.replicas, replica => replica) }
+}
+
+pub type Round {
+  pub readonly request: Request,
+  pub readonly unanswered: Set<Size>,
+  agreed: Set<Size> = Set(),  // the replicas that endorsed the request, or answered the query
+  refusals: List<Refusal> = [],
+  pub readonly newest: Evidence? = none,  // the newest certificate that a query has found
+  holders: Set<Size> = Set(),             // the replicas that answered with that one
+}
+
+pub fn Round.new(ask: Ask) -> Round {
+  Round { request: ask.request, unanswered: Set.of(ask.replicas) }
+}
+
+// Counts each replica's first believable reply, and ignores the rest.
+pub fn Round.receive(edit self, replica: Size, reply: Reply, notary: Notary) {
+  if not @unanswered.has(replica) or not is_believable(@request, replica, reply, notary) { return }
+
+  _ = @unanswered.swap_remove(replica)
+  if reply is :refused(refusal) { @refusals.push(refusal) } else { @agreed.add(replica) }
+  if reply is :holds(some(certificate)) { @note_holder(replica, certificate) }
+}
+
+fn is_believable(request: Request, replica: Size, reply: Reply, notary: Notary) -> Bool {
+  match reply {
+    :holds(none) => request is :query(_)
+    :holds(some(certificate)) =>
+      request == :query(certificate.write.record) and notary.verifies(:approved, certificate)
+    :endorsed =>
+      request.subject() is some((stage, write)) and notary.has_endorsed(replica, stage, write)
+    :refused(_) => request is not :query(_)
+  }
+}
+
+fn Round.note_holder(edit self, replica: Size, certificate: Evidence) {
+  if @newest is not some(newest) or certificate.write.is_newer_than(newest.write) {
+    @newest = certificate
+    @holders = Set()
+  }
+
+  if @newest?.write == certificate.write { @holders.add(replica) }
+}
+
+pub fn Round.has_quorum(self, notary: Notary) -> Bool { @agreed.size >= quorum(notary.replicas) }
+
+// Whether so many replicas have refused that the others can't be a quorum.
+pub fn Round.is_hopeless(self, notary: Notary) -> Bool {
+  notary.replicas - @refusals.size < quorum(notary.replicas)
+}
+
+pub fn Round.commonest_refusal(self) -> Refusal? {
+  if @refusals.is_empty() { return none }
+  Refusal.all.min_by(refusal => -@refusals.count(given => given == refusal))
+}
+
+// The endorsements that it has collected, or none for a query.
+pub fn Round.evidence(self) -> Evidence? {
+  (_, write) = try @request.subject()
+  Evidence { write, signers: @agreed }
+}
+
+// The newest certificate that a query found, unless the replies show that its write is finished.
+pub fn Round.half_finished(self, notary: Notary) -> Evidence? {
+  newest = try @newest
+  receipt = Evidence { write: newest.write, signers: @holders }
+  if notary.verifies(:stored, receipt) { none } else { newest }
+}
