@@ -1,0 +1,87 @@
+import ./samples { evidence, proposal, write }
+
+const read_physics = Job { record: "physics", action: :read }
+
+fn write_physics(value: Str) -> Job { Job { record: "physics", action: :write(value) } }
+
+// Carries out effects, and those that they lead to, in order. Only some replicas can be reached.
+fn Branch.carry_out(
+  edit self,
+  take effects: List<Effect>,
+  edit cluster: Cluster,
+  reachable: [Size],
+) -> List<Outcome> {
+  var outcomes = List<Outcome>()
+  while not effects.is_empty() {
+    match effects.remove(0) {
+      :report(outcome) => outcomes.push(outcome)
+      :send(round, ask) => {
+        if ask.request is :prepare(proposed) { cluster.sign(proposed) }
+        for replica in ask.replicas.filter(asked => reachable.has(asked)) {
+          reply = cluster.deliver(replica, ask.request)
+          effects += @receive(round, replica, reply, cluster)
+        }
+      }
+    }
+  }
+
+  outcomes
+}
+
+fn Branch.run(edit self, job: Job, edit cluster: Cluster, reachable: [Size]) -> List<Outcome> {
+  effects = @assign(job, cluster)
+  @carry_out(effects, edit cluster, reachable)
+}
+
+test "each write takes the next number, whichever quorum it reaches" {
+  var cluster = Cluster(4, corrupt: 0), north = Branch("north"), south = Branch("south")
+  expect south.run(read_physics, edit cluster, [0, 1, 2]) == [:found("physics", none)]
+  expect north.run(write_physics("A"), edit cluster, [0, 1, 2]) == [:wrote(write(1, "north", "A"))]
+  expect north.run(write_physics("B"), edit cluster, [1, 2, 3]) == [:wrote(write(2, "north", "B"))]
+  expect south.run(write_physics("C"), edit cluster, [0, 1, 3]) == [:wrote(write(3, "south", "C"))]
+  expect north.run(write_physics("D"), edit cluster, [0, 2, 3]) == [:wrote(write(4, "north", "D"))]
+  expect south.run(read_physics, edit cluster, [0, 2, 3])
+    == [:found("physics", write(4, "north", "D"))]
+}
+
+test "a reader completes a half-finished write, so the next reader can't miss it" {
+  var cluster = Cluster(4, corrupt: 0), south = Branch("south"), west = Branch("west")
+  half = write(1, "north", "A")
+  cluster.sign(proposal(half))
+  for replica in 0..3 { _ = cluster.deliver(replica, :prepare(proposal(half))) }
+  _ = cluster.deliver(0, :store(evidence(half)))
+
+  expect west.run(read_physics, edit cluster, [1, 2, 3]) == [:found("physics", none)]
+  expect south.run(read_physics, edit cluster, [0, 1, 2]) == [:wrote_back(half)]
+  expect west.run(read_physics, edit cluster, [1, 2, 3]) == [:wrote_back(half)]
+}
+
+test "jobs wait in order for a quorum, and only silent running replicas are asked again" {
+  var cluster = Cluster(4, corrupt: 0), north = Branch("north")
+  expect north.run(write_physics("A"), edit cluster, [0, 1]).is_empty()
+  expect north.run(read_physics, edit cluster, [0, 1]).is_empty()
+  expect north.unfinished_jobs() == 2
+  expect north.retry(stopped: Set.of([2, 3])).is_empty()
+
+  again = north.retry(stopped: Set.of([3]))
+  expect again == [:send(1, Ask { request: :query("physics"), replicas: [2] })]
+  written = write(1, "north", "A")
+  expect north.carry_out(again, edit cluster, [0, 1, 2])
+    == [:wrote(written), :found("physics", written)]
+}
+
+test "late replies to an earlier read don't answer a new one" {
+  var cluster = Cluster(4, corrupt: 0), south = Branch("south")
+  _ = south.run(read_physics, edit cluster, [0, 1, 2])
+  _ = south.assign(read_physics, cluster)
+  for replica in 0..4 {
+    expect south.receive(1, replica, :holds(none), cluster).is_empty()
+  }
+}
+
+test "a removed branch's write is refused" {
+  var cluster = Cluster(4, corrupt: 0), east = Branch("east")
+  cluster.remove("east")
+  expect east.run(write_physics("A"), edit cluster, [0, 1, 2, 3])
+    == [:refused(:prepare(proposal(write(1, "east", "A"))), :unsigned)]
+}
