@@ -1,0 +1,128 @@
+// Runs branches and replicas over the network. The same setup and steps always give the same run.
+import random { Rng }
+import ./branch { Branch, Effect, Job, Outcome }
+import ./cluster { Cluster }
+import ./network { Faults, Network }
+import ./quorums { ReplicaCount }
+import ./replica { Reply, Request }
+import ./script { Order, Step }
+
+pub data Setup { replicas: ReplicaCount = 4, faults: Faults = Faults {}, seed: u64 = 1 }
+
+pub type Event = outcome(branch: Text, Outcome) | obeyed(Order)
+
+type Body = request(Request) | reply(Reply)
+type Packet { branch: Text, replica: Size, round: Int, body: Body }
+
+pub type Simulation {
+  cluster: Cluster,
+  pub readonly network: Network<Packet>,
+  rng: Rng,
+  stopped: Set<Size> = Set(),
+  branches: Map<Text, Branch> = Map(),
+  busy: Set<Text> = Set(),  // the branches that have jobs left
+  events: List<Event> = [],
+}
+
+pub fn Simulation.new(setup: Setup) -> Simulation {
+  Simulation {
+    cluster: Cluster(setup.replicas, corrupt: 0),
+    network: Network.new(setup.faults),
+    rng: random.new(setup.seed),
+  }
+}
+
+// Runs steps at the same time, until every job has ended or is waiting for stopped replicas.
+// Messages that nobody is waiting for stay in flight, and arrive during later steps.
+pub fn Simulation.run(edit self, steps: [Step]) -> List<Event> {
+  var orders = Deque<Order>()
+  for step in steps {
+    match step {
+      :job(branch, job) => @assign(branch, job)
+      :order(order) => orders.push_back(order)
+    }
+  }
+
+  // Each order takes effect at a random point in the work. A write takes six messages a replica.
+  while orders.pop_front() is some(order) {
+    var delay = @rng.below(6 * @cluster.notary.replicas)
+    while delay > 0 and @advance() { delay -= 1 }
+    @obey(order)
+  }
+
+  while @advance() {}
+  replace(edit @events, [])
+}
+
+// The branches whose jobs are waiting for stopped replicas, and how many jobs each has.
+pub fn Simulation.waiting(self) -> List<(Text, Size)> {
+  @busy.keys().sorted().map(name => (name, @branches[name].unfinished_jobs()))
+}
+
+fn Simulation.assign(edit self, name: Str, job: Job) {
+  effects = @branches.get_or_insert_by(name, () => Branch(name)).assign(job, @cluster)
+  @busy.add(name)
+  @carry_out(name, effects)
+}
+
+fn Simulation.obey(edit self, order: Order) {
+  @events.push(:obeyed(order))
+  match order {
+    :remove(branch) => @cluster.remove(branch)
+    :stop(replica) => @stopped.add(replica)
+    :start(replica) => _ = @stopped.swap_remove(replica)
+  }
+}
+
+// Returns false if no job can go any further.
+fn Simulation.advance(edit self) -> Bool { not @busy.is_empty() and (@deliver() or @retry()) }
+
+// Delivers one message, or returns false if there's none.
+fn Simulation.deliver(edit self) -> Bool {
+  packet = @network.next(edit @rng) else return false
+  Packet { branch, replica, round, body } = take packet
+  match body {
+    :request(request) => if not @stopped.has(replica) {
+      reply = @cluster.deliver(replica, request)
+      @network.send(Packet { branch, replica, round, body: :reply(reply) }, edit @rng)
+    }
+    :reply(reply) => {
+      effects = @branches[branch].receive(round, replica, reply, @cluster)
+      @carry_out(branch, effects)
+    }
+  }
+
+  true
+}
+
+// A quiet network stands for a timeout. Returns false if no branch has anything left to try.
+fn Simulation.retry(edit self) -> Bool {
+  var has_tried = false
+  for name in @busy.keys() {
+    effects = @branches[name].retry(@stopped)
+    if not effects.is_empty() { has_tried = true }
+    @carry_out(name, effects)
+  }
+
+  has_tried
+}
+
+fn Simulation.carry_out(edit self, branch: Str, effects: [Effect]) {
+  for effect in effects {
+    match effect {
+      :send(round, ask) => {
+        // A branch holds only its own key.
+        if ask.request is :prepare(proposal) and proposal.write.writer == branch {
+          @cluster.sign(proposal)
+        }
+
+        for replica in ask.replicas {
+          @network.send(Packet { branch, replica, round, body: :request(ask.request) }, edit @rng)
+        }
+      }
+      :report(outcome) => @events.push(:outcome(branch, outcome))
+    }
+  }
+
+  if @branches[branch].unfinished_jobs() == 0 { _ = @busy.swap_remove(branch) }
+}

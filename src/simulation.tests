@@ -1,0 +1,55 @@
+import ./samples { write }
+import ./writes { Write }
+
+fn Simulation.play(edit self, text: Str) -> List<Event> {
+  var events = List<Event>()
+  for line in script.parse(text, @cluster.notary.replicas) { events += @run(line.steps) }
+  events
+}
+
+// What the last read gave.
+fn last_read(events: [Event]) -> Write? {
+  match try events.last() {
+    :outcome(_, :found(_, newest)) => newest
+    :outcome(_, :wrote_back(newest)) => newest
+    else => none
+  }
+}
+
+const rough = Faults { loss: 40, repeats: 30 }
+
+test "reads and writes get through a rough network" (seed: u64) {
+  var simulation = Simulation(Setup { replicas: each(1, 2, 4, 7), faults: rough, seed })
+  events = simulation.play("north writes physics A\nsouth writes physics B\nwest reads physics")
+  expect last_read(events) == write(2, "south", "B")
+  expect simulation.waiting().is_empty()
+}
+
+test "writers at the same time all finish, and readers get the newest of them" (seed: u64) {
+  var simulation = Simulation(Setup { faults: rough, seed })
+  events = simulation.play("a writes physics A & b writes physics B & c writes physics C")
+  written = events.filter_map(event => if event is :outcome(_, :wrote(it)) { it } else { none })
+  expect written.size == 3
+  newest = written.max_by(it => (it.number, it.writer))
+  expect last_read(simulation.play("d reads physics")) == newest
+}
+
+test "a write waits while two of four replicas are stopped" (seed: u64) {
+  var simulation = Simulation(Setup { faults: rough, seed })
+  expect simulation.play("stop 1 & stop 2\nnorth writes physics A")
+    == [:obeyed(:stop(0)), :obeyed(:stop(1))]
+  expect simulation.waiting() == [("north", 1)]
+  expect simulation.play("start 2")
+    == [:obeyed(:start(1)), :outcome("north", :wrote(write(1, "north", "A")))]
+}
+
+test "a removal during a write comes sometimes before its signature and sometimes after" {
+  var written = 0
+  for seed in 0..50 {
+    var simulation = Simulation(Setup { seed: u64(seed) })
+    events = simulation.play("north writes physics A & remove north")
+    written += events.count(event => event is :outcome(_, :wrote(_)))
+  }
+
+  expect 0 < written < 50
+}
