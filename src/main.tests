@@ -1,0 +1,47 @@
+// These tests run the real main on a simulated machine.
+import server/scenarios { CommandResult, run_command }
+
+fn with_tool(scene: fn()) {
+  scenarios.run(main, autostart: false, files: [("one.txt", "north writes physics A\n")], scene)
+}
+
+fn complaint(message: Str) -> CommandResult {
+  CommandResult { exit_code: 2, stderr: "register: {message}\n" }
+}
+
+test "a script is played from a file or from standard input" with scenarios {
+  with_tool(() => {
+    from_file = run_command("run one.txt")
+    expect from_file.stdout.contains(
+      "> north writes physics A\n  north wrote physics v1/north = A\n"
+    )
+    expect run_command("run -", input: "north writes physics A") == from_file
+  })
+}
+
+test "steps that never reach a quorum are reported" with scenarios {
+  with_tool(() => {
+    result = run_command("run - --replicas 3", input: "stop 1 & stop 3\na reads k\na writes k X")
+    expect result.exit_code == 0
+    expect result.stdout.contains("\na still has 2 steps waiting for a quorum.\n")
+  })
+}
+
+test "bad input is refused before anything runs" with scenarios {
+  with_tool(() => {
+    expect run_command("run x") == complaint("\"x\": no such file or folder")
+    expect run_command("run -", input: "a reads k\nstop 9")
+      == complaint("line 2: expected a replica from 1 to 4, and not `9`")
+    for options in ["--replicas 0", "--loss 100", "--repeats 100", "--seed -1"] {
+      result = run_command("run one.txt {options}")
+      expect result.exit_code == 2 and result.stdout == ""
+    }
+  })
+}
+
+test "a script can't send control codes to the terminal" with scenarios {
+  with_tool(() => {
+    result = run_command("run -", input: "a writes k \u{1b}[2J")
+    expect result.exit_code == 0 and not result.stdout.contains("\u{1b}")
+  })
+}
