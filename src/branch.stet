@@ -18,7 +18,7 @@ pub type Outcome =
   | refused(Request, Refusal)
 
 // What a branch wants done. Replies have to come back with the number of the round that asked.
-pub type Effect = send(round: Int, Ask) | report(Outcome)
+pub type Effect = began(record: Text) | send(round: Int, Ask) | report(Outcome)
 
 pub type Branch {
   name: Text,
@@ -61,7 +61,9 @@ pub fn Branch.retry(self, stopped: Set<Size>) -> List<Effect> {
 
 fn Branch.begin_job(edit self, notary: Notary) -> List<Effect> {
   job = @jobs.first() else return []
-  @begin_round(Ask.everyone(:query(job.record), notary))
+  var effects: List<Effect> = [:began(job.record)]
+  effects += @begin_round(Ask.everyone(:query(job.record), notary))
+  effects
 }
 
 fn Branch.end_job(edit self, outcome: Outcome, notary: Notary) -> List<Effect> {

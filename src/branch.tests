@@ -14,6 +14,7 @@ fn Branch.carry_out(
   var outcomes = List<Outcome>()
   while not effects.is_empty() {
     match effects.remove(0) {
+      :began(_) => {}
       :report(outcome) => outcomes.push(outcome)
       :send(round, ask) => {
         if ask.request is :prepare(proposed) { cluster.sign(proposed) }

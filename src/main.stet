@@ -5,7 +5,7 @@ import system
 import ./network { Faults, Percent }
 import ./report
 import ./script
-import ./simulation { Setup, Simulation }
+import ./simulation { Event, Setup, Simulation }
 
 // Simulates replicas that protect shared records from cheating writers.
 type Command =
@@ -23,6 +23,7 @@ type Replicas = u32 where it >= 1
 Command is cli.Cli
 Run is cli.Cli
 
+const rule_broken: u8 = 1
 const bad_input: u8 = 2
 
 fn main() -> u8 {
@@ -46,12 +47,18 @@ fn run(file: cli.FileOrDash, options: Run) -> u8 {
   print("")
   for line in lines {
     print("> {line.text}")
-    for event in simulation.run(line.steps) { print("  {report.event_line(event)}") }
+    print_events(simulation.run(line.steps))
   }
+
+  print_events(simulation.finish())
 
   print("")
   for line in report.summary(simulation) { print(line) }
-  0
+  if simulation.audit.broken.is_empty() { 0 } else { rule_broken }
+}
+
+fn print_events(events: [Event]) {
+  for event in events { print("  {report.event_line(event)}") }
 }
 
 // Names and values come from the script, so they could hold a terminal's control codes.

@@ -12,9 +12,24 @@ fn complaint(message: Str) -> CommandResult {
 test "a script is played from a file or from standard input" with scenarios {
   with_tool(() => {
     from_file = run_command("run one.txt")
-    expect from_file.stdout.contains(
-      "> north writes physics A\n  north wrote physics v1/north = A\n"
-    )
+    expected = """
+      4 replicas, quorum 3, seed 1
+
+      > north writes physics A
+        certified: physics v1/north = A
+        north wrote physics v1/north = A
+
+      Accepted versions:
+        physics v1/north = A
+      Refused tricks:
+        none
+      Writes that surfaced after a removal:
+        none
+      Messages: 24 sent, 0 lost, 0 repeated.
+      Every rule held.
+
+      """
+    expect from_file == CommandResult { stdout: expected }
     expect run_command("run -", input: "north writes physics A") == from_file
   })
 }

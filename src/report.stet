@@ -1,7 +1,8 @@
 // Puts a run into words.
+import ./audit { Audit, Finding }
 import ./branch { Outcome }
 import ./quorums { quorum }
-import ./replica { Request }
+import ./replica { Refusal, Request }
 import ./script { Order }
 import ./simulation { Event, Setup, Simulation }
 
@@ -13,6 +14,7 @@ pub fn event_line(event: Event) -> Text {
   match event {
     :outcome(branch, outcome) => outcome_line(branch, outcome)
     :obeyed(order) => order_line(order)
+    :noticed(finding) => finding_line(finding)
   }
 }
 
@@ -42,13 +44,47 @@ fn order_line(order: Order) -> Text {
   }
 }
 
+fn finding_line(finding: Finding) -> Text {
+  match finding {
+    :certified(write) => "certified: {write.text()}"
+    :surfaced(write) => "surfaced: {write.text()}, after {write.writer} was removed"
+    :broken(rule, write) => "RULE BROKEN at {write.text()}: {rule.wording}"
+  }
+}
+
 pub fn summary(simulation: Simulation) -> List<Text> {
-  traffic = simulation.network.traffic
-  var lines = List<Text>()
+  audit = simulation.audit
+  surfaced = audit.surfaced.keys().map(write => write.text())
+  var lines = section("Accepted versions", accepted_lines(audit))
+  lines += section("Refused tricks", refusal_lines(simulation.refusals))
+  lines += section("Writes that surfaced after a removal", surfaced)
   for (branch, jobs) in simulation.waiting() {
     lines.push("{branch} still has {jobs.with_noun("step", "steps")} waiting for a quorum.")
   }
 
+  traffic = simulation.network.traffic
   lines.push("Messages: {traffic.sent} sent, {traffic.lost} lost, {traffic.repeated} repeated.")
+  for rule in audit.broken { lines.push("RULE BROKEN: {rule.wording}.") }
+  if audit.broken.is_empty() { lines.push("Every rule held.") }
   lines
+}
+
+fn section(title: Str, items: [Text]) -> List<Text> {
+  var lines: List<Text> = ["{title}:"]
+  for item in items { lines.push("  {item}") }
+  if items.is_empty() { lines.push("  none") }
+  lines
+}
+
+fn accepted_lines(audit: Audit) -> List<Text> {
+  in_order = audit.certified.sorted_by(write => (write.record[..], write.number, write.writer[..]))
+  in_order.map(write => if audit.is_finished(write) {
+    write.text()
+  } else {
+    "{write.text()} (unfinished)"
+  })
+}
+
+fn refusal_lines(counts: Map<Refusal, Int>) -> List<Text> {
+  Refusal.all.filter_map(refusal => "{try counts.get(refusal)} because {refusal.reason}")
 }

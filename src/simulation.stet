@@ -1,15 +1,16 @@
 // Runs branches and replicas over the network. The same setup and steps always give the same run.
 import random { Rng }
+import ./audit { Audit, Finding }
 import ./branch { Branch, Effect, Job, Outcome }
 import ./cluster { Cluster }
 import ./network { Faults, Network }
-import ./quorums { ReplicaCount }
-import ./replica { Reply, Request }
+import ./quorums { ReplicaCount, quorum }
+import ./replica { Refusal, Reply, Request }
 import ./script { Order, Step }
 
 pub data Setup { replicas: ReplicaCount = 4, faults: Faults = Faults {}, seed: u64 = 1 }
 
-pub type Event = outcome(branch: Text, Outcome) | obeyed(Order)
+pub type Event = outcome(branch: Text, Outcome) | obeyed(Order) | noticed(Finding)
 
 type Body = request(Request) | reply(Reply)
 type Packet { branch: Text, replica: Size, round: Int, body: Body }
@@ -17,17 +18,20 @@ type Packet { branch: Text, replica: Size, round: Int, body: Body }
 pub type Simulation {
   cluster: Cluster,
   pub readonly network: Network<Packet>,
+  pub readonly audit: Audit,
   rng: Rng,
   stopped: Set<Size> = Set(),
   branches: Map<Text, Branch> = Map(),
   busy: Set<Text> = Set(),  // the branches that have jobs left
   events: List<Event> = [],
+  pub readonly refusals: Map<Refusal, Int> = Map(),  // how many tricks failed for each reason
 }
 
 pub fn Simulation.new(setup: Setup) -> Simulation {
   Simulation {
     cluster: Cluster(setup.replicas, corrupt: 0),
     network: Network.new(setup.faults),
+    audit: Audit(quorum(setup.replicas)),
     rng: random.new(setup.seed),
   }
 }
@@ -54,6 +58,12 @@ pub fn Simulation.run(edit self, steps: [Step]) -> List<Event> {
   replace(edit @events, [])
 }
 
+// Delivers the messages that are still in flight after the last step.
+pub fn Simulation.finish(edit self) -> List<Event> {
+  while @deliver() {}
+  replace(edit @events, [])
+}
+
 // The branches whose jobs are waiting for stopped replicas, and how many jobs each has.
 pub fn Simulation.waiting(self) -> List<(Text, Size)> {
   @busy.keys().sorted().map(name => (name, @branches[name].unfinished_jobs()))
@@ -68,7 +78,10 @@ fn Simulation.assign(edit self, name: Str, job: Job) {
 fn Simulation.obey(edit self, order: Order) {
   @events.push(:obeyed(order))
   match order {
-    :remove(branch) => @cluster.remove(branch)
+    :remove(branch) => {
+      @cluster.remove(branch)
+      @audit.note_removal(branch)
+    }
     :stop(replica) => @stopped.add(replica)
     :start(replica) => _ = @stopped.swap_remove(replica)
   }
@@ -83,7 +96,7 @@ fn Simulation.deliver(edit self) -> Bool {
   Packet { branch, replica, round, body } = take packet
   match body {
     :request(request) => if not @stopped.has(replica) {
-      reply = @cluster.deliver(replica, request)
+      reply = @answer(replica, request)
       @network.send(Packet { branch, replica, round, body: :reply(reply) }, edit @rng)
     }
     :reply(reply) => {
@@ -93,6 +106,16 @@ fn Simulation.deliver(edit self) -> Bool {
   }
 
   true
+}
+
+fn Simulation.answer(edit self, replica: Size, request: Request) -> Reply {
+  reply = @cluster.deliver(replica, request)
+  if reply is :endorsed and request.subject() is some((stage, write)) {
+    @audit.note_endorsement(replica, stage, write)
+    @log_findings()
+  }
+
+  reply
 }
 
 // A quiet network stands for a timeout. Returns false if no branch has anything left to try.
@@ -110,6 +133,7 @@ fn Simulation.retry(edit self) -> Bool {
 fn Simulation.carry_out(edit self, branch: Str, effects: [Effect]) {
   for effect in effects {
     match effect {
+      :began(record) => @audit.note_start(branch, record)
       :send(round, ask) => {
         // A branch holds only its own key.
         if ask.request is :prepare(proposal) and proposal.write.writer == branch {
@@ -120,9 +144,25 @@ fn Simulation.carry_out(edit self, branch: Str, effects: [Effect]) {
           @network.send(Packet { branch, replica, round, body: :request(ask.request) }, edit @rng)
         }
       }
-      :report(outcome) => @events.push(:outcome(branch, outcome))
+      :report(outcome) => @log_outcome(branch, outcome)
     }
   }
 
   if @branches[branch].unfinished_jobs() == 0 { _ = @busy.swap_remove(branch) }
+}
+
+fn Simulation.log_outcome(edit self, branch: Str, outcome: Outcome) {
+  match outcome {
+    :wrote(write) => @audit.note_write(branch, write)
+    :found(_, newest) => @audit.note_read(branch, newest)
+    :wrote_back(write) => @audit.note_read(branch, write)
+    :refused(_, refusal) => @refusals.increment(refusal)
+  }
+
+  @log_findings()
+  @events.push(:outcome(branch, outcome))
+}
+
+fn Simulation.log_findings(edit self) {
+  for finding in @audit.take_findings() { @events.push(:noticed(finding)) }
 }

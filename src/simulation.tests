@@ -39,17 +39,19 @@ test "a write waits while two of four replicas are stopped" (seed: u64) {
   expect simulation.play("stop 1 & stop 2\nnorth writes physics A")
     == [:obeyed(:stop(0)), :obeyed(:stop(1))]
   expect simulation.waiting() == [("north", 1)]
+  written = write(1, "north", "A")
   expect simulation.play("start 2")
-    == [:obeyed(:start(1)), :outcome("north", :wrote(write(1, "north", "A")))]
+    == [:obeyed(:start(1)), :noticed(:certified(written)), :outcome("north", :wrote(written))]
 }
 
 test "a removal during a write comes sometimes before its signature and sometimes after" {
-  var written = 0
+  var written = 0, surfaced = 0
   for seed in 0..50 {
     var simulation = Simulation(Setup { seed: u64(seed) })
     events = simulation.play("north writes physics A & remove north")
     written += events.count(event => event is :outcome(_, :wrote(_)))
+    surfaced += simulation.audit.surfaced.size
   }
 
-  expect 0 < written < 50
+  expect 0 < surfaced <= written < 50
 }
