@@ -2,19 +2,22 @@
 // - A write queries a quorum for the newest certificate, has the next version approved, and then
 //   has it stored.
 // - A read queries a quorum, and has the newest write stored if that looks half finished.
+// - A cheat sends what cheats.stet plans for it.
+import ./cheats { Trick }
 import ./cluster { Cluster }
 import ./notary { Notary }
 import ./replica { Refusal, Reply, Request }
 import ./round { Ask, Round }
 import ./writes { Evidence, Proposal, Write }
 
-pub type Action = read | write(value: Text)
+pub type Action = read | write(value: Text) | cheat(Trick)
 pub data Job { record: Text, action: Action }
 
 pub type Outcome =
   | wrote(Write)
   | found(record: Text, newest: Write?)
   | wrote_back(Write)  // A read found this write, and had it stored before returning it.
+  | planted(Write, replicas: Size)  // A cheat had this write stored.
   | refused(Request, Refusal)
 
 // What a branch wants done. Replies have to come back with the number of the round that asked.
@@ -26,6 +29,7 @@ pub type Branch {
   round: Round? = none,
   round_number: Int = 0,
   receipts: Map<Text, Evidence> = Map(),  // for its last write to each record
+  plan: List<Ask> = [],                   // the rest of a trick, last first
 }
 
 pub fn Branch.new(name: Str) -> Branch { Branch { name } }
@@ -45,31 +49,32 @@ pub fn Branch.receive(
   cluster: Cluster,
 ) -> List<Effect> {
   if round_number != @round_number { return [] }
-  edit round = @round else return []
-  round.receive(replica, reply, cluster.notary)
-  is_over = round.has_quorum(cluster.notary) or round.is_hopeless(cluster.notary)
-  if is_over { @end_round(cluster) } else { [] }
+  if edit @round is some(round) { round.receive(replica, reply, cluster.notary) }
+  if @is_round_over(cluster.notary) { @end_round(cluster) } else { [] }
 }
 
-// Asks again each running replica that hasn't answered, in case a message was lost.
-pub fn Branch.retry(self, stopped: Set<Size>) -> List<Effect> {
+// Asks again each running replica that hasn't answered, in case a message was lost. If only
+// stopped ones are left, an honest branch goes on waiting, and a cheat moves on.
+pub fn Branch.retry(edit self, stopped: Set<Size>, cluster: Cluster) -> List<Effect> {
   some(round) = @round else return []
   replicas = round.unanswered.keys().filter(replica => not stopped.has(replica))
-  if replicas.is_empty() { return [] }
-  [:send(@round_number, Ask { request: round.request, replicas })]
+  if not replicas.is_empty() {
+    return [:send(@round_number, Ask { request: round.request, replicas })]
+  }
+
+  if @waits_for_all(round) { @end_round(cluster) } else { [] }
+}
+
+fn Branch.is_round_over(self, notary: Notary) -> Bool {
+  some(round) = @round else return false
+  if @waits_for_all(round) { return round.unanswered.is_empty() }
+  round.has_quorum(notary) or round.is_hopeless(notary)
 }
 
 fn Branch.begin_job(edit self, notary: Notary) -> List<Effect> {
   job = @jobs.first() else return []
   var effects: List<Effect> = [:began(job.record)]
   effects += @begin_round(Ask.everyone(:query(job.record), notary))
-  effects
-}
-
-fn Branch.end_job(edit self, outcome: Outcome, notary: Notary) -> List<Effect> {
-  _ = @jobs.pop_front()
-  var effects: List<Effect> = [:report(outcome)]
-  effects += @begin_job(notary)
   effects
 }
 
@@ -83,36 +88,66 @@ fn Branch.end_round(edit self, cluster: Cluster) -> List<Effect> {
   notary = cluster.notary
   round = @round.take() else panic("a round is under way")
   @keep_receipt(round, notary)
-  next = if not round.has_quorum(notary) and refusal_of(round) is some(refused) {
-    Next.done(refused)
-  } else {
-    match @jobs[0].action {
-      :read => next_in_read(@jobs[0].record, round, notary)
-      :write(value) => @next_in_write(value, round)
-    }
+  job = @jobs[0]
+  next = match job.action {
+    :cheat(trick) => @next_in_trick(trick, round, cluster)
+    _ if refusal_of(round, notary) is some(refused) => Next { outcome: refused }
+    :read => next_in_read(job.record, round, notary)
+    :write(value) => @next_in_write(value, round, notary)
   }
 
-  match next {
-    :ask(request) => @begin_round(Ask.everyone(request, notary))
-    :done(outcome) => @end_job(outcome, notary)
+  var effects = List<Effect>()
+  if next.outcome is some(outcome) { effects.push(:report(outcome)) }
+  if next.ask is some(ask) {
+    effects += @begin_round(ask)
+  } else {
+    _ = @jobs.pop_front()
+    effects += @begin_job(notary)
   }
+
+  effects
 }
 
-// What to do once a quorum has answered.
-type Next = ask(Request) | done(Outcome)
+// What a round leads to. The job ends if there's nothing more to ask.
+type Next { outcome: Outcome? = none, ask: Ask? = none }
+
+fn Next.asking(request: Request, notary: Notary) -> Next {
+  Next { ask: Ask.everyone(request, notary) }
+}
 
 fn next_in_read(record: Str, round: Round, notary: Notary) -> Next {
-  if round.request is :store(certificate) { return :done(:wrote_back(certificate.write)) }
-  if round.half_finished(notary) is some(certificate) { return :ask(:store(certificate)) }
-  :done(:found(record, round.newest?.write))
+  if round.request is :store(certificate) {
+    return Next { outcome: :wrote_back(certificate.write) }
+  }
+
+  if round.half_finished(notary) is some(certificate) {
+    return Next.asking(:store(certificate), notary)
+  }
+
+  Next { outcome: :found(record, round.newest?.write) }
 }
 
-fn Branch.next_in_write(self, value: Str, round: Round) -> Next {
+fn Branch.next_in_write(self, value: Str, round: Round, notary: Notary) -> Next {
   match round.request {
-    :query(record) => :ask(:prepare(@proposal(record, value, base: round.newest)))
-    :prepare(_) => :ask(:store(round.evidence() else panic("a proposal has a subject")))
-    :store(certificate) => :done(:wrote(certificate.write))
+    :query(record) => Next.asking(:prepare(@proposal(record, value, base: round.newest)), notary)
+    :prepare(_) => Next.asking(:store(round.evidence() else panic("it isn't a query")), notary)
+    :store(certificate) => Next { outcome: :wrote(certificate.write) }
   }
+}
+
+// A cheat queries as anyone would, and then goes through its plan whatever the replies are.
+fn Branch.next_in_trick(edit self, trick: Trick, round: Round, cluster: Cluster) -> Next {
+  if round.request is :query(record) {
+    honest = @proposal(record, value: "", base: round.newest)
+    @plan = cheats.plan(trick, honest, cluster).reversed()
+  }
+
+  Next { outcome: refusal_of(round, cluster.notary) else planting_of(round), ask: @plan.pop() }
+}
+
+// A cheat waits for every replica that it asked, so that its requests arrive in the planned order.
+fn Branch.waits_for_all(self, round: Round) -> Bool {
+  @jobs[0].action is :cheat(_) and round.request is not :query(_)
 }
 
 fn Branch.proposal(self, record: Str, value: Str, base: Evidence?) -> Proposal {
@@ -123,7 +158,7 @@ fn Branch.proposal(self, record: Str, value: Str, base: Evidence?) -> Proposal {
 
 fn Branch.keep_receipt(edit self, round: Round, notary: Notary) {
   if round.request is not :store(_) or not round.has_quorum(notary) { return }
-  receipt = round.evidence() else panic("a store has a subject")
+  receipt = round.evidence() else panic("it isn't a query")
   write = receipt.write
   if write.writer != @name { return }
   if @receipts.get(write.record) is not some(kept) or write.is_newer_than(kept.write) {
@@ -131,4 +166,12 @@ fn Branch.keep_receipt(edit self, round: Round, notary: Notary) {
   }
 }
 
-fn refusal_of(round: Round) -> Outcome? { :refused(round.request, try round.commonest_refusal()) }
+fn refusal_of(round: Round, notary: Notary) -> Outcome? {
+  if round.has_quorum(notary) { return none }
+  :refused(round.request, try round.commonest_refusal())
+}
+
+fn planting_of(round: Round) -> Outcome? {
+  :store(certificate) = round.request else return none
+  :planted(certificate.write, round.agreed.size)
+}

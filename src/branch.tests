@@ -62,9 +62,9 @@ test "jobs wait in order for a quorum, and only silent running replicas are aske
   expect north.run(write_physics("A"), edit cluster, [0, 1]).is_empty()
   expect north.run(read_physics, edit cluster, [0, 1]).is_empty()
   expect north.unfinished_jobs() == 2
-  expect north.retry(stopped: Set.of([2, 3])).is_empty()
+  expect north.retry(stopped: Set.of([2, 3]), cluster).is_empty()
 
-  again = north.retry(stopped: Set.of([3]))
+  again = north.retry(stopped: Set.of([3]), cluster)
   expect again == [:send(1, Ask { request: :query("physics"), replicas: [2] })]
   written = write(1, "north", "A")
   expect north.carry_out(again, edit cluster, [0, 1, 2])

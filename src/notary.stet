@@ -17,6 +17,8 @@ pub type Notary {
 
 pub fn Notary.new(replicas: ReplicaCount) -> Notary { Notary { replicas } }
 
+pub fn Notary.all_replicas(self) -> List<Size> { List.filled_by(@replicas, replica => replica) }
+
 pub fn Notary.has_endorsed(self, replica: Size, stage: Stage, write: Write) -> Bool {
   @endorsements.has(Endorsement { replica, stage, write })
 }

@@ -24,6 +24,8 @@ fn outcome_line(branch: Str, outcome: Outcome) -> Text {
     :found(record, none) => "{branch} read {record}, which is blank"
     :found(_, some(write)) => "{branch} read {write.text()}"
     :wrote_back(write) => "{branch} read {write.text()}, after writing it back"
+    :planted(write, replicas) =>
+      "{branch} had {write.text()} stored at {replicas.with_noun("replica", "replicas")}"
     :refused(request, refusal) => "refused: {branch} {attempt(request)}: {refusal.reason}"
   }
 }

@@ -7,13 +7,14 @@ import ./writes { Evidence }
 pub data Ask { request: Request, replicas: List<Size> }
 
 pub fn Ask.everyone(request: Request, notary: Notary) -> Ask {
-  Ask { request, replicas: List.filled_by(notary.replicas, replica => replica) }
+  Ask { request, replicas: notary.all_replicas() }
 }
 
 pub type Round {
   pub readonly request: Request,
   pub readonly unanswered: Set<Size>,
-  agreed: Set<Size> = Set(),  // the replicas that endorsed the request, or answered the query
+  // the replicas that endorsed the request, or answered the query
+  pub readonly agreed: Set<Size> = Set(),
   refusals: List<Refusal> = [],
   pub readonly newest: Evidence? = none,  // the newest certificate that a query has found
   holders: Set<Size> = Set(),             // the replicas that answered with that one

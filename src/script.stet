@@ -1,6 +1,7 @@
 // Reads a script. Each line has steps that happen at the same time, joined by `&`.
 import ./branch { Action, Job }
 import ./quorums { ReplicaCount }
+import ./writes { Number }
 
 // Something that the institute does.
 pub type Order = remove(branch: Text) | stop(replica: Size) | start(replica: Size)
@@ -51,9 +52,20 @@ fn parse_replica(word: Str, replicas: ReplicaCount) -> Size {
   fail BadStep { message: "expected a replica from 1 to {replicas}, and not `{word}`" }
 }
 
-table Verb | operands: Str {
-  reads    | "RECORD"
-  writes   | "RECORD VALUE"
+fn parse_number(word: Str) -> Number {
+  if word.to_int() is some(number) and number >= 1 { return number }
+  fail BadStep {
+    message: "expected a version number from 1 to {Int.max_value()}, and not `{word}`",
+  }
+}
+
+table Verb     | operands: Str {
+  reads        | "RECORD"
+  writes       | "RECORD VALUE"
+  equivocates  | "RECORD VALUE VALUE"
+  jumps        | "RECORD VALUE to NUMBER"
+  forges       | "RECORD VALUE"
+  impersonates | "RECORD VALUE as BRANCH"
 }
 
 // `rest` is the words after the record.
@@ -66,6 +78,10 @@ fn parse_action(word: Str, rest: [Str]) -> Action {
   match (verb, rest) {
     (:reads, []) => :read
     (:writes, [value]) => :write(value)
+    (:equivocates, [first, second]) => :cheat(:equivocate(first, second))
+    (:jumps, [value, "to", number]) => :cheat(:jump(value, parse_number(number)))
+    (:forges, [value]) => :cheat(:forge(value))
+    (:impersonates, [value, "as", victim]) => :cheat(:impersonate(value, victim))
     else => fail BadStep { message: "expected `BRANCH {verb.name} {verb.operands}`" }
   }
 }

@@ -14,6 +14,15 @@ test "each kind of step is read" {
     == [:order(:remove("east")), :order(:stop(0)), :order(:start(3))]
 }
 
+test "each trick is read" {
+  expect steps_of("e equivocates physics A B") == [job("e", :cheat(:equivocate("A", "B")))]
+  expect steps_of("e jumps physics A to 99") == [job("e", :cheat(:jump("A", 99)))]
+  expect steps_of("e forges physics A") == [job("e", :cheat(:forge("A")))]
+  expect steps_of("e impersonates physics A as n") == [job("e", :cheat(:impersonate("A", "n")))]
+  expect mistake_in("e jumps physics A to {each("0", "x", "9223372036854775808")}")
+    .starts_with("1: expected a version number from 1 to")
+}
+
 test "comments, blank lines and extra spaces are left out" {
   lines = parse("# a comment\n\n  stop \t 2  # and & another\r\n", replicas: 4)
   expect lines == [Line { text: "stop 2", steps: [:order(:stop(1))] }]

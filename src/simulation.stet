@@ -122,7 +122,7 @@ fn Simulation.answer(edit self, replica: Size, request: Request) -> Reply {
 fn Simulation.retry(edit self) -> Bool {
   var has_tried = false
   for name in @busy.keys() {
-    effects = @branches[name].retry(@stopped)
+    effects = @branches[name].retry(@stopped, @cluster)
     if not effects.is_empty() { has_tried = true }
     @carry_out(name, effects)
   }
@@ -156,6 +156,7 @@ fn Simulation.log_outcome(edit self, branch: Str, outcome: Outcome) {
     :wrote(write) => @audit.note_write(branch, write)
     :found(_, newest) => @audit.note_read(branch, newest)
     :wrote_back(write) => @audit.note_read(branch, write)
+    :planted(_, _) => {}
     :refused(_, refusal) => @refusals.increment(refusal)
   }
 
