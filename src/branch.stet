@@ -28,8 +28,9 @@ pub type Branch {
   jobs: Deque<Job> = Deque(),  // The first is under way.
   round: Round? = none,
   round_number: Int = 0,
-  receipts: Map<Text, Evidence> = Map(),  // for its last write to each record
-  plan: List<Ask> = [],                   // the rest of a trick, last first
+  receipts: Map<Text, Evidence> = Map(),    // for its last write to each record
+  plan: List<Ask> = [],                     // the rest of a trick, last first
+  held_back: Map<Text, List<Ask>> = Map(),  // what tricks have kept for later, by record
 }
 
 pub fn Branch.new(name: Str) -> Branch { Branch { name } }
@@ -139,7 +140,8 @@ fn Branch.next_in_write(self, value: Str, round: Round, notary: Notary) -> Next 
 fn Branch.next_in_trick(edit self, trick: Trick, round: Round, cluster: Cluster) -> Next {
   if round.request is :query(record) {
     honest = @proposal(record, value: "", base: round.newest)
-    @plan = cheats.plan(trick, honest, cluster).reversed()
+    edit held_back = @held_back.get_or_insert(record, [])
+    @plan = cheats.plan(trick, honest, edit held_back, cluster).reversed()
   }
 
   Next { outcome: refusal_of(round, cluster.notary) else planting_of(round), ask: @plan.pop() }

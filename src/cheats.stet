@@ -1,5 +1,6 @@
 // What a cheating branch sends for each trick. It knows which replicas are corrupt.
 import ./cluster { Cluster }
+import ./quorums { quorum }
 import ./round { Ask }
 import ./writes { Evidence, Number, Proposal, Write }
 
@@ -8,9 +9,20 @@ pub type Trick =
   | jump(value: Text, number: Number)      // Choose the version's number.
   | forge(value: Text)                     // Store a value that nobody approved.
   | impersonate(value: Text, victim: Text)
+  | abandon(value: Text)       // Store a write at one replica, and hold back the rest.
+  | stockpile(values: Values)  // Seek a run of certificates, and hold back their writes.
+  | release                    // Send what was held back. An accomplice could do that just as well.
 
-// `honest` is what an honest branch would propose now, apart from its value.
-pub fn plan(trick: Trick, honest: Proposal, cluster: Cluster) -> List<Ask> {
+pub type Values = List<Text> where it.size > 0
+
+// `honest` is what an honest branch would propose now, apart from its value. `held_back` is
+// what earlier tricks on this record have kept for a release.
+pub fn plan(
+  trick: Trick,
+  honest: Proposal,
+  edit held_back: List<Ask>,
+  cluster: Cluster,
+) -> List<Ask> {
   match trick {
     :equivocate(first, second) =>
       equivocate(with_value(honest, first), with_value(honest, second), cluster)
@@ -23,6 +35,9 @@ pub fn plan(trick: Trick, honest: Proposal, cluster: Cluster) -> List<Ask> {
         store(write, cluster),
       ]
     }
+    :abandon(value) => abandon(with_value(honest, value), edit held_back, cluster)
+    :stockpile(values) => stockpile(honest, values, edit held_back, cluster)
+    :release => replace(edit held_back, [])
   }
 }
 
@@ -49,6 +64,38 @@ fn jump(honest: Proposal, number: Number, cluster: Cluster) -> List<Ask> {
     prepare(Proposal { ..honest, write, base: made_up }, cluster),
     store(write, cluster),
   ]
+}
+
+fn abandon(proposal: Proposal, edit held_back: List<Ask>, cluster: Cluster) -> List<Ask> {
+  whole = store(proposal.write, cluster)
+  held_back.push(whole)
+  [prepare(proposal, cluster), Ask { ..whole, replicas: [0] }]
+}
+
+// The first value goes to a bare quorum, which leaves the other replicas free to approve the next.
+// Each later one is proposed twice: as it stands, and with the receipt that the cheat hopes to have
+// by the time of the release. The release sends that second request again.
+fn stockpile(
+  honest: Proposal,
+  values: Values,
+  edit held_back: List<Ask>,
+  cluster: Cluster,
+) -> List<Ask> {
+  first = with_value(honest, values[0])
+  everyone = cluster.notary.all_replicas()
+  replicas = copy everyone[everyone.size - quorum(cluster.notary.replicas)..]
+  var asks: List<Ask> = [Ask { request: :prepare(first), replicas }], previous = first.write
+  held_back.push(store(previous, cluster))
+  for value in values[1..] {
+    write = Write { ..previous, number: previous.number + 1, value }
+    base = claimed(previous, cluster)
+    hopeful = prepare(Proposal { write, base, receipt: base }, cluster)
+    asks += [prepare(Proposal { write, base, receipt: copy honest.receipt }, cluster), hopeful]
+    held_back += [hopeful, store(write, cluster)]
+    previous = write
+  }
+
+  asks
 }
 
 fn with_value(proposal: Proposal, value: Str) -> Proposal {

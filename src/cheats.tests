@@ -6,11 +6,16 @@ import ./script
 import ./simulation { Setup, Simulation }
 
 // `told` has a line for each event.
-type Story { told: List<Text>, refusals: List<Refusal>, certified: List<Text> }
+type Story {
+  told: List<Text> = [],
+  refusals: List<Refusal> = [],
+  certified: List<Text> = [],
+  surfaced: List<Text> = [],
+}
 
 fn play(text: Str, seed: u64, replicas: u8 = 4) -> Story {
   setup = Setup { replicas, faults: Faults { loss: 30, repeats: 20 }, seed }
-  var simulation = Simulation(setup), story = Story { told: [], refusals: [], certified: [] }
+  var simulation = Simulation(setup), story = Story {}
   for line in script.parse(text, replicas) {
     for event in simulation.run(line.steps) {
       story.told.push(report.event_line(event))
@@ -20,6 +25,7 @@ fn play(text: Str, seed: u64, replicas: u8 = 4) -> Story {
 
   _ = simulation.finish()
   story.certified = simulation.audit.certified.map(write => write.text())
+  story.surfaced = simulation.audit.surfaced.keys().map(write => write.text())
   story
 }
 
@@ -62,4 +68,42 @@ test "an impersonator can't write in another's name, or use up its version" (see
 test "a cheat doesn't wait for a stopped replica" (seed: u64) {
   expect play("stop 1\ne equivocates k A B\ne reads k", seed).told.last()
     == "e read k, which is blank"
+}
+
+test "one write of a stockpile surfaces for each record after a removal" (seed: u64) {
+  text = """
+    e stockpiles k A B C & e stockpiles m X Y
+    remove e
+    e releases k & e releases m
+    n reads k
+    """
+  story = play(text, seed, replicas: each(1, 4, 7))
+  expect story.certified == ["k v1/e = A", "m v1/e = X"]
+  expect story.surfaced == story.certified
+  expect story.told.last() is some(line) and line.starts_with("n read k v1/e = A")
+}
+
+test "an honest write overtakes a stockpile" (seed: u64) {
+  story = play("e stockpiles k A B\nremove e\nn writes k C\ne releases k\nn reads k", seed)
+  expect story.surfaced.is_empty()
+  expect story.told.last() is some(line) and line.starts_with("n read k v1/n = C")
+}
+
+test "a branch that keeps its key may finish its stockpile one write at a time" (seed: u64) {
+  story = play("e stockpiles k A B\ne releases k\ne writes k C", seed)
+  expect story.refusals == [:unfinished_write, :forged_receipt]
+  expect story.certified == ["k v1/e = A", "k v2/e = B", "k v3/e = C"]
+}
+
+test "an abandoned write holds up its writer until it's finished" (seed: u64) {
+  story = play("e abandons k A\nn writes k B\ne writes k C\ne releases k\ne writes k D", seed)
+  expect story.refusals == [:unfinished_write]
+  expect story.told.last() is some(line) and line.starts_with("e wrote") and line.ends_with("= D")
+}
+
+test "a reader completes a removed branch's abandoned write" (seed: u64) {
+  story = play("e abandons k A\nremove e\nstop 4\nn reads k\nstart 4 & stop 1\ns reads k", seed)
+  expect story.told.has("n read k v1/e = A, after writing it back")
+  expect story.surfaced == ["k v1/e = A"]
+  expect story.told.last() is some(line) and line.starts_with("s read k v1/e = A")
 }

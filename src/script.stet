@@ -66,6 +66,9 @@ table Verb     | operands: Str {
   jumps        | "RECORD VALUE to NUMBER"
   forges       | "RECORD VALUE"
   impersonates | "RECORD VALUE as BRANCH"
+  abandons     | "RECORD VALUE"
+  stockpiles   | "RECORD VALUE..."
+  releases     | "RECORD"
 }
 
 // `rest` is the words after the record.
@@ -82,6 +85,9 @@ fn parse_action(word: Str, rest: [Str]) -> Action {
     (:jumps, [value, "to", number]) => :cheat(:jump(value, parse_number(number)))
     (:forges, [value]) => :cheat(:forge(value))
     (:impersonates, [value, "as", victim]) => :cheat(:impersonate(value, victim))
+    (:abandons, [value]) => :cheat(:abandon(value))
+    (:stockpiles, [_, ..]) => :cheat(:stockpile(rest.map(value => Text(value))))
+    (:releases, []) => :cheat(:release)
     else => fail BadStep { message: "expected `BRANCH {verb.name} {verb.operands}`" }
   }
 }

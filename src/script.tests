@@ -19,6 +19,10 @@ test "each trick is read" {
   expect steps_of("e jumps physics A to 99") == [job("e", :cheat(:jump("A", 99)))]
   expect steps_of("e forges physics A") == [job("e", :cheat(:forge("A")))]
   expect steps_of("e impersonates physics A as n") == [job("e", :cheat(:impersonate("A", "n")))]
+  expect steps_of("e abandons physics A") == [job("e", :cheat(:abandon("A")))]
+  expect steps_of("e stockpiles physics A B") == [job("e", :cheat(:stockpile(["A", "B"])))]
+  expect steps_of("e releases physics") == [job("e", :cheat(:release))]
+  expect mistake_in("e stockpiles physics") == "1: expected `BRANCH stockpiles RECORD VALUE...`"
   expect mistake_in("e jumps physics A to {each("0", "x", "9223372036854775808")}")
     .starts_with("1: expected a version number from 1 to")
 }
