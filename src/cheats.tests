@@ -13,8 +13,8 @@ type Story {
   surfaced: List<Text> = [],
 }
 
-fn play(text: Str, seed: u64, replicas: u8 = 4) -> Story {
-  setup = Setup { replicas, faults: Faults { loss: 30, repeats: 20 }, seed }
+fn play(text: Str, seed: u64, replicas: u8 = 4, corrupt: u8 = 0) -> Story {
+  setup = Setup { replicas, corrupt, faults: Faults { loss: 30, repeats: 20 }, seed }
   var simulation = Simulation(setup), story = Story {}
   for line in script.parse(text, replicas) {
     for event in simulation.run(line.steps) {
@@ -106,4 +106,22 @@ test "a reader completes a removed branch's abandoned write" (seed: u64) {
   expect story.told.has("n read k v1/e = A, after writing it back")
   expect story.surfaced == ["k v1/e = A"]
   expect story.told.last() is some(line) and line.starts_with("s read k v1/e = A")
+}
+
+test "a corrupt replica gets a cheat one certificate and no more" (seed: u64) {
+  (replicas, corrupt) = each((u8(4), u8(1)), (u8(7), u8(2)))
+  expect play("e equivocates k A B", seed, replicas, corrupt).certified == ["k v1/e = B"]
+  story = play("e stockpiles k A B C\nremove e\ne releases k", seed, replicas, corrupt)
+  expect story.certified == ["k v1/e = A"] and story.surfaced == story.certified
+}
+
+test "one corrupt replica too many lets a whole stockpile surface" (seed: u64) {
+  story = play("e stockpiles k A B\nremove e\ne releases k", seed, corrupt: 2)
+  expect story.surfaced == ["k v1/e = A", "k v2/e = B"]
+  expect story.told.any(line => line.starts_with("RULE BROKEN at k v2/e = B: at most one"))
+}
+
+test "a corrupt replica's lies don't reach a reader" (seed: u64) {
+  story = play("n writes k A\ne forges k B\ne jumps k C to 9\ns reads k", seed, corrupt: 1)
+  expect story.told.last() is some(line) and line.starts_with("s read k v1/n = A")
 }

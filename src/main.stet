@@ -3,6 +3,7 @@ import io
 import printf
 import system
 import ./network { Faults, Percent }
+import ./quorums { quorum }
 import ./report
 import ./script
 import ./simulation { Event, Setup, Simulation }
@@ -13,6 +14,7 @@ type Command =
 
 data Run {
   replicas: Replicas = 4,  // how many replicas there are
+  corrupt: u32 = 0,        // how many of them, counting from the last, help the cheats
   loss: Percent = 0,       // the percentage of messages that are lost
   repeats: Percent = 0,    // the percentage of deliveries that are repeated
   seed: u64 = 1,           // chooses the order of messages, and which go wrong
@@ -34,6 +36,10 @@ fn main() -> u8 {
 }
 
 fn run(file: cli.FileOrDash, options: Run) -> u8 {
+  if options.corrupt >= quorum(options.replicas) {
+    return complain("the corrupt replicas can't be a quorum by themselves")
+  }
+
   bytes = io.reader_or_stdin(file.path()).read_all() catch e { return complain("{e}") }
   text = bytes.utf8() else return complain("the script isn't UTF-8")
   lines = script.parse(text, options.replicas) catch e {
@@ -41,9 +47,9 @@ fn run(file: cli.FileOrDash, options: Run) -> u8 {
   }
 
   faults = Faults { loss: options.loss, repeats: options.repeats }
-  setup = Setup { replicas: options.replicas, faults, seed: options.seed }
+  setup = Setup { replicas: options.replicas, corrupt: options.corrupt, faults, seed: options.seed }
   var simulation = Simulation(setup)
-  print(report.heading(setup))
+  for line in report.heading(setup) { print(line) }
   print("")
   for line in lines {
     print("> {line.text}")

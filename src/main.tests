@@ -13,7 +13,7 @@ test "a script is played from a file or from standard input" with scenarios {
   with_tool(() => {
     from_file = run_command("run one.txt")
     expected = """
-      4 replicas, quorum 3, seed 1
+      4 replicas, 0 corrupt, quorum 3, seed 1
 
       > north writes physics A
         certified: physics v1/north = A
@@ -42,12 +42,23 @@ test "steps that never reach a quorum are reported" with scenarios {
   })
 }
 
+test "too many corrupt replicas break a rule, and the exit code says so" with scenarios {
+  with_tool(() => {
+    result = run_command("run - --corrupt 2", input: "e equivocates k A B")
+    expect result.exit_code == 1
+    expect result.stdout.contains("the rules aren't promised")
+    expect result.stdout.ends_with(
+      "RULE BROKEN: two values never earn certificates for one version and writer.\n"
+    )
+  })
+}
+
 test "bad input is refused before anything runs" with scenarios {
   with_tool(() => {
     expect run_command("run x") == complaint("\"x\": no such file or folder")
     expect run_command("run -", input: "a reads k\nstop 9")
       == complaint("line 2: expected a replica from 1 to 4, and not `9`")
-    for options in ["--replicas 0", "--loss 100", "--repeats 100", "--seed -1"] {
+    for options in ["--replicas 0", "--corrupt 3", "--loss 100", "--repeats 100", "--seed -1"] {
       result = run_command("run one.txt {options}")
       expect result.exit_code == 2 and result.stdout == ""
     }

@@ -1,13 +1,21 @@
 // Puts a run into words.
 import ./audit { Audit, Finding }
 import ./branch { Outcome }
-import ./quorums { quorum }
+import ./quorums { quorum, tolerated }
 import ./replica { Refusal, Request }
 import ./script { Order }
 import ./simulation { Event, Setup, Simulation }
 
-pub fn heading(setup: Setup) -> Text {
-  "{setup.replicas.with_noun("replica", "replicas")}, quorum {quorum(setup.replicas)}, seed {setup.seed}"
+pub fn heading(setup: Setup) -> List<Text> {
+  replicas = setup.replicas.with_noun("replica", "replicas")
+  var lines: List<Text> = [
+    "{replicas}, {setup.corrupt} corrupt, quorum {quorum(setup.replicas)}, seed {setup.seed}",
+  ]
+  if setup.corrupt > tolerated(setup.replicas) {
+    lines.push("At least a third are corrupt, so the rules aren't promised.")
+  }
+
+  lines
 }
 
 pub fn event_line(event: Event) -> Text {

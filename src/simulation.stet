@@ -3,12 +3,18 @@ import random { Rng }
 import ./audit { Audit, Finding }
 import ./branch { Branch, Effect, Job, Outcome }
 import ./cluster { Cluster }
+import ./corrupt { Conspiracy }
 import ./network { Faults, Network }
 import ./quorums { ReplicaCount, quorum }
 import ./replica { Refusal, Reply, Request }
 import ./script { Order, Step }
 
-pub data Setup { replicas: ReplicaCount = 4, faults: Faults = Faults {}, seed: u64 = 1 }
+pub data Setup {
+  replicas: ReplicaCount = 4,
+  corrupt: Size = 0,
+  faults: Faults = Faults {},
+  seed: u64 = 1,
+}
 
 pub type Event = outcome(branch: Text, Outcome) | obeyed(Order) | noticed(Finding)
 
@@ -17,6 +23,7 @@ type Packet { branch: Text, replica: Size, round: Int, body: Body }
 
 pub type Simulation {
   cluster: Cluster,
+  conspiracy: Conspiracy = Conspiracy(),
   pub readonly network: Network<Packet>,
   pub readonly audit: Audit,
   rng: Rng,
@@ -29,7 +36,7 @@ pub type Simulation {
 
 pub fn Simulation.new(setup: Setup) -> Simulation {
   Simulation {
-    cluster: Cluster(setup.replicas, corrupt: 0),
+    cluster: Cluster(setup.replicas, setup.corrupt),
     network: Network.new(setup.faults),
     audit: Audit(quorum(setup.replicas)),
     rng: random.new(setup.seed),
@@ -109,7 +116,12 @@ fn Simulation.deliver(edit self) -> Bool {
 }
 
 fn Simulation.answer(edit self, replica: Size, request: Request) -> Reply {
-  reply = @cluster.deliver(replica, request)
+  reply = if @cluster.is_honest(replica) {
+    @cluster.deliver(replica, request)
+  } else {
+    @conspiracy.answer(replica, request, edit @cluster, edit @rng)
+  }
+
   if reply is :endorsed and request.subject() is some((stage, write)) {
     @audit.note_endorsement(replica, stage, write)
     @log_findings()
