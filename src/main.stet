@@ -2,6 +2,7 @@ import cli
 import io
 import printf
 import system
+import ./generator { Generator }
 import ./network { Faults, Percent }
 import ./quorums { quorum }
 import ./report
@@ -11,6 +12,7 @@ import ./simulation { Event, Setup, Simulation }
 // Simulates replicas that protect shared records from cheating writers.
 type Command =
   | run(script: cli.FileOrDash, Run)  // play a script, or standard input for -
+  | generate(Generate)                // print a made-up script
 
 data Run {
   replicas: Replicas = 4,  // how many replicas there are
@@ -20,10 +22,17 @@ data Run {
   seed: u64 = 1,           // chooses the order of messages, and which go wrong
 }
 
+data Generate {
+  lines: Size = 20,        // how many lines to make up
+  replicas: Replicas = 4,  // how many replicas the script may stop and start
+  seed: u64 = 1,           // chooses the script
+}
+
 type Replicas = u32 where it >= 1
 
 Command is cli.Cli
 Run is cli.Cli
+Generate is cli.Cli
 
 const rule_broken: u8 = 1
 const bad_input: u8 = 2
@@ -32,7 +41,14 @@ fn main() -> u8 {
   command = cli.read<Command>("register") catch e { return cli.report(e) }
   match command {
     :run(file, options) => run(file, options)
+    :generate(options) => generate(options)
   }
+}
+
+fn generate(options: Generate) -> u8 {
+  var generator = Generator(options.replicas, options.seed)
+  generator.each_line(options.lines, line => print(line))
+  0
 }
 
 fn run(file: cli.FileOrDash, options: Run) -> u8 {

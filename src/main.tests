@@ -53,6 +53,16 @@ test "too many corrupt replicas break a rule, and the exit code says so" with sc
   })
 }
 
+test "a made-up script can be played, and its seed decides the run" with scenarios {
+  with_tool(() => {
+    input = run_command("generate --lines 10 --replicas 7 --seed 3").stdout
+    result = run_command("run - --replicas 7 --corrupt 2 --loss 20 --seed 5", input: input)
+    expect result.exit_code == 0 and result.stdout.count("\n> ") == input.lines().size
+    expect run_command("run - --replicas 7 --corrupt 2 --loss 20 --seed 5", input: input) == result
+    expect run_command("run - --replicas 7 --corrupt 2 --loss 20 --seed 6", input: input) != result
+  })
+}
+
 test "bad input is refused before anything runs" with scenarios {
   with_tool(() => {
     expect run_command("run x") == complaint("\"x\": no such file or folder")

@@ -1,0 +1,67 @@
+// Plays made-up scripts through the whole simulation.
+import ./network { Faults }
+import ./quorums { quorum, tolerated }
+import ./replica { Refusal }
+import ./script { Step }
+import ./simulation { Event, Setup, Simulation }
+
+type Run { simulation: Simulation, steps: List<Step> = [], events: List<Event> = [] }
+
+fn play(setup: Setup, lines: Size) -> Run {
+  var text = "", generator = Generator(setup.replicas, setup.seed)
+  generator.each_line(lines, line => text.add("{line}\n"))
+  var run = Run { simulation: Simulation(setup) }
+  for line in script.parse(text, setup.replicas) {
+    run.steps += line.steps
+    run.events += run.simulation.run(line.steps)
+  }
+
+  run.events += run.simulation.finish()
+  run
+}
+
+type Replicas = u8 where 1 <= it <= 7
+type Percent = u8 where it <= 50
+
+test "the rules hold, and every honest step succeeds" (
+  replicas: Replicas,
+  has_corrupt: Bool,
+  loss: Percent,
+  repeats: Percent,
+  seed: u64,
+) {
+  corrupt = if has_corrupt { tolerated(replicas) } else { 0 }
+  run = play(Setup { replicas, corrupt, faults: Faults { loss, repeats }, seed }, lines: 25)
+  expect run.simulation.audit.broken.is_empty()
+  expect run.simulation.waiting().is_empty()
+
+  for honest in honest_branches {
+    asked = run.steps.count(step => step is :job(branch, _) and branch == honest)
+    ended = run.events.count(event => {
+      event is :outcome(branch, outcome) and branch == honest and outcome is not :refused(_, _)
+    })
+
+    expect ended == asked
+
+    // Everything that's certified in its name is something that it wrote.
+    for write in run.simulation.audit.certified {
+      if write.writer == honest { expect run.events.has(:outcome(honest, :wrote(write))) }
+    }
+  }
+}
+
+test "a long script meets every refusal, and has writes surface" {
+  run = play(Setup { corrupt: 1, faults: Faults { loss: 10, repeats: 10 } }, lines: 1000)
+  expect Refusal.all.all(refusal => run.simulation.refusals.has(refusal))
+  expect not run.simulation.audit.surfaced.is_empty()
+  expect run.simulation.audit.broken.is_empty()
+}
+
+test "with too many corrupt replicas a run still ends, and skips no number" (
+  replicas: Replicas,
+  seed: u64,
+) {
+  run = play(Setup { replicas, corrupt: quorum(replicas) - 1, seed }, lines: 25)
+  expect run.simulation.waiting().is_empty()
+  expect not run.simulation.audit.broken.has(:next_number)
+}
