@@ -22,6 +22,7 @@ pub type Cluster { pub readonly notary: Notary, honest: List<Replica> }
 
 pub fn Cluster.new(replicas: ReplicaCount, corrupt: Size) -> Cluster {
   require corrupt <= replicas
+  claim result.has_few_corrupt() == (3 * corrupt < replicas)
 
   Cluster { notary: Notary(replicas), honest: List.filled(replicas - corrupt, Replica()) }
 }
@@ -54,4 +55,8 @@ pub fn Cluster.endorse_corruptly(edit self, replica: Size, stage: Stage, write: 
 
 pub fn Cluster.sign(edit self, proposal: Proposal) { @notary.sign(proposal) }
 
-pub fn Cluster.remove(edit self, branch: Str) { @notary.remove(branch) }
+pub fn Cluster.remove(edit self, branch: Str) {
+  claim @notary.removed.has(branch)
+
+  @notary.remove(branch)
+}
