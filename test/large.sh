@@ -1,0 +1,18 @@
+#!/bin/sh
+# Plays a long script, a wide cluster and a dreadful network through the built program.
+set -e
+
+# play LINES REPLICAS OPTION...
+play() {
+  lines=$1 replicas=$2
+  shift 2
+  "$PROGRAM" generate --lines "$lines" --replicas "$replicas" > script.txt
+  "$PROGRAM" run script.txt --replicas "$replicas" "$@" > out.txt
+  test "$(tail -n 1 out.txt)" = 'Every rule held.'
+  test "$(grep -cE '^  refused: (north|south|west) |waiting for a quorum' out.txt)" = 0
+}
+
+play 50000 4 --corrupt 1 --loss 10 --repeats 10
+play 50 301 --corrupt 100 --loss 10
+play 20 4 --loss 99
+play 20 4 --repeats 99
