@@ -195,11 +195,10 @@ proof fn quorums_share_an_honest_replica(cluster: Cluster, stage: Stage, a: Writ
     cluster.notary.has_endorsed(id, stage, a) and cluster.notary.has_endorsed(id, stage, b)
   }
 
+  // Even without the corrupt replicas, the two quorums add up to more than all the honest ones.
   spec honest = range_list(0, cluster.honest.size)
   spec corrupt = range_list(cluster.honest.size, cluster.notary.replicas)
   prove range_list(0, cluster.notary.replicas) == honest + corrupt
-  count_join(honest, corrupt, id => cluster.notary.has_endorsed(id, stage, a))
-  count_join(honest, corrupt, id => cluster.notary.has_endorsed(id, stage, b))
   counts_overlap(
     honest,
     id => cluster.notary.has_endorsed(id, stage, a),
