@@ -21,3 +21,19 @@
 5. A read never goes back: it gives nothing older than a write or a read that ended before it began.
 6. Nobody can write in another branch's name.
 7. Cheats can't stop an honest branch from reading and writing while a quorum of honest replicas runs.
+
+## Other rules that a user would notice
+
+- Of n replicas, f = (n - 1) / 3 may be corrupt, and a quorum is (n + f) / 2 + 1, both rounded down.
+- More than f corrupt replicas may be asked for, to see the rules break, but not a whole quorum.
+- Corrupt replicas endorse anything, and answer queries with a blank, an invention or a held-back
+  write. To make one silent, stop it.
+- A stopped replica drops the messages that reach it, and remembers everything when it starts again.
+- A branch does its steps one at a time. One that can't reach a quorum waits, while the script goes
+  on, and is reported at the end if it's still waiting.
+- A removal is for good. A removed branch can still read, and pass on certificates, as anyone can.
+- A write is reported as surfacing when a reader gets it, or when a replica stores it and no
+  finished write has overtaken it.
+- "Accepted versions" lists every certified write, and marks those that no quorum has stored.
+- "Refused tricks" counts each request that failed to win a quorum, under the commonest reason that
+  replicas gave. One trick may make several requests.
