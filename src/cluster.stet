@@ -1,11 +1,11 @@
 // The replicas and the notary together. Whatever branches, corrupt replicas and the network do,
 // they can only change a cluster through the methods here, so what's claimed of it covers them all.
-part safety
+part safety, freshness
 
 import ./notary { Notary, Signature }
 import ./quorums { ReplicaCount, quorum, tolerated }
 import ./replica { Replica, Reply, Request }
-import ./writes { Proposal, Stage, Write }
+import ./writes { Proposal, Stage, Write, is_at_least }
 
 // Replicas are numbered from 0. The honest ones come first, and the rest are corrupt.
 pub type Cluster { pub readonly notary: Notary, honest: List<Replica> }
@@ -18,6 +18,7 @@ pub type Cluster { pub readonly notary: Notary, honest: List<Replica> }
   claim every id in 0..@honest.size { approves_signed_writes(id, @notary) }
   claim every id in 0..@honest.size { approves_one_at_a_time(id, @notary) }
   claim every id in 0..@honest.size { stores_certified_writes(id, @notary) }
+  claim every id, replica in @honest { remembers_stores(replica, id, @notary) }
   claim every method { @follows(old self) }
 
 pub fn Cluster.new(replicas: ReplicaCount, corrupt: Size) -> Cluster {
@@ -37,6 +38,11 @@ pub fn Cluster.has_few_corrupt(self) -> Bool {
 // Hands a request to an honest replica. This is the only way to get its endorsement.
 pub fn Cluster.deliver(edit self, replica: Size, request: Request) -> Reply {
   require @is_honest(replica)
+
+  // It answers a query with the newest write that it has ever said it stored, or a newer one.
+  claim if request is :query(record) {
+    result is :holds(held) and (old self).is_up_to_date(replica, record, held?.write)
+  }
 
   reply = @honest[replica].answer(request, @notary)
   if reply is :endorsed and request.subject() is some((stage, write)) {

@@ -24,7 +24,17 @@ pub data Proposal {
 
 // Versions are ordered by number, and then by the writer's name.
 pub fn Write.is_newer_than(self, other: Write) -> Bool {
+  claim result == not is_at_least(other, floor: self)
+
   @number > other.number or (@number == other.number and @writer > other.writer)
+}
+
+// Whether `shown` has the version of `floor`, or a later one. None stands for a blank record.
+// Claims use this and not `is_newer_than`, so that a slip there can't hide from them.
+pub spec fn is_at_least(shown: Write?, floor: Write) -> Bool {
+  shown is some(write)
+    and write.number >= floor.number
+    and (write.number > floor.number or write.writer >= floor.writer)
 }
 
 // Whether both are by the same writer, to the same record.
