@@ -1,11 +1,11 @@
 // The replicas and the notary together. Whatever branches, corrupt replicas and the network do,
 // they can only change a cluster through the methods here, so what's claimed of it covers them all.
-part safety, freshness
+part safety, freshness, progress
 
 import ./notary { Notary, Signature }
 import ./quorums { ReplicaCount, quorum, tolerated }
 import ./replica { Replica, Reply, Request }
-import ./writes { Proposal, Stage, Write, is_at_least }
+import ./writes { Evidence, Proposal, Stage, Write, is_at_least }
 
 // Replicas are numbered from 0. The honest ones come first, and the rest are corrupt.
 pub type Cluster { pub readonly notary: Notary, honest: List<Replica> }
@@ -19,6 +19,8 @@ pub type Cluster { pub readonly notary: Notary, honest: List<Replica> }
   claim every id in 0..@honest.size { approves_one_at_a_time(id, @notary) }
   claim every id in 0..@honest.size { stores_certified_writes(id, @notary) }
   claim every id, replica in @honest { remembers_stores(replica, id, @notary) }
+  claim every replica in @honest { holds_real_certificates(replica, @notary) }
+  claim every replica in @honest { files_approvals_by_series(replica) }
   claim every method { @follows(old self) }
 
 pub fn Cluster.new(replicas: ReplicaCount, corrupt: Size) -> Cluster {
@@ -44,6 +46,9 @@ pub fn Cluster.deliver(edit self, replica: Size, request: Request) -> Reply {
     result is :holds(held) and (old self).is_up_to_date(replica, record, held?.write)
   }
 
+  // It does all that an honest branch asks, and its reply is true.
+  claim if (old self).is_valid(request) { is_granted(request, replica, result, @notary) }
+
   reply = @honest[replica].answer(request, @notary)
   if reply is :endorsed and request.subject() is some((stage, write)) {
     @notary.endorse(replica, stage, write)
@@ -59,7 +64,14 @@ pub fn Cluster.endorse_corruptly(edit self, replica: Size, stage: Stage, write: 
   @notary.endorse(replica, stage, write)
 }
 
-pub fn Cluster.sign(edit self, proposal: Proposal) { @notary.sign(proposal) }
+pub fn Cluster.sign(edit self, proposal: Proposal) {
+  claim if not @notary.removed.has(proposal.write.writer)
+      and shows_real_receipt(proposal, @notary) {
+    @notary.is_signed(proposal)
+  }
+
+  @notary.sign(proposal)
+}
 
 pub fn Cluster.remove(edit self, branch: Str) {
   claim @notary.removed.has(branch)

@@ -37,12 +37,34 @@ pub spec fn Notary.keeps_quorums_of(self, earlier: Notary) -> Bool {
   }
 }
 
+// Whether a quorum of the replicas that the evidence names did endorse its write.
+pub spec fn Notary.is_genuine(self, stage: Stage, evidence: Evidence) -> Bool {
+  @genuine_signers(stage, evidence, below: @replicas) >= quorum(@replicas)
+}
+
+pub spec fn Notary.genuine_signers(self, stage: Stage, evidence: Evidence, below: Int) -> Int {
+  range_list(0, below).count(replica => {
+    evidence.signers.has(replica) and @has_endorsed(replica, stage, evidence.write)
+  })
+}
+
+pub spec fn Notary.keeps_evidence_of(self, earlier: Notary) -> Bool {
+  every stage: Stage {
+    every evidence: Evidence {
+      if earlier.is_genuine(stage, evidence) { @is_genuine(stage, evidence) }
+    }
+  }
+}
+
 pub fn Notary.verifies(self, stage: Stage, evidence: Evidence) -> Bool {
+  claim result == @is_genuine(stage, evidence)
+
   // Evidence can't be forged.
   claim if result { @has_quorum(stage, evidence.write) }
 
   var genuine = 0
   for replica in 0..@replicas {
+    invariant genuine == @genuine_signers(stage, evidence, below: replica)
     invariant genuine
       <= range_list(0, replica).count(at => @has_endorsed(at, stage, evidence.write))
 
@@ -56,6 +78,7 @@ pub fn Notary.verifies(self, stage: Stage, evidence: Evidence) -> Bool {
 
 pub fn Notary.endorse(edit self, replica: Size, stage: Stage, write: Write) {
   claim @keeps_quorums_of(old self)
+  claim @keeps_evidence_of(old self)
 
   @endorsements.add(Endorsement { replica, stage, write })
 }
