@@ -56,7 +56,7 @@ pub proof fn evidence_lasts(earlier: Cluster, later: Cluster) {
   }
 }
 
-spec fn is_blank_or_real(held: Evidence?, record: Text, notary: Notary) -> Bool {
+pub spec fn is_blank_or_real(held: Evidence?, record: Text, notary: Notary) -> Bool {
   certificate = held else return true
   certificate.write.record == record and notary.is_genuine(:approved, certificate)
 }

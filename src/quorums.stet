@@ -20,3 +20,17 @@ pub fn quorum(replicas: ReplicaCount) -> Size {
 }
 
 expect [1, 2, 3, 4, 5, 6, 7, 10].map(replicas => quorum(replicas)) == [1, 2, 2, 3, 4, 4, 5, 7]
+
+// The code takes the size of a set of replicas, where the claims count through all of them.
+pub proof fn members_are_counted(ids: Set<Size>, replicas: Size) {
+  require every id in ids { id < replicas }
+  claim ids.size <= range_list(0, replicas).count(id => ids.has(id))
+
+  spec members = ids.keys().map(id => Int(id))
+  spec counted = range_list(0, replicas).filter(id => ids.has(id))
+  prove every i in 0..ids.size { ids.keys().find(ids.keys()[i]) == i }
+  prove members.all_distinct(id => id)
+  prove every id in members { ids.has(id) and range_list(0, replicas)[id] == id }
+  prove every id in members { counted.has(id) }
+  pigeonhole(members, id => id, counted)
+}

@@ -1,8 +1,11 @@
 // One request from a branch to some replicas, and the replies that it has had so far.
+part replies
+
+import ./cluster { Cluster, is_blank_or_real, is_granted }
 import ./notary { Notary }
 import ./quorums { quorum }
 import ./replica { Refusal, Reply, Request }
-import ./writes { Evidence }
+import ./writes { Evidence, Write, is_at_least }
 
 pub data Ask { request: Request, replicas: List<Size> }
 
@@ -26,6 +29,27 @@ pub fn Round.new(ask: Ask) -> Round {
 
 // Counts each replica's first believable reply, and ignores the rest.
 pub fn Round.receive(edit self, replica: Size, reply: Reply, notary: Notary) {
+  claim identical(@request, old @request)
+  claim if (old self).is_sound(notary) { @is_sound(notary) }
+
+  // A replica's reply counts for that replica alone, and it does count if it's what was asked for.
+  claim every other: Size {
+    if other != replica {
+      @unanswered.has(other) == (old @unanswered).has(other)
+        and @agreed.has(other) == (old @agreed).has(other)
+    }
+  }
+
+  claim if (old @unanswered).has(replica) and is_granted(@request, replica, reply, notary) {
+    @agreed.has(replica)
+  }
+
+  // A query keeps the newest of the answers that it counts.
+  claim if old @newest is some(kept) { is_at_least(@newest?.write, kept.write) }
+  claim if @request is :query(_) and @agreed.has(replica) and not (old @agreed).has(replica) {
+    reply is :holds(held) and (held is not some(shown) or is_at_least(@newest?.write, shown.write))
+  }
+
   if not @unanswered.has(replica) or not is_believable(@request, replica, reply, notary) { return }
 
   _ = @unanswered.swap_remove(replica)

@@ -2,9 +2,11 @@
 // honest replicas endorse, since any two quorums have an honest replica in common.
 part of cluster
 
-spec fn Cluster.is_certified(self, write: Write) -> Bool { @notary.has_quorum(:approved, write) }
+pub spec fn Cluster.is_certified(self, write: Write) -> Bool {
+  @notary.has_quorum(:approved, write)
+}
 
-spec fn Cluster.is_finished(self, write: Write) -> Bool { @notary.has_quorum(:stored, write) }
+pub spec fn Cluster.is_finished(self, write: Write) -> Bool { @notary.has_quorum(:stored, write) }
 
 // As time passes, the replicas stay the same, no endorsement or signature is withdrawn, and removed
 // branches stay removed and sign nothing new.

@@ -1,0 +1,45 @@
+// What a round's replies show, once it has a quorum of them.
+part of round
+
+// It has counted only real replicas, real endorsements and real certificates.
+pub spec fn Round.is_sound(self, notary: Notary) -> Bool {
+  (every id in @unanswered { id < notary.replicas })
+    and (every id in @agreed { id < notary.replicas })
+    and match @request {
+      :query(record) => is_blank_or_real(@newest, record, notary)
+      :prepare(proposal) => every id in @agreed {
+        notary.has_endorsed(id, :approved, proposal.write)
+      }
+      :store(certificate) => every id in @agreed {
+        notary.has_endorsed(id, :stored, certificate.write)
+      }
+    }
+}
+
+// A query has found all that the replicas which answered it had stored when it began.
+pub spec fn Round.is_up_to_date(self, began: Cluster) -> Bool {
+  :query(record) = @request else return true
+  every id in @agreed { began.is_up_to_date(id, record, @newest?.write) }
+}
+
+// A query that has a quorum has missed no write that was finished when it began.
+pub proof fn query_misses_nothing(round: Round, began: Cluster, now: Cluster, record: Text) {
+  require began.has_few_corrupt(), now.follows(began), round.request == :query(record)
+  require round.is_sound(now.notary), round.is_up_to_date(began), round.has_quorum(now.notary)
+  claim began.has_finished_nothing_after(record, round.newest?.write)
+
+  cluster.quorum_misses_nothing(began, round.agreed, record, round.newest?.write)
+}
+
+// Any other round that has a quorum has earned a real certificate or receipt.
+pub proof fn quorum_earns_evidence(round: Round, notary: Notary) {
+  require round.is_sound(notary), round.has_quorum(notary)
+  claim if round.request.subject() is some((stage, write)) {
+    notary.has_quorum(stage, write)
+      and round.evidence() is some(earned)
+      and earned.write == write
+      and notary.is_genuine(stage, earned)
+  }
+
+  quorums.members_are_counted(round.agreed, notary.replicas)
+}
