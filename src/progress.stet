@@ -1,6 +1,8 @@
 // What replicas do for rule 7 of NOTES.md, that cheats can't stop an honest branch.
 part of cluster
 
+pub spec fn Cluster.honest_count(self) -> Size { @honest.size }
+
 // The requests that no honest replica may refuse. This looks at the request's evidence and at what
 // its own writer has signed. So nothing that other branches send can make a request invalid.
 pub spec fn Cluster.is_valid(self, request: Request) -> Bool {

@@ -43,3 +43,31 @@ pub proof fn quorum_earns_evidence(round: Round, notary: Notary) {
 
   quorums.members_are_counted(round.agreed, notary.replicas)
 }
+
+// The corrupt replicas can't end a round by refusing it, or hold it up by saying nothing.
+pub proof fn honest_replicas_decide(round: Round, cluster: Cluster) {
+  require cluster.has_few_corrupt()
+  claim if (every id, _ in round.refusals {
+    cluster.honest_count() <= id < cluster.notary.replicas
+  }) {
+    not round.is_hopeless(cluster.notary)
+  }
+
+  claim if (every id in 0..cluster.honest_count() { round.agreed.has(id) }) {
+    round.has_quorum(cluster.notary)
+  }
+
+  spec honest = cluster.honest_count()
+  if (every id, _ in round.refusals { honest <= id < cluster.notary.replicas }) {
+    spec refusers = round.refusals.keys()
+    prove every i in 0..refusers.size { refusers.find(refusers[i]) == i }
+    pigeonhole_in_range(refusers, id => Int(id), honest, cluster.notary.replicas)
+  }
+
+  if (every id in 0..honest { round.agreed.has(id) }) {
+    spec members = round.agreed.keys().map(id => Int(id))
+    prove every id in 0..honest { round.agreed.keys().has(id) }
+    prove every id in 0..honest { members.has(id) }
+    pigeonhole(range_list(0, honest), id => id, members)
+  }
+}

@@ -18,7 +18,7 @@ pub type Round {
   pub readonly unanswered: Set<Size>,
   // the replicas that endorsed the request, or answered the query
   pub readonly agreed: Set<Size> = Set(),
-  refusals: List<Refusal> = [],
+  refusals: Map<Size, Refusal> = Map(),   // by replica
   pub readonly newest: Evidence? = none,  // the newest certificate that a query has found
   holders: Set<Size> = Set(),             // the replicas that answered with that one
 }
@@ -37,12 +37,15 @@ pub fn Round.receive(edit self, replica: Size, reply: Reply, notary: Notary) {
     if other != replica {
       @unanswered.has(other) == (old @unanswered).has(other)
         and @agreed.has(other) == (old @agreed).has(other)
+        and @refusals.has(other) == (old @refusals).has(other)
     }
   }
 
   claim if (old @unanswered).has(replica) and is_granted(@request, replica, reply, notary) {
     @agreed.has(replica)
   }
+
+  claim if reply is not :refused(_) { @refusals.has(replica) == (old @refusals).has(replica) }
 
   // A query keeps the newest of the answers that it counts.
   claim if old @newest is some(kept) { is_at_least(@newest?.write, kept.write) }
@@ -53,7 +56,7 @@ pub fn Round.receive(edit self, replica: Size, reply: Reply, notary: Notary) {
   if not @unanswered.has(replica) or not is_believable(@request, replica, reply, notary) { return }
 
   _ = @unanswered.swap_remove(replica)
-  if reply is :refused(refusal) { @refusals.push(refusal) } else { @agreed.add(replica) }
+  if reply is :refused(refusal) { @refusals[replica] = refusal } else { @agreed.add(replica) }
   if reply is :holds(some(certificate)) { @note_holder(replica, certificate) }
 }
 
@@ -85,8 +88,10 @@ pub fn Round.is_hopeless(self, notary: Notary) -> Bool {
 }
 
 pub fn Round.commonest_refusal(self) -> Refusal? {
+  claim (result is none) == @refusals.is_empty()
+
   if @refusals.is_empty() { return none }
-  Refusal.all.min_by(refusal => -@refusals.count(given => given == refusal))
+  Refusal.all.min_by(refusal => -@refusals.count((_, given) => given == refusal))
 }
 
 // The endorsements that it has collected, or none for a query.
