@@ -3,6 +3,8 @@
 //   has it stored.
 // - A read queries a quorum, and has the newest write stored if that looks half finished.
 // - A cheat sends what cheats.stet plans for it.
+part ordering
+
 import ./cheats { Trick }
 import ./cluster { Cluster }
 import ./notary { Notary }
@@ -28,9 +30,10 @@ pub type Branch {
   jobs: Deque<Job> = Deque(),  // The first is under way.
   round: Round? = none,
   round_number: Int = 0,
-  receipts: Map<Text, Evidence> = Map(),    // for its last write to each record
-  plan: List<Ask> = [],                     // the rest of a trick, last first
-  held_back: Map<Text, List<Ask>> = Map(),  // what tricks have kept for later, by record
+  receipts: Map<Text, Evidence> = Map(),          // for its last write to each record
+  plan: List<Ask> = [],                           // the rest of a trick, last first
+  held_back: Map<Text, List<Ask>> = Map(),        // what tricks have kept for later, by record
+  began: ProofOnly<Cluster?> = proof_only(none),  // the cluster, when the job under way began
 }
 
 pub fn Branch.new(name: Str) -> Branch { Branch { name } }
@@ -38,8 +41,11 @@ pub fn Branch.new(name: Str) -> Branch { Branch { name } }
 pub fn Branch.unfinished_jobs(self) -> Size { @jobs.size }
 
 pub fn Branch.assign(edit self, job: Job, cluster: Cluster) -> List<Effect> {
+  proved require @is_sound(cluster)
+  claim @is_sound(cluster) and @goes_on_from(old self) and @asks_all(result)
+
   @jobs.push_back(job)
-  if @jobs.size == 1 { @begin_job(cluster.notary) } else { [] }
+  if @jobs.size == 1 { @begin_job(cluster) } else { [] }
 }
 
 pub fn Branch.receive(
@@ -49,6 +55,9 @@ pub fn Branch.receive(
   reply: Reply,
   cluster: Cluster,
 ) -> List<Effect> {
+  proved require @is_sound(cluster), @may_be_answered(round_number, replica, reply)
+  claim @is_sound(cluster) and @goes_on_from(old self) and @asks_all(result)
+
   if round_number != @round_number { return [] }
   if edit @round is some(round) { round.receive(replica, reply, cluster.notary) }
   if @is_round_over(cluster.notary) { @end_round(cluster) } else { [] }
@@ -57,6 +66,9 @@ pub fn Branch.receive(
 // Asks again each running replica that hasn't answered, in case a message was lost. If only
 // stopped ones are left, an honest branch goes on waiting, and a cheat moves on.
 pub fn Branch.retry(edit self, stopped: Set<Size>, cluster: Cluster) -> List<Effect> {
+  proved require @is_sound(cluster)
+  claim @is_sound(cluster) and @goes_on_from(old self) and @asks_all(result)
+
   some(round) = @round else return []
   replicas = round.unanswered.keys().filter(replica => not stopped.has(replica))
   if not replicas.is_empty() {
@@ -72,10 +84,14 @@ fn Branch.is_round_over(self, notary: Notary) -> Bool {
   round.has_quorum(notary) or round.is_hopeless(notary)
 }
 
-fn Branch.begin_job(edit self, notary: Notary) -> List<Effect> {
+fn Branch.begin_job(edit self, cluster: Cluster) -> List<Effect> {
+  proved require @round is none
+  claim @is_sound(cluster) and @goes_on_from(old self) and @asks_all(result)
+
   job = @jobs.first() else return []
+  @began = proof_only(cluster)
   var effects: List<Effect> = [:began(job.record)]
-  effects += @begin_round(Ask.everyone(:query(job.record), notary))
+  effects += @begin_round(Ask.everyone(:query(job.record), cluster.notary))
   effects
 }
 
@@ -86,6 +102,9 @@ fn Branch.begin_round(edit self, ask: Ask) -> List<Effect> {
 }
 
 fn Branch.end_round(edit self, cluster: Cluster) -> List<Effect> {
+  proved require @is_sound(cluster)
+  claim @is_sound(cluster) and @goes_on_from(old self) and @asks_all(result)
+
   notary = cluster.notary
   round = @round.take() else panic("a round is under way")
   @keep_receipt(round, notary)
@@ -103,7 +122,7 @@ fn Branch.end_round(edit self, cluster: Cluster) -> List<Effect> {
     effects += @begin_round(ask)
   } else {
     _ = @jobs.pop_front()
-    effects += @begin_job(notary)
+    effects += @begin_job(cluster)
   }
 
   effects

@@ -11,7 +11,7 @@ pub data Traffic { sent: Int = 0, lost: Int = 0, repeated: Int = 0 }
 
 pub type Network<Message: Copy> {
   faults: Faults,
-  in_flight: List<Message> = [],
+  pub readonly in_flight: List<Message> = [],
   pub readonly traffic: Traffic = Traffic {},
 }
 

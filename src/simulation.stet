@@ -1,7 +1,9 @@
 // Runs branches and replicas over the network. The same setup and steps always give the same run.
+part delivery
+
 import random { Rng }
 import ./audit { Audit, Finding }
-import ./branch { Branch, Effect, Job, Outcome }
+import ./branch { Branch, Effect, Job, Outcome, answer_is_timely }
 import ./cluster { Cluster }
 import ./corrupt { Conspiracy }
 import ./network { Faults, Network }
@@ -33,6 +35,8 @@ pub type Simulation {
   events: List<Event> = [],
   pub readonly refusals: Map<Refusal, Int> = Map(),  // how many tricks failed for each reason
 }
+  claim every _, branch in @branches { branch.is_sound(@cluster) }
+  claim every packet in @network.in_flight { is_accounted_for(packet, @branches) }
 
 pub fn Simulation.new(setup: Setup) -> Simulation {
   Simulation {
@@ -103,7 +107,9 @@ fn Simulation.deliver(edit self) -> Bool {
   Packet { branch, replica, round, body } = take packet
   match body {
     :request(request) => if not @stopped.has(replica) {
+      spec asked = @cluster
       reply = @answer(replica, request)
+      proof answer_is_timely(@branches[branch], round, request, replica, reply, asked)
       @network.send(Packet { branch, replica, round, body: :reply(reply) }, edit @rng)
     }
     :reply(reply) => {
@@ -116,6 +122,11 @@ fn Simulation.deliver(edit self) -> Bool {
 }
 
 fn Simulation.answer(edit self, replica: Size, request: Request) -> Reply {
+  claim identical(@branches, old @branches)
+  claim if request is :query(record) and result is :holds(held) {
+    (old @cluster).is_up_to_date(replica, record, held?.write)
+  }
+
   reply = if @cluster.is_honest(replica) {
     @cluster.deliver(replica, request)
   } else {
@@ -143,6 +154,8 @@ fn Simulation.retry(edit self) -> Bool {
 }
 
 fn Simulation.carry_out(edit self, branch: Str, effects: [Effect]) {
+  proved require @branches.get(branch) is some(sender) and sender.asks_all(effects)
+
   for effect in effects {
     match effect {
       :began(record) => @audit.note_start(branch, record)
