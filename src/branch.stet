@@ -9,8 +9,8 @@ import ./cheats { Trick }
 import ./cluster { Cluster }
 import ./notary { Notary }
 import ./replica { Refusal, Reply, Request }
-import ./round { Ask, Round }
-import ./writes { Evidence, Proposal, Write }
+import ./round { Ask, Round, query_misses_nothing, quorum_earns_evidence }
+import ./writes { Evidence, Proposal, Write, is_at_least }
 
 pub type Action = read | write(value: Text) | cheat(Trick)
 pub data Job { record: Text, action: Action }
@@ -43,6 +43,7 @@ pub fn Branch.unfinished_jobs(self) -> Size { @jobs.size }
 pub fn Branch.assign(edit self, job: Job, cluster: Cluster) -> List<Effect> {
   proved require @is_sound(cluster)
   claim @is_sound(cluster) and @goes_on_from(old self) and @asks_all(result)
+  claim (old self).reports_in_order(result, cluster) and @marks_beginning(result, cluster)
 
   @jobs.push_back(job)
   if @jobs.size == 1 { @begin_job(cluster) } else { [] }
@@ -57,6 +58,7 @@ pub fn Branch.receive(
 ) -> List<Effect> {
   proved require @is_sound(cluster), @may_be_answered(round_number, replica, reply)
   claim @is_sound(cluster) and @goes_on_from(old self) and @asks_all(result)
+  claim (old self).reports_in_order(result, cluster) and @marks_beginning(result, cluster)
 
   if round_number != @round_number { return [] }
   if edit @round is some(round) { round.receive(replica, reply, cluster.notary) }
@@ -68,6 +70,7 @@ pub fn Branch.receive(
 pub fn Branch.retry(edit self, stopped: Set<Size>, cluster: Cluster) -> List<Effect> {
   proved require @is_sound(cluster)
   claim @is_sound(cluster) and @goes_on_from(old self) and @asks_all(result)
+  claim (old self).reports_in_order(result, cluster) and @marks_beginning(result, cluster)
 
   some(round) = @round else return []
   replicas = round.unanswered.keys().filter(replica => not stopped.has(replica))
@@ -87,6 +90,7 @@ fn Branch.is_round_over(self, notary: Notary) -> Bool {
 fn Branch.begin_job(edit self, cluster: Cluster) -> List<Effect> {
   proved require @round is none
   claim @is_sound(cluster) and @goes_on_from(old self) and @asks_all(result)
+  claim result.all(effect => effect is not :report(_)) and @marks_beginning(result, cluster)
 
   job = @jobs.first() else return []
   @began = proof_only(cluster)
@@ -103,8 +107,11 @@ fn Branch.begin_round(edit self, ask: Ask) -> List<Effect> {
 
 fn Branch.end_round(edit self, cluster: Cluster) -> List<Effect> {
   proved require @is_sound(cluster)
+  proved require @round is some(over) and (@waits_for_all(over) or @is_round_over(cluster.notary))
   claim @is_sound(cluster) and @goes_on_from(old self) and @asks_all(result)
+  claim (old self).reports_in_order(result, cluster) and @marks_beginning(result, cluster)
 
+  proof round_ends_in_order(self, cluster)
   notary = cluster.notary
   round = @round.take() else panic("a round is under way")
   @keep_receipt(round, notary)

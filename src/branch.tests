@@ -71,6 +71,17 @@ test "jobs wait in order for a quorum, and only silent running replicas are aske
     == [:wrote(written), :found("physics", written)]
 }
 
+test "a read waits for a whole quorum, however many replicas there are" {
+  (replicas, needed): (u8, Size) = each((1, 1), (4, 3), (7, 5), (8, 6), (9, 6), (10, 7), (100, 67))
+  var cluster = Cluster(replicas, corrupt: 0), south = Branch("south")
+  _ = south.assign(read_physics, cluster)
+  for replica in 0..needed - 1 {
+    expect south.receive(1, replica, :holds(none), cluster).is_empty()
+  }
+
+  expect south.receive(1, needed - 1, :holds(none), cluster) == [:report(:found("physics", none))]
+}
+
 test "late replies to an earlier read don't answer a new one" {
   var cluster = Cluster(4, corrupt: 0), south = Branch("south")
   _ = south.run(read_physics, edit cluster, [0, 1, 2])
