@@ -4,10 +4,15 @@ import printf
 import system
 import ./generator { Generator }
 import ./network { Faults, Percent }
+import ./notary
 import ./quorums { quorum }
 import ./report
 import ./script
 import ./simulation { Event, Setup, Simulation }
+
+// A signature is only made for a request that a branch sends, where it's proved to be in that
+// branch's own name. So neither a corrupt replica nor a trick can come by one.
+claim never uses notary.Notary.sign except [Simulation.carry_out]
 
 // Simulates replicas that protect shared records from cheating writers.
 type Command =

@@ -156,6 +156,11 @@ fn Simulation.retry(edit self) -> Bool {
 fn Simulation.carry_out(edit self, branch: Str, effects: [Effect]) {
   proved require @branches.get(branch) is some(sender) and sender.asks_all(effects)
 
+  // Nobody can sign in another branch's name.
+  claim every signature in @cluster.notary.signatures {
+    (old @cluster).notary.signatures.has(signature) or signature.write.writer == branch
+  }
+
   for effect in effects {
     match effect {
       :began(record) => @audit.note_start(branch, record)
