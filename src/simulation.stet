@@ -122,6 +122,7 @@ fn Simulation.deliver(edit self) -> Bool {
 }
 
 fn Simulation.answer(edit self, replica: Size, request: Request) -> Reply {
+  proved require not @stopped.has(replica)
   claim identical(@branches, old @branches)
   claim if request is :query(record) and result is :holds(held) {
     (old @cluster).is_up_to_date(replica, record, held?.write)

@@ -44,6 +44,29 @@ test "a write waits while two of four replicas are stopped" (seed: u64) {
     == [:obeyed(:start(1)), :noticed(:certified(written)), :outcome("north", :wrote(written))]
 }
 
+test "a stopped replica answers no request of any kind, even if it's corrupt" (seed: u64) {
+  var simulation = Simulation(Setup { corrupt: each(0, 1), seed })
+  _ = simulation.play("stop 4\nnorth writes physics A")
+  _ = simulation.finish()
+  expect not simulation.cluster.notary.endorsements.any(given => given.replica == 3)
+
+  // Each of the three rounds has four requests and three replies.
+  expect simulation.network.traffic.sent == 21
+}
+
+test "a replica starts again with what it knew, and nothing that it was sent meanwhile" (
+  seed: u64,
+) {
+  var simulation = Simulation(Setup { seed })
+  for line in ["north writes physics A", "stop 1", "north writes physics B", "start 1"] {
+    _ = simulation.play(line)
+    _ = simulation.finish()
+  }
+
+  expect simulation.answer(0, :query("physics")) is :holds(some(held))
+    and held.write == write(1, "north", "A")
+}
+
 test "a removal during a write comes sometimes before its signature and sometimes after" {
   var written = 0, surfaced = 0
   for seed in 0..50 {
