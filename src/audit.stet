@@ -60,6 +60,9 @@ pub fn Audit.note_endorsement(edit self, replica: Size, stage: Stage, write: Wri
 }
 
 pub fn Audit.note_removal(edit self, branch: Str) {
+  // A removal is for good, so a second one doesn't move its time.
+  claim @removed.get(branch) == ((old @removed).get(branch) else @finished.size)
+
   if not @removed.has(branch) { @removed[branch] = @finished.size }
 }
 

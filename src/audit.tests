@@ -53,6 +53,20 @@ test "only a certified write that was unfinished at the removal surfaces" {
   expect audit.broken == Set.of([Rule.one_late])
 }
 
+test "a second removal doesn't excuse a write that was finished after the first" {
+  var audit = Audit(quorum: 3)
+  audit.note_quorum(:approved, first)
+  audit.note_removal("east")
+  audit.note_whole(write(1, "west", "Z"))
+  audit.note_quorum(:stored, first)
+  audit.note_removal("east")
+  expect audit.surfaced.is_empty()
+
+  audit.note_start("south", "physics")
+  audit.note_read("south", first)
+  expect audit.surfaced == Set.of([first])
+}
+
 test "a write that has been overtaken doesn't surface" {
   var audit = Audit(quorum: 3)
   audit.note_quorum(:approved, first)
