@@ -53,6 +53,25 @@ test "too many corrupt replicas break a rule, and the exit code says so" with sc
   })
 }
 
+test "a read that goes back breaks a rule too" with scenarios {
+  with_tool(() => {
+    // Replica 2 misses the write, and with replica 1 stopped the corrupt ones may choose to hide
+    // it.
+    input = "stop 2\nn writes k A\nn reads m\nstart 2\nstop 1\ns reads k"
+    broken = "RULE BROKEN: a read or a write never goes back before one that has ended."
+    var hidden = 0
+    for seed in 0..10 {
+      result = run_command("run - --corrupt 2 --seed {seed}", input: input)
+      is_hidden = result.stdout.contains("\n  s read k, which is blank\n")
+      expect result.exit_code == if is_hidden { 1 } else { 0 }
+      expect result.stdout.lines().last() == if is_hidden { broken } else { "Every rule held." }
+      if is_hidden { hidden += 1 }
+    }
+
+    expect 0 < hidden < 10
+  })
+}
+
 test "a made-up script can be played, and its seed decides the run" with scenarios {
   with_tool(() => {
     input = run_command("generate --lines 10 --replicas 7 --seed 3").stdout
