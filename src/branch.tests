@@ -91,6 +91,32 @@ test "late replies to an earlier read don't answer a new one" {
   }
 }
 
+test "a corrupt replica's refusals don't stop a write" {
+  var cluster = Cluster(4, corrupt: 1), north = Branch("north")
+  var effects = north.assign(write_physics("A"), cluster)
+  for _ in ["query", "prepare", "store"] {
+    :send(round, ask) = effects.pop() else panic("it has more to ask")
+    if ask.request is :prepare(proposed) { cluster.sign(proposed) }
+    expect north.receive(round, 3, :refused(:unsigned), cluster).is_empty()
+    for replica in 0..3 {
+      reply = cluster.deliver(replica, ask.request)
+      effects = north.receive(round, replica, reply, cluster)
+    }
+  }
+
+  expect effects == [:report(:wrote(write(1, "north", "A")))]
+}
+
+test "a receipt for an old write doesn't displace the one for the last" {
+  var cluster = Cluster(4, corrupt: 0), east = Branch("east")
+  everyone: List<Size> = [0, 1, 2, 3]
+  _ = east.run(Job { record: "physics", action: :cheat(:abandon("A")) }, edit cluster, everyone)
+  expect east.run(read_physics, edit cluster, everyone) == [:wrote_back(write(1, "east", "A"))]
+  _ = east.run(write_physics("B"), edit cluster, everyone)
+  _ = east.run(Job { record: "physics", action: :cheat(:release) }, edit cluster, everyone)
+  expect east.run(write_physics("C"), edit cluster, everyone) == [:wrote(write(3, "east", "C"))]
+}
+
 test "a removed branch's write is refused" {
   var cluster = Cluster(4, corrupt: 0), east = Branch("east")
   cluster.remove("east")
