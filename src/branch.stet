@@ -3,7 +3,7 @@
 //   has it stored.
 // - A read queries a quorum, and has the newest write stored if that looks half finished.
 // - A cheat sends what cheats.stet plans for it.
-part ordering
+part steps, ordering
 
 import ./cheats { Trick }
 import ./cluster { Cluster }
@@ -42,8 +42,7 @@ pub fn Branch.unfinished_jobs(self) -> Size { @jobs.size }
 
 pub fn Branch.assign(edit self, job: Job, cluster: Cluster) -> List<Effect> {
   proved require @is_sound(cluster)
-  claim @is_sound(cluster) and @goes_on_from(old self) and @asks_all(result)
-  claim (old self).reports_in_order(result, cluster) and @marks_beginning(result, cluster)
+  claim @has_stepped(old self, result, cluster)
 
   @jobs.push_back(job)
   if @jobs.size == 1 { @begin_job(cluster) } else { [] }
@@ -57,8 +56,7 @@ pub fn Branch.receive(
   cluster: Cluster,
 ) -> List<Effect> {
   proved require @is_sound(cluster), @may_be_answered(round_number, replica, reply)
-  claim @is_sound(cluster) and @goes_on_from(old self) and @asks_all(result)
-  claim (old self).reports_in_order(result, cluster) and @marks_beginning(result, cluster)
+  claim @has_stepped(old self, result, cluster)
 
   if round_number != @round_number { return [] }
   if edit @round is some(round) { round.receive(replica, reply, cluster.notary) }
@@ -69,8 +67,7 @@ pub fn Branch.receive(
 // stopped ones are left, an honest branch goes on waiting, and a cheat moves on.
 pub fn Branch.retry(edit self, stopped: Set<Size>, cluster: Cluster) -> List<Effect> {
   proved require @is_sound(cluster)
-  claim @is_sound(cluster) and @goes_on_from(old self) and @asks_all(result)
-  claim (old self).reports_in_order(result, cluster) and @marks_beginning(result, cluster)
+  claim @has_stepped(old self, result, cluster)
 
   some(round) = @round else return []
   replicas = round.unanswered.keys().filter(replica => not stopped.has(replica))
@@ -89,8 +86,8 @@ fn Branch.is_round_over(self, notary: Notary) -> Bool {
 
 fn Branch.begin_job(edit self, cluster: Cluster) -> List<Effect> {
   proved require @round is none
-  claim @is_sound(cluster) and @goes_on_from(old self) and @asks_all(result)
-  claim result.all(effect => effect is not :report(_)) and @marks_beginning(result, cluster)
+  claim @has_stepped(old self, result, cluster)
+  claim result.all(effect => effect is not :report(_))
 
   job = @jobs.first() else return []
   @began = proof_only(cluster)
@@ -108,8 +105,7 @@ fn Branch.begin_round(edit self, ask: Ask) -> List<Effect> {
 fn Branch.end_round(edit self, cluster: Cluster) -> List<Effect> {
   proved require @is_sound(cluster)
   proved require @round is some(over) and (@waits_for_all(over) or @is_round_over(cluster.notary))
-  claim @is_sound(cluster) and @goes_on_from(old self) and @asks_all(result)
-  claim (old self).reports_in_order(result, cluster) and @marks_beginning(result, cluster)
+  claim @has_stepped(old self, result, cluster)
 
   proof round_ends_in_order(self, cluster)
   notary = cluster.notary

@@ -1,0 +1,89 @@
+// What a branch and the simulation promise each other, from one message to the next.
+part of branch
+
+// Each function that gives effects claims this.
+pub spec fn Branch.has_stepped(self, earlier: Branch, effects: [Effect], now: Cluster) -> Bool {
+  @is_sound(now)
+    and @goes_on_from(earlier)
+    and @asks_all(effects)
+    and @marks_beginning(effects, now)
+    and earlier.reports_in_order(effects, now)
+}
+
+// The simulation claims this of all its branches.
+pub spec fn Branch.is_sound(self, now: Cluster) -> Bool {
+  if @round is none { return @jobs.size == 0 }
+  began = @began else return false
+  @jobs.size > 0
+    and now.follows(began)
+    and if @honest_round(now) is some(round) {
+      round.is_sound(now.notary) and @is_in_order(round, began)
+    }
+}
+
+// The round under way, unless it's part of a trick or too many replicas are corrupt.
+spec fn Branch.honest_round(self, now: Cluster) -> Round? {
+  if @jobs.size > 0 and @jobs[0].action is not :cheat(_) and now.has_few_corrupt() {
+    @round
+  } else {
+    none
+  }
+}
+
+// A round's number is never used again, so late messages can't be taken for a new round's.
+spec fn Branch.goes_on_from(self, earlier: Branch) -> Bool {
+  if @round_number != earlier.round_number { return @round_number > earlier.round_number }
+  request = @request_of(@round_number) else return true
+  identical(earlier.request_of(@round_number), some(request)) and identical(@began, earlier.began)
+}
+
+// What a round asks, if it's still under way.
+spec fn Branch.request_of(self, round_number: Int) -> Request? {
+  if round_number == @round_number { @round?.request } else { none }
+}
+
+pub spec fn Branch.asks_all(self, effects: [Effect]) -> Bool {
+  every effect in effects {
+    if effect is :send(round_number, ask) {
+      identical(@request_of(round_number), some(ask.request))
+    }
+  }
+}
+
+// Whether the request could be from that round. Any could be from one that's over.
+pub spec fn Branch.has_asked(self, round_number: Int, request: Request) -> Bool {
+  round_number <= @round_number
+    and if @request_of(round_number) is some(asked) { identical(request, asked) }
+}
+
+// Whether a replica could have given the reply since that round began.
+pub spec fn Branch.may_be_answered(self, round_number: Int, replica: Size, reply: Reply) -> Bool {
+  if round_number > @round_number { return false }
+  some(:query(record)) = @request_of(round_number) else return true
+  :holds(held) = reply else return true
+  @began is some(began) and began.is_up_to_date(replica, record, held?.write)
+}
+
+// A replica that answers now knows all that it knew when the round began.
+pub proof fn answer_is_timely(
+  asker: Branch,
+  round_number: Int,
+  request: Request,
+  replica: Size,
+  reply: Reply,
+  now: Cluster,
+) {
+  require asker.is_sound(now), asker.has_asked(round_number, request)
+  require if request is :query(record) and reply is :holds(held) {
+    now.is_up_to_date(replica, record, held?.write)
+  }
+
+  claim asker.may_be_answered(round_number, replica, reply)
+}
+
+pub proof fn stays_sound(branch: Branch, earlier: Cluster, later: Cluster) {
+  require branch.is_sound(earlier), later.follows(earlier)
+  claim branch.is_sound(later)
+
+  cluster.evidence_lasts(earlier, later)
+}
