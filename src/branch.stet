@@ -3,13 +3,13 @@
 //   has it stored.
 // - A read queries a quorum, and has the newest write stored if that looks half finished.
 // - A cheat sends what cheats.stet plans for it.
-part steps, ordering
+part steps, ordering, service
 
 import ./cheats { Trick }
-import ./cluster { Cluster }
+import ./cluster { Cluster, is_granted, shows_real_receipt, shows_version_before }
 import ./notary { Notary }
 import ./replica { Refusal, Reply, Request }
-import ./round { Ask, Round, query_misses_nothing, quorum_earns_evidence }
+import ./round { Ask, Round, honest_replicas_decide, query_misses_nothing, quorum_earns_evidence }
 import ./writes { Evidence, Proposal, Write, is_at_least }
 
 pub type Action = read | write(value: Text) | cheat(Trick)
@@ -26,7 +26,7 @@ pub type Outcome =
 pub type Effect = began(record: Text) | send(round: Int, Ask) | report(Outcome)
 
 pub type Branch {
-  name: Text,
+  pub readonly name: Text,
   jobs: Deque<Job> = Deque(),  // The first is under way.
   round: Round? = none,
   round_number: Int = 0,
@@ -34,6 +34,7 @@ pub type Branch {
   plan: List<Ask> = [],                           // the rest of a trick, last first
   held_back: Map<Text, List<Ask>> = Map(),        // what tricks have kept for later, by record
   began: ProofOnly<Cluster?> = proof_only(none),  // the cluster, when the job under way began
+  has_cheated: ProofOnly<Bool> = proof_only(false),
 }
 
 pub fn Branch.new(name: Str) -> Branch { Branch { name } }
@@ -56,6 +57,7 @@ pub fn Branch.receive(
   cluster: Cluster,
 ) -> List<Effect> {
   proved require @is_sound(cluster), @may_be_answered(round_number, replica, reply)
+  proved require @is_answered_fairly(round_number, replica, reply, cluster)
   claim @has_stepped(old self, result, cluster)
 
   if round_number != @round_number { return [] }
@@ -85,12 +87,13 @@ fn Branch.is_round_over(self, notary: Notary) -> Bool {
 }
 
 fn Branch.begin_job(edit self, cluster: Cluster) -> List<Effect> {
-  proved require @round is none
+  proved require @round is none, @keeps_its_books(cluster)
   claim @has_stepped(old self, result, cluster)
   claim result.all(effect => effect is not :report(_))
 
   job = @jobs.first() else return []
   @began = proof_only(cluster)
+  @has_cheated = proof_only(@has_cheated or job.action is :cheat(_))
   var effects: List<Effect> = [:began(job.record)]
   effects += @begin_round(Ask.everyone(:query(job.record), cluster.notary))
   effects
@@ -108,6 +111,7 @@ fn Branch.end_round(edit self, cluster: Cluster) -> List<Effect> {
   claim @has_stepped(old self, result, cluster)
 
   proof round_ends_in_order(self, cluster)
+  proof round_is_won(self, cluster)
   notary = cluster.notary
   round = @round.take() else panic("a round is under way")
   @keep_receipt(round, notary)

@@ -63,13 +63,13 @@ pub spec fn is_blank_or_real(held: Evidence?, record: Text, notary: Notary) -> B
   certificate.write.record == record and notary.is_genuine(:approved, certificate)
 }
 
-spec fn shows_version_before(proposal: Proposal, notary: Notary) -> Bool {
+pub spec fn shows_version_before(proposal: Proposal, notary: Notary) -> Bool {
   is_blank_or_real(proposal.base, proposal.write.record, notary)
     and proposal.write.number == (proposal.base?.write.number else 0) + 1
 }
 
 // A writer's first proposal for a record has no receipt.
-spec fn shows_real_receipt(proposal: Proposal, notary: Notary) -> Bool {
+pub spec fn shows_real_receipt(proposal: Proposal, notary: Notary) -> Bool {
   receipt = proposal.receipt else return true
   notary.is_genuine(:stored, receipt)
     and receipt.write.record == proposal.write.record

@@ -44,21 +44,21 @@ pub proof fn quorum_earns_evidence(round: Round, notary: Notary) {
   quorums.members_are_counted(round.agreed, notary.replicas)
 }
 
+pub spec fn Round.has_no_honest_refusal(self, cluster: Cluster) -> Bool {
+  every id, _ in @refusals { cluster.honest_count() <= id < cluster.notary.replicas }
+}
+
 // The corrupt replicas can't end a round by refusing it, or hold it up by saying nothing.
 pub proof fn honest_replicas_decide(round: Round, cluster: Cluster) {
   require cluster.has_few_corrupt()
-  claim if (every id, _ in round.refusals {
-    cluster.honest_count() <= id < cluster.notary.replicas
-  }) {
-    not round.is_hopeless(cluster.notary)
-  }
+  claim if round.has_no_honest_refusal(cluster) { not round.is_hopeless(cluster.notary) }
 
   claim if (every id in 0..cluster.honest_count() { round.agreed.has(id) }) {
     round.has_quorum(cluster.notary)
   }
 
   spec honest = cluster.honest_count()
-  if (every id, _ in round.refusals { honest <= id < cluster.notary.replicas }) {
+  if round.has_no_honest_refusal(cluster) {
     spec refusers = round.refusals.keys()
     prove every i in 0..refusers.size { refusers.find(refusers[i]) == i }
     pigeonhole_in_range(refusers, id => Int(id), honest, cluster.notary.replicas)

@@ -3,7 +3,7 @@ part delivery
 
 import random { Rng }
 import ./audit { Audit, Finding }
-import ./branch { Branch, Effect, Job, Outcome, answer_is_timely }
+import ./branch { Branch, Effect, Job, Outcome, answer_is_timely, request_is_valid }
 import ./cluster { Cluster }
 import ./corrupt { Conspiracy }
 import ./network { Faults, Network }
@@ -35,8 +35,9 @@ pub type Simulation {
   events: List<Event> = [],
   pub readonly refusals: Map<Refusal, Int> = Map(),  // how many tricks failed for each reason
 }
-  claim every _, branch in @branches { branch.is_sound(@cluster) }
-  claim every packet in @network.in_flight { is_accounted_for(packet, @branches) }
+  claim every name, branch in @branches { branch.name == name and branch.is_sound(@cluster) }
+  claim every signature in @cluster.notary.signatures { @branches.has(signature.write.writer) }
+  claim every packet in @network.in_flight { is_accounted_for(packet, @branches, @cluster) }
 
 pub fn Simulation.new(setup: Setup) -> Simulation {
   Simulation {
@@ -91,6 +92,7 @@ fn Simulation.obey(edit self, order: Order) {
   match order {
     :remove(branch) => {
       @cluster.remove(branch)
+      proof nothing_is_upset(@branches, @network.in_flight, old @cluster, @cluster)
       @audit.note_removal(branch)
     }
     :stop(replica) => @stopped.add(replica)
@@ -108,6 +110,7 @@ fn Simulation.deliver(edit self) -> Bool {
   match body {
     :request(request) => if not @stopped.has(replica) {
       spec asked = @cluster
+      proof request_is_valid(@branches[branch], round, request, asked)
       reply = @answer(replica, request)
       proof answer_is_timely(@branches[branch], round, request, replica, reply, asked)
       @network.send(Packet { branch, replica, round, body: :reply(reply) }, edit @rng)
@@ -123,7 +126,11 @@ fn Simulation.deliver(edit self) -> Bool {
 
 fn Simulation.answer(edit self, replica: Size, request: Request) -> Reply {
   proved require not @stopped.has(replica)
-  claim identical(@branches, old @branches)
+  claim identical(@branches, old @branches) and @cluster.follows(old @cluster)
+  claim if @cluster.is_honest(replica) and (old @cluster).is_valid(request) {
+    result is not :refused(_)
+  }
+
   claim if request is :query(record) and result is :holds(held) {
     (old @cluster).is_up_to_date(replica, record, held?.write)
   }
@@ -134,6 +141,7 @@ fn Simulation.answer(edit self, replica: Size, request: Request) -> Reply {
     @conspiracy.answer(replica, request, edit @cluster, edit @rng)
   }
 
+  proof nothing_is_upset(@branches, @network.in_flight, old @cluster, @cluster)
   if reply is :endorsed and request.subject() is some((stage, write)) {
     @audit.note_endorsement(replica, stage, write)
     @log_findings()
@@ -168,7 +176,9 @@ fn Simulation.carry_out(edit self, branch: Str, effects: [Effect]) {
       :send(round, ask) => {
         // A branch holds only its own key.
         if ask.request is :prepare(proposal) and proposal.write.writer == branch {
+          spec unsigned = @cluster
           @cluster.sign(proposal)
+          proof nothing_is_upset(@branches, @network.in_flight, unsigned, @cluster)
         }
 
         for replica in ask.replicas {

@@ -8,14 +8,18 @@ pub spec fn Branch.has_stepped(self, earlier: Branch, effects: [Effect], now: Cl
     and @asks_all(effects)
     and @marks_beginning(effects, now)
     and earlier.reports_in_order(effects, now)
+    and earlier.reports_no_unfair_refusal(effects, now)
 }
 
 // The simulation claims this of all its branches.
 pub spec fn Branch.is_sound(self, now: Cluster) -> Bool {
+  if not @keeps_its_books(now) { return false }
   if @round is none { return @jobs.size == 0 }
   began = @began else return false
   @jobs.size > 0
     and now.follows(began)
+    and (@jobs[0].action is not :cheat(_) or @has_cheated)
+    and (@round is not some(owed) or not @is_owed_service(now) or @is_in_line(owed, began, now))
     and if @honest_round(now) is some(round) {
       round.is_sound(now.notary) and @is_in_order(round, began)
     }
@@ -32,9 +36,13 @@ spec fn Branch.honest_round(self, now: Cluster) -> Round? {
 
 // A round's number is never used again, so late messages can't be taken for a new round's.
 spec fn Branch.goes_on_from(self, earlier: Branch) -> Bool {
+  if @name != earlier.name { return false }
   if @round_number != earlier.round_number { return @round_number > earlier.round_number }
   request = @request_of(@round_number) else return true
-  identical(earlier.request_of(@round_number), some(request)) and identical(@began, earlier.began)
+  identical(earlier.request_of(@round_number), some(request))
+    and identical(@began, earlier.began)
+    and @has_cheated == earlier.has_cheated
+    and @jobs.first() == earlier.jobs.first()
 }
 
 // What a round asks, if it's still under way.
@@ -83,6 +91,7 @@ pub proof fn answer_is_timely(
 
 pub proof fn stays_sound(branch: Branch, earlier: Cluster, later: Cluster) {
   require branch.is_sound(earlier), later.follows(earlier)
+  require branch.allows_signatures(earlier, later)
   claim branch.is_sound(later)
 
   cluster.evidence_lasts(earlier, later)

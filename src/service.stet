@@ -1,0 +1,101 @@
+// What branches do for rule 7 of NOTES.md, that cheats can't stop an honest branch.
+part of branch
+
+// Any read is owed service, and so is a write by a branch that has its key and has never cheated.
+spec fn Branch.is_owed_service(self, now: Cluster) -> Bool {
+  now.has_few_corrupt() and @jobs.size > 0 and match @jobs[0].action {
+    :read => true
+    :write(_) => not @has_cheated and not now.notary.removed.has(@name)
+    :cheat(_) => false
+  }
+}
+
+// Such a job is never refused.
+spec fn Branch.reports_no_unfair_refusal(self, effects: [Effect], now: Cluster) -> Bool {
+  if @is_owed_service(now) {
+    every effect in effects { effect is not :report(:refused(_, _)) }
+  }
+}
+
+// An honest writer has a real receipt for all that it has signed, apart from the write under way.
+spec fn Branch.keeps_its_books(self, now: Cluster) -> Bool {
+  if @has_cheated or now.notary.removed.has(@name) or not now.has_few_corrupt() { return true }
+  (every record, receipt in @receipts {
+    now.notary.is_genuine(:stored, receipt)
+      and receipt.write.record == record
+      and receipt.write.writer == @name
+  })
+    and every signature in now.notary.signatures {
+      signed = signature.write
+      @may_sign(signed) or signed.number <= (@receipts.get(signed.record)?.write.number else 0)
+    }
+}
+
+pub spec fn Branch.allows_signatures(self, earlier: Cluster, later: Cluster) -> Bool {
+  every signature in later.notary.signatures {
+    earlier.notary.signatures.has(signature) or @may_sign(signature.write)
+  }
+}
+
+// Whether a signature for this write is no concern of this branch's, or is for the write under way.
+spec fn Branch.may_sign(self, write: Write) -> Bool {
+  if write.writer != @name { return true }
+  round = @round else return false
+  @has_cheated or match round.request {
+    :query(_) => false
+    :prepare(proposal) => proposal.write == write
+    :store(certificate) => certificate.write == write and @jobs.first()?.action is some(:write(_))
+  }
+}
+
+// The round asks for something that's valid once it's signed, and no honest replica has refused.
+spec fn Branch.is_in_line(self, round: Round, began: Cluster, now: Cluster) -> Bool {
+  round.has_no_honest_refusal(now)
+    and (@jobs.first()?.action is not some(:write(_))
+      or every _, receipt in @receipts { began.is_finished(receipt.write) })
+    and match round.request {
+      :query(_) => true
+      :prepare(proposal) => shows_version_before(proposal, now.notary)
+        and identical(proposal.receipt, @receipts.get(proposal.write.record))
+      :store(certificate) => now.notary.is_genuine(:approved, certificate)
+    }
+}
+
+// A proposal is signed before it's sent.
+pub spec fn Branch.has_signed(self, round_number: Int, now: Cluster) -> Bool {
+  some(:prepare(proposal)) = @request_of(round_number) else return true
+  not @is_owed_service(now) or now.notary.is_signed(proposal)
+}
+
+pub spec fn Branch.is_answered_fairly(
+  self,
+  round_number: Int,
+  replica: Size,
+  reply: Reply,
+  now: Cluster,
+) -> Bool {
+  if round_number == @round_number and @is_owed_service(now) and now.is_honest(replica) {
+    reply is not :refused(_)
+  }
+}
+
+// No honest replica may refuse what such a job has sent.
+pub proof fn request_is_valid(asker: Branch, round_number: Int, request: Request, now: Cluster) {
+  require asker.is_sound(now),
+    asker.has_asked(round_number, request),
+    asker.has_signed(round_number, now)
+  claim if round_number == asker.round_number and asker.is_owed_service(now) {
+    now.is_valid(request)
+  }
+}
+
+proof fn round_is_won(branch: Branch, now: Cluster) {
+  require branch.is_sound(now)
+  claim if branch.is_owed_service(now) and branch.round is some(round) {
+    not round.is_hopeless(now.notary)
+  }
+
+  if branch.is_owed_service(now) and branch.round is some(round) {
+    honest_replicas_decide(round, now)
+  }
+}
