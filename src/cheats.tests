@@ -109,14 +109,15 @@ test "a reader completes a removed branch's abandoned write" (seed: u64) {
 }
 
 test "a corrupt replica gets a cheat one certificate and no more" (seed: u64) {
-  (replicas, corrupt) = each((u8(4), u8(1)), (u8(7), u8(2)))
+  (replicas, corrupt) = each((u8(4), u8(1)), (u8(7), u8(2)), (u8(13), u8(4)))
   expect play("e equivocates k A B", seed, replicas, corrupt).certified == ["k v1/e = B"]
   story = play("e stockpiles k A B C\nremove e\ne releases k", seed, replicas, corrupt)
   expect story.certified == ["k v1/e = A"] and story.surfaced == story.certified
 }
 
 test "one corrupt replica too many lets a whole stockpile surface" (seed: u64) {
-  story = play("e stockpiles k A B\nremove e\ne releases k", seed, corrupt: 2)
+  (replicas, corrupt) = each((u8(4), u8(2)), (u8(13), u8(5)))
+  story = play("e stockpiles k A B\nremove e\ne releases k", seed, replicas, corrupt)
   expect story.surfaced == ["k v1/e = A", "k v2/e = B"]
   expect story.told.any(line => line.starts_with("RULE BROKEN at k v2/e = B: at most one"))
 }

@@ -20,7 +20,7 @@ fn play(setup: Setup, lines: Size) -> Run {
   run
 }
 
-type Replicas = u8 where 1 <= it <= 7
+type Replicas = u8 where 1 <= it <= 13
 type Percent = u8 where it <= 50
 
 test "the rules hold, and every honest step succeeds" (

@@ -44,6 +44,17 @@ test "a write waits while two of four replicas are stopped" (seed: u64) {
     == [:obeyed(:start(1)), :noticed(:certified(written)), :outcome("north", :wrote(written))]
 }
 
+test "jobs end while a bare quorum runs, and wait with one replica fewer" (seed: u64) {
+  (replicas, spare): (u8, Int) = each((4, 1), (7, 2), (9, 3), (13, 4))
+  var simulation = Simulation(Setup { replicas, faults: rough, seed })
+  for replica in 1..=spare { _ = simulation.play("stop {replica}") }
+  events = simulation.play("north writes physics A\nsouth reads physics")
+  expect last_read(events) == write(1, "north", "A")
+
+  _ = simulation.play("stop {replicas}\nsouth reads physics\nnorth writes physics B")
+  expect simulation.waiting() == [("north", 1), ("south", 1)]
+}
+
 test "a stopped replica answers no request of any kind, even if it's corrupt" (seed: u64) {
   var simulation = Simulation(Setup { corrupt: each(0, 1), seed })
   _ = simulation.play("stop 4\nnorth writes physics A")
@@ -126,4 +137,19 @@ test "the audit reports just the reads and writes that go back" {
   for kind in ["blank", "found", "wrote back", "wrote"] {
     expect seen.has((kind, true)) and seen.has((kind, false))
   }
+}
+
+test "the audit reports a write that only repeats the last version" {
+  var repeats = 0
+  for seed in 0..20 {
+    var simulation = Simulation(Setup { corrupt: 2, seed: u64(seed) })
+    _ = simulation.play("stop 2\nnorth writes physics A")
+    _ = simulation.finish()
+    events = simulation.play("start 2\nstop 1\nnorth writes physics A")
+    is_repeat = events.has(:outcome("north", :wrote(write(1, "north", "A"))))
+    expect simulation.audit.broken.has(:no_way_back) == is_repeat
+    if is_repeat { repeats += 1 }
+  }
+
+  expect repeats > 0
 }
