@@ -1,5 +1,5 @@
 // These tests run the real main on a simulated machine.
-import server/scenarios { CommandResult, run_command }
+import server/scenarios { CommandResult, run_command, write_file }
 
 fn with_tool(scene: fn()) {
   scenarios.run(main, autostart: false, files: [("one.txt", "north writes physics A\n")], scene)
@@ -34,6 +34,63 @@ test "a script is played from a file or from standard input" with scenarios {
   })
 }
 
+test "the report lists every version, refusal and late write" with scenarios {
+  with_tool(() => {
+    input = """
+      north writes physics A
+      north writes maths B
+      east stockpiles physics C D & east stockpiles maths E F
+      east forges art G
+      west stockpiles art H
+      remove east
+      east releases physics
+      east releases maths
+      stop 2
+      start 2
+      """
+    expected = """
+      > stop 2
+        replica 2 is stopped
+      > start 2
+        replica 2 is running
+
+      Accepted versions:
+        art v1/west = H (unfinished)
+        maths v1/north = B
+        maths v2/east = E
+        physics v1/north = A
+        physics v2/east = C
+      Refused tricks:
+        3 because the certificate is forged
+        2 because the receipt is forged
+        2 because the writer didn't sign it
+        2 because the writer's last write isn't finished
+      Writes that surfaced after a removal:
+        physics v2/east = C
+        maths v2/east = E
+      Messages:
+      """
+    result = run_command("run - --corrupt 1 --loss 20 --repeats 5", input: input)
+    expect result.exit_code == 0
+    expect result.stdout.starts_with("4 replicas, 1 corrupt, quorum 3, seed 1\n\n> north")
+    expect result.stdout.contains(expected)
+  })
+}
+
+test "the report counts late messages, and the faults that were asked for" with scenarios {
+  with_tool(() => {
+    for seed in 0..10 {
+      expect run_command("run one.txt --seed {seed}").stdout
+        .contains("\nMessages: 24 sent, 0 lost, 0 repeated.\n")
+    }
+
+    lossy = run_command("run one.txt --loss 50").stdout
+    expect not lossy.contains(" 0 lost") and lossy.contains(" 0 repeated")
+    repetitive = run_command("run one.txt --repeats 50").stdout
+    expect repetitive.contains(" 0 lost") and not repetitive.contains(" 0 repeated")
+  })
+}
+
 test "steps that never reach a quorum are reported" with scenarios {
   with_tool(() => {
     result = run_command("run - --replicas 3", input: "stop 1 & stop 3\na reads k\na writes k X")
@@ -50,6 +107,16 @@ test "too many corrupt replicas break a rule, and the exit code says so" with sc
     expect result.stdout.ends_with(
       "RULE BROKEN: two values never earn certificates for one version and writer.\n"
     )
+  })
+}
+
+test "the report names each rule that was broken" with scenarios {
+  with_tool(() => {
+    result = run_command("run - --corrupt 2", input: "e stockpiles k A B\nremove e\ne releases k")
+    expect result.stdout.lines().last_items(2) == [
+      "RULE BROKEN: a writer finishes each write before it earns another certificate.",
+      "RULE BROKEN: at most one of a removed writer's writes to a record surfaces.",
+    ]
   })
 }
 
@@ -87,6 +154,8 @@ test "bad input is refused before anything runs" with scenarios {
     expect run_command("run x") == complaint("\"x\": no such file or folder")
     expect run_command("run -", input: "a reads k\nstop 9")
       == complaint("line 2: expected a replica from 1 to 4, and not `9`")
+    write_file("latin1.txt", concat(["a writes k ", [0xe9]]))
+    expect run_command("run latin1.txt") == complaint("the script isn't UTF-8")
     for options in ["--replicas 0", "--corrupt 3", "--loss 100", "--repeats 100", "--seed -1"] {
       result = run_command("run one.txt {options}")
       expect result.exit_code == 2 and result.stdout == ""
