@@ -28,9 +28,6 @@ pub proof fn members_are_counted(ids: Set<Size>, replicas: Size) {
 
   spec members = ids.keys().map(id => Int(id))
   spec counted = range_list(0, replicas).filter(id => ids.has(id))
-  prove every i in 0..ids.size { ids.keys().find(ids.keys()[i]) == i }
-  prove members.all_distinct(id => id)
   prove every id in members { ids.has(id) and range_list(0, replicas)[id] == id }
-  prove every id in members { counted.has(id) }
   pigeonhole(members, id => id, counted)
 }

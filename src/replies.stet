@@ -60,14 +60,11 @@ pub proof fn honest_replicas_decide(round: Round, cluster: Cluster) {
   spec honest = cluster.honest_count()
   if round.has_no_honest_refusal(cluster) {
     spec refusers = round.refusals.keys()
-    prove every i in 0..refusers.size { refusers.find(refusers[i]) == i }
     pigeonhole_in_range(refusers, id => Int(id), honest, cluster.notary.replicas)
   }
 
   if (every id in 0..honest { round.agreed.has(id) }) {
     spec members = round.agreed.keys().map(id => Int(id))
-    prove every id in 0..honest { round.agreed.keys().has(id) }
-    prove every id in 0..honest { members.has(id) }
     pigeonhole(range_list(0, honest), id => id, members)
   }
 }
