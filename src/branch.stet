@@ -37,7 +37,11 @@ pub type Branch {
   has_cheated: ProofOnly<Bool> = proof_only(false),
 }
 
-pub fn Branch.new(name: Str) -> Branch { Branch { name } }
+pub fn Branch.new(name: Str) -> Branch {
+  claim not result.has_cheated
+
+  Branch { name }
+}
 
 pub fn Branch.unfinished_jobs(self) -> Size { @jobs.size }
 

@@ -32,6 +32,7 @@ pub proof fn quorum_misses_nothing(
 
   claim cluster.has_finished_nothing_after(record, shown)
 
+  // Even without the corrupt replicas, the two quorums add up to more than all the honest ones.
   quorums.members_are_counted(asked, cluster.notary.replicas)
   spec honest = range_list(0, cluster.honest.size)
   spec corrupt = range_list(cluster.honest.size, cluster.notary.replicas)

@@ -10,7 +10,12 @@ spec fn Branch.is_owed_service(self, now: Cluster) -> Bool {
   }
 }
 
-// Such a job is never refused.
+// It only counts as a cheat once it begins a trick.
+spec fn Branch.is_blamed_fairly(self, earlier: Branch) -> Bool {
+  not @has_cheated or earlier.has_cheated or @jobs.first()?.action is some(:cheat(_))
+}
+
+// A job that's owed service is never refused.
 spec fn Branch.reports_no_unfair_refusal(self, effects: [Effect], now: Cluster) -> Bool {
   if @is_owed_service(now) {
     every effect in effects { effect is not :report(:refused(_, _)) }
@@ -31,6 +36,7 @@ spec fn Branch.keeps_its_books(self, now: Cluster) -> Bool {
     }
 }
 
+// Nothing new has been signed in its name, apart from the write under way.
 pub spec fn Branch.allows_signatures(self, earlier: Cluster, later: Cluster) -> Bool {
   every signature in later.notary.signatures {
     earlier.notary.signatures.has(signature) or @may_sign(signature.write)
@@ -67,6 +73,7 @@ pub spec fn Branch.has_signed(self, round_number: Int, now: Cluster) -> Bool {
   not @is_owed_service(now) or now.notary.is_signed(proposal)
 }
 
+// Only a corrupt replica may refuse a job that's owed service.
 pub spec fn Branch.is_answered_fairly(
   self,
   round_number: Int,
@@ -79,7 +86,7 @@ pub spec fn Branch.is_answered_fairly(
   }
 }
 
-// No honest replica may refuse what such a job has sent.
+// No honest replica may refuse what a job that's owed service has sent.
 pub proof fn request_is_valid(asker: Branch, round_number: Int, request: Request, now: Cluster) {
   require asker.is_sound(now),
     asker.has_asked(round_number, request),
@@ -89,6 +96,7 @@ pub proof fn request_is_valid(asker: Branch, round_number: Int, request: Request
   }
 }
 
+// So its round can only end with a quorum.
 proof fn round_is_won(branch: Branch, now: Cluster) {
   require branch.is_sound(now)
   claim if branch.is_owed_service(now) and branch.round is some(round) {

@@ -38,6 +38,7 @@ pub type Simulation {
   claim every name, branch in @branches { branch.name == name and branch.is_sound(@cluster) }
   claim every signature in @cluster.notary.signatures { @branches.has(signature.write.writer) }
   claim every packet in @network.in_flight { is_accounted_for(packet, @branches, @cluster) }
+  claim every method { @cluster.follows(old @cluster) }
 
 pub fn Simulation.new(setup: Setup) -> Simulation {
   Simulation {

@@ -7,6 +7,7 @@ pub spec fn Branch.has_stepped(self, earlier: Branch, effects: [Effect], now: Cl
     and @goes_on_from(earlier)
     and @asks_all(effects)
     and @marks_beginning(effects, now)
+    and @is_blamed_fairly(earlier)
     and earlier.reports_in_order(effects, now)
     and earlier.reports_no_unfair_refusal(effects, now)
 }
