@@ -61,26 +61,54 @@ and a word that starts with `#` begins a comment.
 
 ## What's proved, and what's tested
 
-These are proved in src/safety.stet, for any number of replicas and any requests in any order, as
-long as fewer than a third of the replicas are corrupt:
+The proofs hold for any number of replicas, and any messages in any order, lost or repeated, as long
+as fewer than a third of the replicas are corrupt. A write is *finished* once a quorum has stored it.
+
+**Certificates** (src/safety.stet)
 
 - Two different values never earn certificates for the same version and writer.
 - A certified number is 1, or exactly one above a certified number of the same record.
 - Of a removed writer's writes to a record that ever earn certificates, at most one was unfinished
   when it was removed. A quorum never stores a write that has no certificate.
 - If a writer has certificates for two writes to a record, the earlier one is finished.
-- Nothing is certified in a branch's name unless it was signed with that branch's key.
+- Nothing is certified in a branch's name unless it was signed with that branch's key. The simulator
+  signs only when a branch sends a request, and only in that branch's name (`Simulation.carry_out`).
 
-There's no real cryptography. The proofs are about a notary that records who endorsed and signed
-what, in src/notary.stet.
+**Reads and writes** (src/ordering.stet, src/freshness.stet)
 
-These are only tested, by examples and by made-up scripts:
+- An honest replica that has said it stored a write goes on answering with it, or a newer one.
+- A read gives nothing older than a write that was finished when it began, and a write takes a
+  higher number than any of those.
+- The write that a read gives, or that a writer says it wrote, is finished by then. So a read never
+  goes back before a write or a read that ended before it began.
 
-- Readers return only certified writes, complete half-finished ones and never go back.
-- Honest reads and writes succeed, despite cheats, lost messages and stopped replicas.
-- The simulator lets each branch sign only with its own key.
-- The script reader, the tricks and the report.
+**Honest branches** (src/service.stet, src/progress.stet, src/replies.stet)
 
-Every run is also checked as it goes by src/audit.stet, which counts endorsements for itself. It
-looks for a second value, a skipped number, a second certificate before a write is finished, a
-second surfacing write, and a read or a write that goes back.
+- An honest replica answers every query, and stores every real certificate. It approves every signed
+  proposal that shows the version before, and a receipt for the last write that its writer signed.
+- A read is never refused. Nor is a write, if its branch has its key and has never begun a trick.
+- The honest replicas' replies are enough for a quorum, whatever the corrupt ones do.
+
+**Where the proofs stop**
+
+- There's no real cryptography. The proofs are about a notary that records who endorsed and signed
+  what, in src/notary.stet, and a network that never alters a message or misreports its sender.
+- They cover the results that a branch hands to the simulator, and not the words that are printed.
+- They don't say that a read or a write ever ends, or that the program can't panic or run out of
+  memory.
+
+**Only tested,** by examples and by made-up scripts
+
+- Honest reads and writes do end while a quorum of honest replicas runs, despite cheats and lost
+  messages, and wait while there's no quorum.
+- The options and the script's orders take effect. A stopped replica drops what reaches it, and
+  remembers what it knew.
+- The script reader, the tricks, the corrupt replicas' lies and the report.
+- The audit agrees with a plain model, and hears of each read or write that goes back in a run.
+
+**Checked at run time**
+
+src/audit.stet checks every run as it goes, even one with too many corrupt replicas, and counts
+endorsements for itself. It looks for a second value, a skipped number, a second certificate before
+a write is finished, a second surfacing write, and a read or a write that goes back. "Every rule
+held" is about those five. It doesn't look for a false name, or an honest branch that's held up.
