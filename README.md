@@ -62,7 +62,8 @@ and a word that starts with `#` begins a comment.
 ## What's proved, and what's tested
 
 The proofs hold for any number of replicas, and any messages in any order, lost or repeated, as long
-as fewer than a third of the replicas are corrupt. A write is *finished* once a quorum has stored it.
+as fewer than a third of the replicas are corrupt. A write is *finished* once a quorum has stored
+it.
 
 **Certificates** (src/safety.stet)
 
@@ -84,8 +85,10 @@ as fewer than a third of the replicas are corrupt. A write is *finished* once a 
 
 **Honest branches** (src/service.stet, src/progress.stet, src/replies.stet)
 
-- An honest replica answers every query, and stores every real certificate. It approves every signed
-  proposal that shows the version before, and a receipt for the last write that its writer signed.
+- An honest replica answers every query that it's handed, and stores every real certificate. It
+  approves a signed proposal that's one above the certificate it shows, and is above the receipt it
+  shows, if that's for the highest other number that its writer has signed for the record. A blank
+  record needs no certificate, and a writer's first write to it needs no receipt.
 - A read is never refused. Nor is a write, if its branch has its key and has never begun a trick.
 - The honest replicas' replies are enough for a quorum, whatever the corrupt ones do.
 
