@@ -77,6 +77,16 @@ test "the report lists every version, refusal and late write" with scenarios {
   })
 }
 
+test "a repeated message doesn't make a write surface" with scenarios {
+  with_tool(() => {
+    // Replica 1 stores the write before the removal, and nobody reads it or sends it on.
+    for seed in 1..=8 {
+      result = run_command("run - --repeats 50 --seed {seed}", input: "e abandons k A\nremove e")
+      expect result.stdout.contains("\nWrites that surfaced after a removal:\n  none\n")
+    }
+  })
+}
+
 test "the report counts late messages, and the faults that were asked for" with scenarios {
   with_tool(() => {
     for seed in 0..10 {
