@@ -43,6 +43,11 @@ pub fn Audit.take_findings(edit self) -> List<Finding> { replace(edit @findings,
 pub fn Audit.is_finished(self, write: Write) -> Bool { @finished.has(write) }
 
 pub fn Audit.note_endorsement(edit self, replica: Size, stage: Stage, write: Write) {
+  // A request that the network repeats changes nothing in the report.
+  claim if (old @signers).get((stage, write)) is some(earlier) and earlier.has(replica) {
+    @findings == old @findings and @surfaced == old @surfaced and @broken == old @broken
+  }
+
   // A corrupt replica may say that it stored anything, but a reader needs a certificate.
   if stage is :stored and @is_certified(write) and @is_ahead(write) { @note_visible(write) }
 
