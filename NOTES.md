@@ -32,8 +32,8 @@
 - A branch does its steps one at a time. One that can't reach a quorum waits, while the script goes
   on, and is reported at the end if it's still waiting.
 - A removal is for good. A removed branch can still read, and pass on certificates, as anyone can.
-- A write is reported as surfacing when a reader gets it, or when a replica stores it and no
-  finished write has overtaken it.
+- A write is reported as surfacing when a reader gets it, or when a replica first stores it and no
+  finished write has overtaken it. One that only stays where it was at the removal isn't reported.
 - "Accepted versions" lists every certified write, and marks those that no quorum has stored.
 - "Refused tricks" counts each request that failed to win a quorum, under the commonest reason that
   replicas gave. One trick may make several requests.

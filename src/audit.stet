@@ -48,13 +48,15 @@ pub fn Audit.note_endorsement(edit self, replica: Size, stage: Stage, write: Wri
     @findings == old @findings and @surfaced == old @surfaced and @broken == old @broken
   }
 
-  // A corrupt replica may say that it stored anything, but a reader needs a certificate.
-  if stage is :stored and @is_certified(write) and @is_ahead(write) { @note_visible(write) }
-
   edit signers = @signers.get_or_insert((stage, write), Set())
   if signers.has(replica) { return }
   signers.add(replica)
-  if signers.size != @quorum { return }
+  completes_quorum = signers.size == @quorum
+
+  // A corrupt replica may say that it stored anything, but a reader needs a certificate.
+  if stage is :stored and @is_certified(write) and @is_ahead(write) { @note_visible(write) }
+
+  if not completes_quorum { return }
   match stage {
     :approved => @note_certificate(write)
     :stored => {

@@ -110,6 +110,7 @@ type Model {
 fn version(write: Write) -> (Int, Text) { (write.number, write.writer) }
 
 fn Model.endorse(edit self, replica: Size, stage: Stage, write: Write) {
+  if @endorsements.has((replica, stage, write)) { return }
   is_overtaken = @ended.any(it => it.record == write.record and version(it) >= version(write))
   if stage is :stored and @certified.has(write) and not is_overtaken { @show(write) }
 
