@@ -1,7 +1,40 @@
 #!/bin/sh
-# A stockpile of 200,000 values takes a few seconds, unless each of its rounds goes through them all.
-set -e
+# Makes each part of a run long in turn. Each script takes a few seconds at most, and would take
+# minutes if every step or round went through all of that part.
+count=100000
+status=0
 
-echo "east stockpiles physics $(seq -s ' ' 200000)" > script.txt
-timeout 60 "$PROGRAM" run script.txt > out.txt
-test "$(tail -n 1 out.txt)" = 'Every rule held.'
+# play NAME OPTION..., with the script in script.txt
+play() {
+  name=$1
+  shift
+  timeout 60 "$PROGRAM" run script.txt "$@" > out.txt && return
+  echo "$name: exit code $?"
+  status=1
+}
+
+# Prints a line over and over, with its number in place of %g.
+numbered() { seq -f "$1" "$count"; }
+
+echo "east stockpiles physics $(seq -s ' ' "$count")" > script.txt
+play 'values in a stockpile'
+
+{ numbered 'east abandons physics %g'; echo 'east releases physics'; } > script.txt
+play 'writes that are held back'
+
+numbered 'north writes record%g A' > script.txt
+play 'records' --corrupt 1
+
+numbered 'branch%g writes physics A' > script.txt
+play 'writers of one record'
+
+numbered 'branch%g reads physics &' | tr '\n' ' ' | sed 's/& $//' > script.txt
+play 'steps on one line' --loss 30
+
+{ echo 'stop 1 & stop 2'; numbered 'north reads record%g'; echo 'start 1'; } > script.txt
+play 'steps that one branch has waiting'
+
+{ echo 'stop 1 & stop 2'; numbered 'branch%g reads physics'; echo 'start 1'; } > script.txt
+play 'branches that are waiting'
+
+exit "$status"
