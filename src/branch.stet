@@ -121,7 +121,10 @@ fn Branch.end_round(edit self, cluster: Cluster) -> List<Effect> {
   @keep_receipt(round, notary)
   job = @jobs[0]
   next = match job.action {
-    :cheat(trick) => @next_in_trick(trick, round, cluster)
+    :cheat(trick) => {
+      if round.request is :query(record) { @plan_trick(trick, record, round.newest, cluster) }
+      Next { outcome: refusal_of(round, notary) else planting_of(round), ask: @plan.pop() }
+    }
     _ if refusal_of(round, notary) is some(refused) => Next { outcome: refused }
     :read => next_in_read(job.record, round, notary)
     :write(value) => @next_in_write(value, round, notary)
@@ -167,14 +170,10 @@ fn Branch.next_in_write(self, value: Str, round: Round, notary: Notary) -> Next 
 }
 
 // A cheat queries as anyone would, and then goes through its plan whatever the replies are.
-fn Branch.next_in_trick(edit self, trick: Trick, round: Round, cluster: Cluster) -> Next {
-  if round.request is :query(record) {
-    honest = @proposal(record, value: "", base: round.newest)
-    edit held_back = @held_back.get_or_insert(record, [])
-    @plan = cheats.plan(trick, honest, edit held_back, cluster).reversed()
-  }
-
-  Next { outcome: refusal_of(round, cluster.notary) else planting_of(round), ask: @plan.pop() }
+fn Branch.plan_trick(edit self, trick: Trick, record: Str, base: Evidence?, cluster: Cluster) {
+  honest = @proposal(record, value: "", base)
+  edit held_back = @held_back.get_or_insert(record, [])
+  @plan = cheats.plan(trick, honest, edit held_back, cluster).reversed()
 }
 
 // A cheat waits for every replica that it asked, so that its requests arrive in the planned order.
