@@ -31,7 +31,8 @@ pub type Simulation {
   rng: Rng,
   stopped: Set<Size> = Set(),
   branches: Map<Text, Branch> = Map(),
-  busy: Set<Text> = Set(),  // the branches that have jobs left
+  busy: Set<Text> = Set(),     // the branches that have jobs left, and may get further with them
+  stalled: Set<Text> = Set(),  // those that can't until a replica starts
   events: List<Event> = [],
   pub readonly refusals: Map<Refusal, Int> = Map(),  // how many tricks failed for each reason
 }
@@ -79,12 +80,12 @@ pub fn Simulation.finish(edit self) -> List<Event> {
 
 // The branches whose jobs are waiting for stopped replicas, and how many jobs each has.
 pub fn Simulation.waiting(self) -> List<(Text, Size)> {
-  @busy.keys().sorted().map(name => (name, @branches[name].unfinished_jobs()))
+  @stalled.keys().sorted().map(name => (name, @branches[name].unfinished_jobs()))
 }
 
 fn Simulation.assign(edit self, name: Str, job: Job) {
   effects = @branches.get_or_insert_by(name, () => Branch(name)).assign(job, @cluster)
-  @busy.add(name)
+  if not @stalled.has(name) { @busy.add(name) }
   @carry_out(name, effects)
 }
 
@@ -97,12 +98,19 @@ fn Simulation.obey(edit self, order: Order) {
       @audit.note_removal(branch)
     }
     :stop(replica) => @stopped.add(replica)
-    :start(replica) => _ = @stopped.swap_remove(replica)
+    :start(replica) => {
+      _ = @stopped.swap_remove(replica)
+      @busy.add_all(replace(edit @stalled, Set()))
+    }
   }
 }
 
 // Returns false if no job can go any further.
-fn Simulation.advance(edit self) -> Bool { not @busy.is_empty() and (@deliver() or @retry()) }
+fn Simulation.advance(edit self) -> Bool {
+  if @busy.is_empty() { return false }
+  if not @deliver() { @retry() }
+  true
+}
 
 // Delivers one message, or returns false if there's none.
 fn Simulation.deliver(edit self) -> Bool {
@@ -151,16 +159,13 @@ fn Simulation.answer(edit self, replica: Size, request: Request) -> Reply {
   reply
 }
 
-// A quiet network stands for a timeout. Returns false if no branch has anything left to try.
-fn Simulation.retry(edit self) -> Bool {
-  var has_tried = false
+// A quiet network stands for a timeout. A branch that has nothing left to try is set aside.
+fn Simulation.retry(edit self) {
   for name in @busy.keys() {
     effects = @branches[name].retry(@stopped, @cluster)
-    if not effects.is_empty() { has_tried = true }
     @carry_out(name, effects)
+    if effects.is_empty() and @busy.swap_remove(name) { @stalled.add(name) }
   }
-
-  has_tried
 }
 
 fn Simulation.carry_out(edit self, branch: Str, effects: [Effect]) {

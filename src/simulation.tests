@@ -44,6 +44,17 @@ test "a write waits while two of four replicas are stopped" (seed: u64) {
     == [:obeyed(:start(1)), :noticed(:certified(written)), :outcome("north", :wrote(written))]
 }
 
+test "waiting branches keep their steps through a start that isn't enough" (seed: u64) {
+  var simulation = Simulation(Setup { faults: rough, seed })
+  _ = simulation.play("stop 1 & stop 2 & stop 3\nnorth writes physics A & south reads maths")
+  _ = simulation.play("start 1\nnorth reads physics")
+  expect simulation.waiting() == [("north", 2), ("south", 1)]
+
+  events = simulation.play("start 3")
+  expect events.count(event => event is :outcome(_, _)) == 3
+  expect simulation.waiting().is_empty()
+}
+
 test "jobs end while a bare quorum runs, and wait with one replica fewer" (seed: u64) {
   (replicas, spare): (u8, Int) = each((4, 1), (7, 2), (9, 3), (13, 4))
   var simulation = Simulation(Setup { replicas, faults: rough, seed })
