@@ -149,6 +149,28 @@ test "a read that goes back breaks a rule too" with scenarios {
   })
 }
 
+test "an honest branch that's held up breaks a rule too" with scenarios {
+  with_tool(() => {
+    // Both honest replicas run in the end, and are a quorum. But the corrupt one may hide the first
+    // write, and so have the second ask for the same version.
+    (input, loss, symptom) = each(
+      ("n writes k A\nn writes k B", 40, "refused: n preparing k v1/n = B"),
+      ("stop 2\nn writes k A\nn reads m\nstart 2\nn writes k B & stop 3", 0, "n still has 1 step"),
+    )
+    var held_up = 0
+    for seed in 0..100 {
+      result =
+        run_command("run - --replicas 3 --corrupt 1 --loss {loss} --seed {seed}", input: input)
+      if not result.stdout.contains(symptom) { continue }
+      expect result.exit_code == 1
+      expect result.stdout.contains("\nRefused tricks:\n  none\n")
+      held_up += 1
+    }
+
+    expect held_up > 0
+  })
+}
+
 test "a made-up script can be played, and its seed decides the run" with scenarios {
   with_tool(() => {
     input = run_command("generate --lines 10 --replicas 7 --seed 3").stdout
