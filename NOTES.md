@@ -20,7 +20,8 @@
 4. A writer finishes each certified write before it can earn a certificate for another.
 5. A read never goes back: it gives nothing older than a write or a read that ended before it began.
 6. Nobody can write in another branch's name.
-7. Cheats can't stop an honest branch from reading and writing while a quorum of honest replicas runs.
+7. An honest branch is never refused, or kept waiting while a quorum of honest replicas runs. A branch
+   is honest until it begins a trick or is removed.
 
 ## Other rules that a user would notice
 
@@ -36,4 +37,4 @@
   finished write has overtaken it. One that only stays where it was at the removal isn't reported.
 - "Accepted versions" lists every certified write, and marks those that no quorum has stored.
 - "Refused tricks" counts each request that failed to win a quorum, under the commonest reason that
-  replicas gave. One trick may make several requests.
+  replicas gave. One trick may make several requests. An honest branch's aren't counted.

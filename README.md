@@ -107,11 +107,13 @@ it.
 - The options and the script's orders take effect. A stopped replica drops what reaches it, and
   remembers what it knew.
 - The script reader, the tricks, the corrupt replicas' lies and the report.
-- The audit agrees with a plain model, and hears of each read or write that goes back in a run.
+- The audit agrees with a plain model, and hears of each read or write that goes back in a run, and
+  of an honest branch that's held up.
 
 **Checked at run time**
 
 src/audit.stet checks every run as it goes, even one with too many corrupt replicas, and counts
 endorsements for itself. It looks for a second value, a skipped number, a second certificate before
-a write is finished, a second surfacing write, and a read or a write that goes back. "Every rule
-held" is about those five. It doesn't look for a false name, or an honest branch that's held up.
+a write is finished, a second surfacing write, a read or a write that goes back, and an honest branch
+that's refused, or kept waiting while a quorum of honest replicas runs. "Every rule held" is about
+those six. It doesn't look for a false name.

@@ -6,6 +6,7 @@ pub type Finding =
   | certified(Write)
   | surfaced(Write)  // It was unfinished when its writer was removed, and can now be read.
   | broken(Rule, Write)
+  | held_up(branch: Text)  // This breaks the rule `served`.
 
 pub table Rule | wording: Str {
   one_value    | "two values never earn certificates for one version and writer"
@@ -13,6 +14,7 @@ pub table Rule | wording: Str {
   one_late     | "at most one of a removed writer's writes to a record surfaces"
   in_turn      | "a writer finishes each write before it earns another certificate"
   no_way_back  | "a read or a write never goes back before one that has ended"
+  served       | "an honest branch is never refused, or kept waiting while an honest quorum runs"
 }
 
 // A record and a writer.
@@ -27,6 +29,7 @@ pub type Audit {
   highest_write: Map<Series, Write> = Map(),
   finished: Map<Write, Size> = Map(),  // how many writes had finished before each one did
   removed: Map<Text, Size> = Map(),    // how many writes had finished when each branch was removed
+  cheats: Set<Text> = Set(),           // the branches that have begun a trick
   pub readonly surfaced: Set<Write> = Set(),
   surfaced_series: Set<Series> = Set(),
   settled: Map<Text, Write> = Map(),  // the newest write to each record that's finished or read
@@ -41,6 +44,11 @@ pub fn Audit.new(quorum: Size) -> Audit { Audit { quorum } }
 pub fn Audit.take_findings(edit self) -> List<Finding> { replace(edit @findings, []) }
 
 pub fn Audit.is_finished(self, write: Write) -> Bool { @finished.has(write) }
+
+// A branch is honest until it begins a trick or is removed.
+pub fn Audit.is_honest(self, branch: Str) -> Bool {
+  not @cheats.has(branch) and not @removed.has(branch)
+}
 
 pub fn Audit.note_endorsement(edit self, replica: Size, stage: Stage, write: Write) {
   // A request that the network repeats changes nothing in the report.
@@ -75,6 +83,15 @@ pub fn Audit.note_removal(edit self, branch: Str) {
 
 pub fn Audit.note_start(edit self, branch: Str, record: Str) {
   @floors[branch] = @settled.get(record)
+}
+
+pub fn Audit.note_trick(edit self, branch: Str) { @cheats.add(branch) }
+
+pub fn Audit.note_refusal(edit self, branch: Str) { @note_hold_up(branch) }
+
+// The branch can get no further, with this many honest replicas running.
+pub fn Audit.note_stall(edit self, branch: Str, honest_running: Size) {
+  if honest_running >= @quorum { @note_hold_up(branch) }
 }
 
 // `found` is none if the record was read as blank.
@@ -139,6 +156,12 @@ fn Audit.is_ahead(self, write: Write) -> Bool {
 
 fn Audit.settle(edit self, write: Write) {
   if @is_ahead(write) { @settled[write.record] = write }
+}
+
+fn Audit.note_hold_up(edit self, branch: Str) {
+  if not @is_honest(branch) { return }
+  @broken.add(:served)
+  @findings.push(:held_up(branch))
 }
 
 fn Audit.note_breach(edit self, rule: Rule, write: Write) {

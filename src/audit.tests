@@ -103,6 +103,7 @@ type Model {
   ended: List<Write> = [],                       // finished, or given by a read or a write
   removals: List<(Text, List<Write>)> = [],      // with what was finished at the time
   ended_before: Map<Text, List<Write>> = Map(),  // when each branch's job began, for its record
+  cheats: List<Text> = [],
   surfaced: Set<Write> = Set(),
   broken: Set<Rule> = Set(),
 }
@@ -148,6 +149,11 @@ fn Model.show(edit self, write: Write) {
   }
 }
 
+fn Model.hold_up(edit self, branch: Str) {
+  is_excused = @cheats.has(branch) or @removals.any(removal => removal.0 == branch)
+  if not is_excused { @broken.add(:served) }
+}
+
 // Tells both of something that's chosen at random. Each reader keeps to one record.
 fn tell_both(edit audit: Audit, edit model: Model, edit rng: Rng) {
   record = ["physics", "maths"][rng.below(2)]
@@ -156,7 +162,7 @@ fn tell_both(edit audit: Audit, edit model: Model, edit rng: Rng) {
   chosen = Write { record, number: rng.between(1, 4), writer, value: "{rng.below(2)}" }
   is_certified = model.certified.has(chosen)
   floors = copy model.ended_before.get(reader)
-  match rng.below(40) {
+  match rng.below(43) {
     0 => {
       audit.note_removal(writer)
       model.removals.push((writer, model.finished))
@@ -181,6 +187,19 @@ fn tell_both(edit audit: Audit, edit model: Model, edit rng: Rng) {
       audit.note_write(reader, chosen)
       if earlier.any(it => version(it) >= version(chosen)) { model.broken.add(:no_way_back) }
       model.ended.push(chosen)
+    }
+    13 => {
+      audit.note_trick(writer)
+      model.cheats.push(writer)
+    }
+    14 => {
+      audit.note_refusal(writer)
+      model.hold_up(writer)
+    }
+    15 => {
+      honest_running = rng.below(4)
+      audit.note_stall(writer, honest_running)
+      if honest_running >= 2 { model.hold_up(writer) }
     }
     else => {
       // Only replica 2, as if it were corrupt, says that it stored a write with no certificate.

@@ -23,7 +23,7 @@ pub type Outcome =
   | refused(Request, Refusal)
 
 // What a branch wants done. Replies have to come back with the number of the round that asked.
-pub type Effect = began(record: Text) | send(round: Int, Ask) | report(Outcome)
+pub type Effect = began(Job) | send(round: Int, Ask) | report(Outcome)
 
 pub type Branch {
   pub readonly name: Text,
@@ -98,7 +98,7 @@ fn Branch.begin_job(edit self, cluster: Cluster) -> List<Effect> {
   job = @jobs.first() else return []
   @began = proof_only(cluster)
   @has_cheated = proof_only(@has_cheated or job.action is :cheat(_))
-  var effects: List<Effect> = [:began(job.record)]
+  var effects: List<Effect> = [:began(job)]
   effects += @begin_round(Ask.everyone(:query(job.record), cluster.notary))
   effects
 }

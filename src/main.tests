@@ -164,6 +164,7 @@ test "an honest branch that's held up breaks a rule too" with scenarios {
       if not result.stdout.contains(symptom) { continue }
       expect result.exit_code == 1
       expect result.stdout.contains("\nRefused tricks:\n  none\n")
+      expect result.stdout.contains("\n  RULE BROKEN for n: an honest branch is never refused, or")
       held_up += 1
     }
 

@@ -79,11 +79,8 @@ spec fn Branch.may_write(self, write: Write) -> Bool {
 // `began` isn't left over from an earlier job.
 spec fn Branch.marks_beginning(self, effects: [Effect], now: Cluster) -> Bool {
   every effect in effects {
-    if effect is :began(record) {
-      @began is some(began)
-        and identical(began, now)
-        and @jobs.size > 0
-        and @jobs[0].record == record
+    if effect is :began(job) {
+      @began is some(began) and identical(began, now) and @jobs.size > 0 and @jobs[0] == job
     }
   }
 }

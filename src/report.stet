@@ -1,5 +1,5 @@
 // Puts a run into words.
-import ./audit { Audit, Finding }
+import ./audit { Audit, Finding, Rule }
 import ./branch { Outcome }
 import ./quorums { quorum, tolerated }
 import ./replica { Refusal, Request }
@@ -59,6 +59,7 @@ fn finding_line(finding: Finding) -> Text {
     :certified(write) => "certified: {write.text()}"
     :surfaced(write) => "surfaced: {write.text()}, after {write.writer} was removed"
     :broken(rule, write) => "RULE BROKEN at {write.text()}: {rule.wording}"
+    :held_up(branch) => "RULE BROKEN for {branch}: {Rule.served.wording}"
   }
 }
 

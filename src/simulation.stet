@@ -164,8 +164,15 @@ fn Simulation.retry(edit self) {
   for name in @busy.keys() {
     effects = @branches[name].retry(@stopped, @cluster)
     @carry_out(name, effects)
-    if effects.is_empty() and @busy.swap_remove(name) { @stalled.add(name) }
+    if effects.is_empty() and @busy.swap_remove(name) { @stall(name) }
   }
+}
+
+fn Simulation.stall(edit self, branch: Str) {
+  @stalled.add(branch)
+  running = @cluster.notary.all_replicas().filter(replica => not @stopped.has(replica))
+  @audit.note_stall(branch, honest_running: running.count(replica => @cluster.is_honest(replica)))
+  @log_findings()
 }
 
 fn Simulation.carry_out(edit self, branch: Str, effects: [Effect]) {
@@ -178,7 +185,10 @@ fn Simulation.carry_out(edit self, branch: Str, effects: [Effect]) {
 
   for effect in effects {
     match effect {
-      :began(record) => @audit.note_start(branch, record)
+      :began(job) => {
+        @audit.note_start(branch, job.record)
+        if job.action is :cheat(_) { @audit.note_trick(branch) }
+      }
       :send(round, ask) => {
         // A branch holds only its own key.
         if ask.request is :prepare(proposal) and proposal.write.writer == branch {
@@ -204,7 +214,10 @@ fn Simulation.log_outcome(edit self, branch: Str, outcome: Outcome) {
     :found(_, newest) => @audit.note_read(branch, newest)
     :wrote_back(write) => @audit.note_read(branch, write)
     :planted(_, _) => {}
-    :refused(_, refusal) => @refusals.increment(refusal)
+    :refused(_, refusal) => {
+      @audit.note_refusal(branch)
+      if not @audit.is_honest(branch) { @refusals.increment(refusal) }
+    }
   }
 
   @log_findings()

@@ -165,41 +165,48 @@ test "the audit reports a write that only repeats the last version" {
   expect repeats > 0
 }
 
-// A line in which the cheat, the removed branch or the honest one does a job, or a replica stops or
-// starts. Only the corrupt replica may stop during a job, so the honest ones change between lines.
-fn line_of_three(edit rng: random.Rng) -> Text {
-  job = "{["honest", "honest", "cheat", "removed"][rng.below(4)]} writes k {rng.below(1000)}"
-  match rng.below(8) {
-    0 => "stop {rng.between(1, 2)}"
-    1..=3 => "start {rng.between(1, 3)}"
-    4 | 5 => "{job} & stop 3"
-    else => job
-  }
+// An honest branch, a cheat or a removed branch writes a record twice, and a replica may miss the
+// first. Only the corrupt replica stops during a job, so the honest ones change between lines.
+fn two_writes(record: Str, edit rng: random.Rng) -> List<Text> {
+  writer = ["honest", "honest", "cheat", "removed"][rng.below(4)]
+  [
+    "{["stop", "start"][rng.below(2)]} {rng.between(1, 3)}",
+    "{writer} writes {record} A",
+    "reader reads physics",  // Late messages arrive meanwhile.
+    "start {rng.between(1, 3)}",
+    "{writer} writes {record} B" + if rng.chance(0.5) { " & stop 3" } else { "" },
+    "start 1 & start 2 & start 3",
+  ]
 }
 
 // Plays lines until the honest branch is held up, which one corrupt replica of three can bring
 // about, and returns how.
 fn check_for_hold_up(seed: u64) -> Text? {
-  var simulation = Simulation(Setup { replicas: 3, corrupt: 1, faults: Faults { loss: 50 }, seed })
   var rng = random.new(seed)
-  _ = simulation.play("cheat abandons k A & remove removed")
-  for _ in 0..20 {
-    events = simulation.play(line_of_three(edit rng))
-    is_refused = events.any(event => event is :outcome("honest", :refused(_, _)))
-    is_waiting = simulation.waiting().any(((name, _)) => name == "honest")
-    has_quorum = not simulation.stopped.has(0) and not simulation.stopped.has(1)
-    if is_refused or (is_waiting and has_quorum) {
-      expect not simulation.audit.broken.is_empty()
-      return if is_refused { "refused" } else { "kept waiting" }
+  faults = Faults { loss: if rng.chance(0.5) { 50 } else { 0 } }
+  var simulation = Simulation(Setup { replicas: 3, corrupt: 1, faults, seed })
+  _ = simulation.play("cheat forges physics A & remove removed")
+  for record in 0..30 {
+    for line in two_writes("r{record}", edit rng) {
+      events = simulation.play(line)
+      is_refused = events.any(event => event is :outcome("honest", :refused(_, _)))
+      is_waiting = simulation.waiting().any(((name, _)) => name == "honest")
+      has_quorum = not simulation.stopped.has(0) and not simulation.stopped.has(1)
+      is_held_up = is_refused or (is_waiting and has_quorum)
+      expect simulation.audit.broken.has(:served) == is_held_up
+      expect events.has(:noticed(:held_up("honest"))) == is_held_up
+      if is_held_up {
+        return if is_refused { "refused" } else { "kept waiting" }
+      }
     }
   }
 
   none
 }
 
-test "the audit reports an honest branch that's held up" {
+test "the audit reports an honest branch that's held up, and no other" {
   var seen = Set<Text>()
-  for seed in 0..500 {
+  for seed in 0..200 {
     if check_for_hold_up(u64(seed)) is some(how) { seen.add(how) }
   }
 
