@@ -114,6 +114,6 @@ it.
 
 src/audit.stet checks every run as it goes, even one with too many corrupt replicas, and counts
 endorsements for itself. It looks for a second value, a skipped number, a second certificate before
-a write is finished, a second surfacing write, a read or a write that goes back, and an honest branch
-that's refused, or kept waiting while a quorum of honest replicas runs. "Every rule held" is about
-those six. It doesn't look for a false name.
+a write is finished, a second surfacing write, a read or a write that goes back, a certificate in a
+false name, and an honest branch that's refused, or kept waiting while a quorum of honest replicas
+runs. Those are the seven rules of NOTES.md, and "Every rule held" is about them all.

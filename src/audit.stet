@@ -14,6 +14,7 @@ pub table Rule | wording: Str {
   one_late     | "at most one of a removed writer's writes to a record surfaces"
   in_turn      | "a writer finishes each write before it earns another certificate"
   no_way_back  | "a read or a write never goes back before one that has ended"
+  own_name     | "a write is only certified if its own writer proposed it"
   served       | "an honest branch is never refused, or kept waiting while an honest quorum runs"
 }
 
@@ -22,6 +23,7 @@ type Series = (Text, Text)
 
 pub type Audit {
   quorum: Size,
+  proposed: Set<Write> = Set(),  // by their own writers
   signers: Map<(Stage, Write), Set<Size>> = Map(),
   pub readonly certified: List<Write> = [],
   versions: Set<(Series, Int)> = Set(),    // those that are certified
@@ -48,6 +50,10 @@ pub fn Audit.is_finished(self, write: Write) -> Bool { @finished.has(write) }
 // A branch is honest until it begins a trick or is removed.
 pub fn Audit.is_honest(self, branch: Str) -> Bool {
   not @cheats.has(branch) and not @removed.has(branch)
+}
+
+pub fn Audit.note_proposal(edit self, sender: Str, write: Write) {
+  if write.writer == sender { @proposed.add(write) }
 }
 
 pub fn Audit.note_endorsement(edit self, replica: Size, stage: Stage, write: Write) {
@@ -117,6 +123,7 @@ pub fn Audit.note_write(edit self, branch: Str, write: Write) {
 fn Audit.note_certificate(edit self, write: Write) {
   @certified.push(write)
   @findings.push(:certified(write))
+  if not @proposed.has(write) { @note_breach(:own_name, write) }
 
   series = (write.record, write.writer)
   if @versions.has((series, write.number)) { @note_breach(:one_value, write) }

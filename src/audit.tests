@@ -5,6 +5,7 @@ const first = write(1, "east", "A")
 const second = write(2, "east", "B")
 
 fn Audit.note_quorum(edit self, stage: Stage, write: Write) {
+  if stage is :approved { @note_proposal(write.writer, write) }
   for replica in 0..3 { @note_endorsement(replica, stage, write) }
 }
 
@@ -14,6 +15,7 @@ fn Audit.note_whole(edit self, write: Write) {
 
 test "a write is certified once, when a quorum of different replicas has approved it" {
   var audit = Audit(quorum: 3)
+  audit.note_proposal("east", first)
   for replica in [0, 1, 1] { audit.note_endorsement(replica, :approved, first) }
   expect audit.take_findings().is_empty()
   for replica in [2, 2, 3] { audit.note_endorsement(replica, :approved, first) }
@@ -34,6 +36,14 @@ test "a second value, a skipped number and a stockpile are each caught" {
   )
   audit.note_quorum(:approved, bad)
   expect audit.broken == Set.of([rule])
+}
+
+test "a certificate is caught if only another branch proposed its write" {
+  var audit = Audit(quorum: 3)
+  audit.note_proposal("west", first)
+  audit.note_proposal("east", write(1, "east", "Z"))
+  for replica in 0..3 { audit.note_endorsement(replica, :approved, first) }
+  expect audit.broken == Set.of([Rule.own_name])
 }
 
 test "only a certified write that was unfinished at the removal surfaces" {
@@ -97,6 +107,7 @@ test "a job may miss a write that ends after it begins, but not one that ended b
 
 // A plain model of the audit, for a quorum of two. It keeps all that it's told, and searches that.
 type Model {
+  proposals: List<(Text, Write)> = [],  // with their senders
   endorsements: Set<(Size, Stage, Write)> = Set(),
   certified: List<Write> = [],
   finished: List<Write> = [],
@@ -125,6 +136,7 @@ fn Model.endorse(edit self, replica: Size, stage: Stage, write: Write) {
 }
 
 fn Model.certify(edit self, write: Write) {
+  if not @proposals.has((write.writer, write)) { @broken.add(:own_name) }
   others = @certified.filter(other => other.record == write.record)
   if write.number > 1 and not others.any(other => other.number == write.number - 1) {
     @broken.add(:next_number)
@@ -202,8 +214,14 @@ fn tell_both(edit audit: Audit, edit model: Model, edit rng: Rng) {
       if honest_running >= 2 { model.hold_up(writer) }
     }
     else => {
-      // Only replica 2, as if it were corrupt, says that it stored a write with no certificate.
       stage = Stage.all[rng.below(2)]
+      if stage is :approved {
+        sender: Text = if rng.chance(0.9) { writer } else { "impostor" }
+        audit.note_proposal(sender, chosen)
+        model.proposals.push((sender, chosen))
+      }
+
+      // Only replica 2, as if it were corrupt, says that it stored a write with no certificate.
       lowest = if stage is :stored and not is_certified { 2 } else { rng.below(3) }
       for replica in lowest..3 {
         audit.note_endorsement(replica, stage, chosen)

@@ -57,11 +57,12 @@ test "a long script meets every refusal, and has writes surface" {
   expect run.simulation.audit.broken.is_empty()
 }
 
-test "with too many corrupt replicas a run still ends, and skips no number" (
+test "with too many corrupt replicas a run still ends, and skips no number and uses no false name" (
   replicas: Replicas,
   seed: u64,
 ) {
   run = play(Setup { replicas, corrupt: quorum(replicas) - 1, seed }, lines: 25)
   expect run.simulation.waiting().is_empty()
   expect not run.simulation.audit.broken.has(:next_number)
+  expect not run.simulation.audit.broken.has(:own_name)
 }

@@ -190,6 +190,8 @@ fn Simulation.carry_out(edit self, branch: Str, effects: [Effect]) {
         if job.action is :cheat(_) { @audit.note_trick(branch) }
       }
       :send(round, ask) => {
+        if ask.request is :prepare(proposal) { @audit.note_proposal(branch, proposal.write) }
+
         // A branch holds only its own key.
         if ask.request is :prepare(proposal) and proposal.write.writer == branch {
           spec unsigned = @cluster
