@@ -74,7 +74,9 @@ pub fn Cluster.sign(edit self, proposal: Proposal) {
 }
 
 pub fn Cluster.remove(edit self, branch: Str) {
-  claim @notary.removed.has(branch)
+  claim every name: Text {
+    @notary.removed.has(name) == (name == branch or (old @notary).removed.has(name))
+  }
 
   @notary.remove(branch)
 }

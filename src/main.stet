@@ -14,6 +14,9 @@ import ./simulation { Event, Setup, Simulation }
 // branch's own name. So neither a corrupt replica nor a trick can come by one.
 claim never uses notary.Notary.sign except [Simulation.carry_out]
 
+// Only an order takes a branch's key, so a cheat can't stop an honest writer that way.
+claim never uses notary.Notary.remove except [Simulation.obey]
+
 // Simulates replicas that protect shared records from cheating writers.
 type Command =
   | run(script: cli.FileOrDash, Run)  // play a script, or standard input for -

@@ -90,6 +90,12 @@ fn Simulation.assign(edit self, name: Str, job: Job) {
 }
 
 fn Simulation.obey(edit self, order: Order) {
+  // A removal takes the key of the branch that it names, and no order takes any other.
+  claim every name: Text {
+    @cluster.notary.removed.has(name)
+      == (order == :remove(name) or (old @cluster).notary.removed.has(name))
+  }
+
   @events.push(:obeyed(order))
   match order {
     :remove(branch) => {
