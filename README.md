@@ -90,6 +90,8 @@ it.
   shows, if that's for the highest other number that its writer has signed for the record. A blank
   record needs no certificate, and a writer's first write to it needs no receipt.
 - A read is never refused. Nor is a write, if its branch has its key and has never begun a trick.
+- A branch takes its steps in order, and drops none. A read or a write only ends with its result or
+  a refusal.
 - An order to remove a branch takes that branch's key, and no order takes any other
   (`Simulation.obey`). Nothing else asks the notary to remove a branch.
 - The honest replicas' replies are enough for a quorum, whatever the corrupt ones do.

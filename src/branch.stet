@@ -48,6 +48,7 @@ pub fn Branch.unfinished_jobs(self) -> Size { @jobs.size }
 pub fn Branch.assign(edit self, job: Job, cluster: Cluster) -> List<Effect> {
   proved require @is_sound(cluster)
   claim @has_stepped(old self, result, cluster)
+  claim @has_queued(old self, job)
 
   @jobs.push_back(job)
   if @jobs.size == 1 { @begin_job(cluster) } else { [] }
@@ -63,6 +64,7 @@ pub fn Branch.receive(
   proved require @is_sound(cluster), @may_be_answered(round_number, replica, reply)
   proved require @is_answered_fairly(round_number, replica, reply, cluster)
   claim @has_stepped(old self, result, cluster)
+  claim @loses_no_job(old self, result)
 
   if round_number != @round_number { return [] }
   if edit @round is some(round) { round.receive(replica, reply, cluster.notary) }
@@ -74,6 +76,7 @@ pub fn Branch.receive(
 pub fn Branch.retry(edit self, stopped: Set<Size>, cluster: Cluster) -> List<Effect> {
   proved require @is_sound(cluster)
   claim @has_stepped(old self, result, cluster)
+  claim @loses_no_job(old self, result)
 
   some(round) = @round else return []
   replicas = round.unanswered.keys().filter(replica => not stopped.has(replica))
@@ -94,6 +97,7 @@ fn Branch.begin_job(edit self, cluster: Cluster) -> List<Effect> {
   proved require @round is none, @keeps_its_books(cluster)
   claim @has_stepped(old self, result, cluster)
   claim result.all(effect => effect is not :report(_))
+  claim identical(@jobs, old @jobs)
 
   job = @jobs.first() else return []
   @began = proof_only(cluster)
@@ -113,6 +117,7 @@ fn Branch.end_round(edit self, cluster: Cluster) -> List<Effect> {
   proved require @is_sound(cluster)
   proved require @round is some(over) and (@waits_for_all(over) or @is_round_over(cluster.notary))
   claim @has_stepped(old self, result, cluster)
+  claim @loses_no_job(old self, result)
 
   proof round_ends_in_order(self, cluster)
   proof round_is_won(self, cluster)

@@ -22,6 +22,22 @@ spec fn Branch.reports_no_unfair_refusal(self, effects: [Effect], now: Cluster) 
   }
 }
 
+// A new job goes behind the others.
+spec fn Branch.has_queued(self, earlier: Branch, job: Job) -> Bool {
+  @jobs.size == earlier.jobs.size + 1
+    and @jobs[earlier.jobs.size] == job
+    and every at in 0..earlier.jobs.size { @jobs[at] == earlier.jobs[at] }
+}
+
+// Only the first job leaves the queue, and a read or a write does so with its result or a refusal.
+spec fn Branch.loses_no_job(self, earlier: Branch, effects: [Effect]) -> Bool {
+  if identical(@jobs, earlier.jobs) { return true }
+  @jobs.size == earlier.jobs.size - 1
+    and (every at in 0..@jobs.size { @jobs[at] == earlier.jobs[at + 1] })
+    and (earlier.jobs[0].action is :cheat(_)
+      or (effects.first() is some(:report(outcome)) and outcome is not :planted(_, _)))
+}
+
 // An honest writer has a real receipt for all that it has signed, apart from the write under way.
 spec fn Branch.keeps_its_books(self, now: Cluster) -> Bool {
   if @has_cheated or now.notary.removed.has(@name) or not now.has_few_corrupt() { return true }
