@@ -5,7 +5,8 @@ that the replicas and the branches follow, and plays a script through them on a 
 
 - **A write** shows the previous version's certificate, and gets a quorum to approve one exact value
   for the next number. Those approvals are its certificate. It then has a quorum store the value,
-  and keeps their word as a receipt, which it has to show before it can prepare another.
+  and keeps their word as a receipt, which it has to show before it can prepare another write to
+  that record.
 - **A read** takes the newest certificate from a quorum, and writes it back if it's half finished.
 - **Versions** look like `v2/east`, and are ordered by number and then by writer.
 
@@ -38,12 +39,14 @@ removal, and whether every rule held. It exits with 1 if a rule was broken, and 
     # With too many corrupt replicas, a trick works
     tmp/main run examples/tricks.txt --corrupt 2
 
-Both commands take `--seed`, and the same seed gives the same output.
+Both commands take `--seed`, and the same seed gives the same output. Time and memory grow with
+the square of `--replicas`, since each replica is sent a certificate that names a quorum. 4,000
+replicas take over a gigabyte.
 
 ## Scripts
 
 Lines run in order, and steps joined by `&` run at the same time. Names and values are single words,
-and a word that starts with `#` begins a comment.
+`&` has a space on each side, and a word that starts with `#` begins a comment.
 
 | Step | What happens |
 |-|-|
@@ -90,8 +93,8 @@ it.
   shows, if that's for the highest other number that its writer has signed for the record. A blank
   record needs no certificate, and a writer's first write to it needs no receipt.
 - A read is never refused. Nor is a write, if its branch has its key and has never begun a trick.
-- A branch takes its steps in order, and drops none. A read or a write only ends with its result or
-  a refusal.
+- A branch takes the steps that it's handed in order, and drops none. A read or a write only ends
+  with its result or a refusal.
 - An order to remove a branch takes that branch's key, and no order takes any other
   (`Simulation.obey`). Nothing else asks the notary to remove a branch.
 - The honest replicas' replies are enough for a quorum, whatever the corrupt ones do.
