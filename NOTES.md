@@ -2,24 +2,9 @@
 
 ## Open questions about the spec
 
-- **What does removing a branch do?** Here it loses its signing key at one instant. The replicas
-  aren't told, and what it signed earlier can still be sent by anyone. Telling only a quorum of
-  replicas instead wouldn't keep rule 3: one that hadn't heard could complete a second certificate.
-- **Which writes count as surfacing later?** Those that a quorum hadn't stored when the branch was
-  removed. A write that was finished by then is an ordinary part of the record's history.
-- **Does someone else's newer write free a writer from finishing its own?** Here it doesn't. So a
-  cheat that splits the replicas, leaving no value with a quorum, locks itself out of that record.
-- **Does a reader that completes a write free its writer?** Here it doesn't, since the reader keeps
-  the receipt. The writer is refused with "the writer's last write isn't finished", even though a
-  quorum has stored it, until it `releases` the write and so gets a receipt of its own. The
-  alternative is for a writer to fetch that receipt by itself.
-- **Does an unfinished write hold up the writer's other records?** Here it doesn't, since rule 3 is
-  per record. The alternative is one unfinished write for each writer.
 - **Is it a mistake to remove a branch that the script never names?** Here it's allowed, so a
   misspelled `remove East` says "East has lost its key", and east keeps its own. The alternative is
   to refuse the script.
-- **May replicas cheat too?** The spec names only clients. Here fewer than a third of the replicas
-  may be corrupt as well, and the rules are promised only within that limit.
 
 ## Rules that must always hold
 
@@ -35,6 +20,16 @@
 
 ## Other rules that a user would notice
 
+- A removal takes the branch's key at one instant, and the replicas aren't told. What it signed
+  earlier can still be sent by anyone.
+- A write can surface only if it was unfinished at its writer's removal. One that a quorum had
+  stored by then is an ordinary part of the record's history.
+- Neither another branch's newer write nor a reader's write-back frees a writer. It needs a receipt
+  of its own, which it gets when it `releases` the write. A cheat that splits the replicas, leaving
+  no value with a quorum, locks itself out of that record.
+- An unfinished write holds up its writer for that record alone.
+- Fewer than a third of the replicas may be corrupt, and the rules are promised only within that
+  limit.
 - Of n replicas, f = (n - 1) / 3 may be corrupt, and a quorum is (n + f) / 2 + 1, both rounded down.
 - More than f corrupt replicas may be asked for, to see the rules break, but not a whole quorum.
 - Corrupt replicas endorse anything, and answer queries with a blank, an invention or a held-back
