@@ -196,6 +196,48 @@ test "bad input is refused before anything runs" with scenarios {
   })
 }
 
+test "a misspelled removal is refused before anything runs" with scenarios {
+  with_tool(() => {
+    misspelled = "east writes physics A\nremove eats\neast writes physics B\n"
+    expect run_command("run -", input: misspelled)
+      == complaint("line 2: can't remove `eats`, since no step uses it as a branch")
+
+    capital =
+      "# East cheats\r\neast writes East East\nnorth reads East & remove East\nremove East\n"
+    expect run_command("run -", input: capital)
+      == complaint("line 3: can't remove `East`, since no step uses it as a branch")
+  })
+}
+
+test "a removal may name a branch that a later step uses, or impersonates" with scenarios {
+  with_tool(() => {
+    input = "remove east\nremove north\neast impersonates physics A as north\n"
+    expected = """
+      4 replicas, 0 corrupt, quorum 3, seed 1
+
+      > remove east
+        east has lost its key
+      > remove north
+        north has lost its key
+      > east impersonates physics A as north
+        refused: east preparing physics v1/north = A: the writer didn't sign it
+        refused: east storing physics v1/north = A: the certificate is forged
+
+      Accepted versions:
+        none
+      Refused tricks:
+        1 because the certificate is forged
+        1 because the writer didn't sign it
+      Writes that surfaced after a removal:
+        none
+      Messages: 24 sent, 0 lost, 0 repeated.
+      Every rule held.
+
+      """
+    expect run_command("run -", input: input) == CommandResult { stdout: expected }
+  })
+}
+
 test "a script can't send control codes to the terminal" with scenarios {
   with_tool(() => {
     result = run_command("run -", input: "a writes k \u{1b}[2J")
