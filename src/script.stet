@@ -14,6 +14,15 @@ type BadStep { message: Text }
 
 // Leaves out blank lines and comments.
 pub fn parse(script: Str, replicas: ReplicaCount) -> List<Line> {
+  // A script that's accepted never removes a branch that none of its steps uses.
+  claim if succeeds {
+    every line in result {
+      every step in line.steps {
+        if step is :order(:remove(name)) { is_used(name, result) }
+      }
+    }
+  }
+
   var lines = List<Line>()
   for index, line in script.lines() {
     all_words = line.words().list()
@@ -31,6 +40,16 @@ pub fn parse(script: Str, replicas: ReplicaCount) -> List<Line> {
   }
 
   lines
+}
+
+// Whether the name does a step, or is impersonated in one.
+spec fn is_used(name: Text, lines: [Line]) -> Bool {
+  any line in lines {
+    any step in line.steps {
+      step is :job(branch, job)
+        and (branch == name or (job.action is :cheat(:impersonate(_, victim)) and victim == name))
+    }
+  }
 }
 
 fn parse_step(words: [Str], replicas: ReplicaCount) -> Step {

@@ -45,3 +45,66 @@ test "a step can't be empty or cut short" {
   expect mistake_in(each("&", "stop 1 &", "& stop 1", "stop 1 & & stop 2", "north reads"))
     == "1: expected a step such as `north reads physics` or `remove east`"
 }
+
+// With so few names, a drawn script often has one in several roles.
+type Name = east | capital | north
+
+fn Name.word(self) -> Text {
+  if self is :capital { "East" } else { @name }
+}
+
+type Phrase =
+  | removal(Name)
+  | write(branch: Name, record: Name, value: Name)
+  | impersonation(branch: Name, record: Name, value: Name, victim: Name)
+  | stockpile(branch: Name, last_value: Name)  // Its values look like an impersonation.
+
+fn Phrase.text(self) -> Text {
+  match self {
+    :removal(name) => "remove {name.word()}"
+    :write(branch, record, value) => "{branch.word()} writes {record.word()} {value.word()}"
+    :impersonation(branch, record, value, victim) =>
+      "{branch.word()} impersonates {record.word()} {value.word()} as {victim.word()}"
+    :stockpile(branch, last_value) => "{branch.word()} stockpiles physics A as {last_value.word()}"
+  }
+}
+
+fn Phrase.has_branch(self, name: Name) -> Bool {
+  match self {
+    :removal(_) => false
+    :write(branch, _, _) | :stockpile(branch, _) => branch == name
+    :impersonation(branch, _, _, victim) => branch == name or victim == name
+  }
+}
+
+type Phrases = List<Phrase> where it.size <= 2
+type DrawnLine { phrases: Phrases, comment: Phrase? }
+type DrawnScript = List<DrawnLine> where it.size <= 5
+
+fn DrawnLine.text(self) -> Text {
+  steps = @phrases.map(phrase => phrase.text()).join(" & ")
+  if @comment is some(comment) { "{steps} # {comment.text()}" } else { steps }
+}
+
+fn first_unused_removal(lines: DrawnScript) -> Text {
+  for index, line in lines {
+    for phrase in line.phrases {
+      :removal(name) = phrase else continue
+      if lines.any(other => other.phrases.any(step => step.has_branch(name))) { continue }
+      return "{index + 1}: can't remove `{name.word()}`, since no step uses it as a branch"
+    }
+  }
+
+  "no mistake"
+}
+
+test "a script is refused for its first removal of an unused name, and no other" (
+  lines: DrawnScript,
+) {
+  script = lines.map(line => "{line.text()}\n").join("")
+  expect mistake_in(script) == first_unused_removal(lines)
+
+  // A step that can't be read is reported instead, even though it comes later.
+  expect mistake_in("{script}east reads physics twice")
+    == "{lines.size + 1}: expected `BRANCH reads RECORD`"
+}
