@@ -1,5 +1,6 @@
 // Makes up a script, in which three honest branches work beside two cheats. A cheat that's removed
-// is replaced by a new one.
+// is replaced by a new one. Only one that has done a step is removed, or `run` could refuse the
+// script.
 import random { Rng }
 import ./quorums { ReplicaCount }
 
@@ -9,8 +10,9 @@ const records: List<Text> = ["physics", "maths"]
 pub type Generator {
   replicas: ReplicaCount,
   rng: Rng,
-  removed: Int = 0,      // The cheats are numbered from 1, and are removed in that order.
-  stopped: Int? = none,  // At most one replica is stopped at a time.
+  removed: Int = 0,          // The cheats are numbered from 1, and are removed in that order.
+  active: Set<Int> = Set(),  // the cheats that have done a step, and haven't been removed
+  stopped: Int? = none,      // At most one replica is stopped at a time.
 }
 
 pub fn Generator.new(replicas: ReplicaCount, seed: u64) -> Generator {
@@ -33,10 +35,15 @@ fn Generator.step(edit self) -> Text {
   match @rng.below(20) {
     0..=4 => "{@one_of(honest_branches)} writes {record} {@answers()}"
     5..=10 => "{@one_of(honest_branches)} reads {record}"
-    11..=16 => "cheat{@removed + @rng.between(1, 2)} {@trick(record)}"
+    11..=16 => @cheat_step(@removed + @rng.between(1, 2), record)
     17 | 18 => @removal(record)
     else => @stop_or_start()
   }
+}
+
+fn Generator.cheat_step(edit self, cheat: Int, record: Str) -> Text {
+  @active.add(cheat)
+  "cheat{cheat} {@trick(record)}"
 }
 
 fn Generator.trick(edit self, record: Str) -> Text {
@@ -53,11 +60,14 @@ fn Generator.trick(edit self, record: Str) -> Text {
   }
 }
 
-// Removes the oldest cheat, or releases what the last one to be removed held back.
+// Removes the oldest cheat, or releases what the last one to be removed held back. If the
+// oldest has done no step yet, it does one instead.
 fn Generator.removal(edit self, record: Str) -> Text {
   if @removed > 0 and @rng.chance(0.6) { return "cheat{@removed} releases {record}" }
-  @removed += 1
-  "remove cheat{@removed}"
+  oldest = @removed + 1
+  if not @active.swap_remove(oldest) { return @cheat_step(oldest, record) }
+  @removed = oldest
+  "remove cheat{oldest}"
 }
 
 fn Generator.stop_or_start(edit self) -> Text {

@@ -2,16 +2,20 @@
 import ./network { Faults }
 import ./quorums { quorum, tolerated }
 import ./replica { Refusal }
-import ./script { Step }
+import ./script { Line, Step }
 import ./simulation { Event, Setup, Simulation }
 
 type Run { simulation: Simulation, steps: List<Step> = [], events: List<Event> = [] }
 
-fn play(setup: Setup, lines: Size) -> Run {
-  var text = "", generator = Generator(setup.replicas, setup.seed)
+fn made_up(replicas: ReplicaCount, lines: Size, seed: u64) -> List<Line> {
+  var text = "", generator = Generator(replicas, seed)
   generator.each_line(lines, line => text.add("{line}\n"))
+  script.parse(text, replicas)
+}
+
+fn play(setup: Setup, lines: Size) -> Run {
   var run = Run { simulation: Simulation(setup) }
-  for line in script.parse(text, setup.replicas) {
+  for line in made_up(setup.replicas, lines, setup.seed) {
     run.steps += line.steps
     run.events += run.simulation.run(line.steps)
   }
@@ -22,6 +26,39 @@ fn play(setup: Setup, lines: Size) -> Run {
 
 type Replicas = u8 where 1 <= it <= 13
 type Percent = u8 where it <= 50
+
+test "a script is accepted, and removes only cheats that have done a step" (
+  replicas: Replicas,
+  lines: u8,
+  seed: u64,
+) {
+  var seen = Set<Text>()
+  for step in made_up(replicas, lines, seed).flat_map(line => line.steps) {
+    if step is :job(branch, _) { seen.add(branch) }
+    if step is :order(:remove(branch)) { expect seen.has(branch) }
+  }
+}
+
+fn has_release_after_removal(lines: [Line]) -> Bool {
+  var removed = Set<Text>()
+  for step in lines.flat_map(line => line.steps) {
+    if step is :order(:remove(branch)) { removed.add(branch) }
+    if step is :job(branch, job) and job.action is :cheat(:release) and removed.has(branch) {
+      return true
+    }
+  }
+
+  false
+}
+
+test "most scripts of the usual length have a removal with a release after it" {
+  var found = 0
+  for seed in 0..200 {
+    if has_release_after_removal(made_up(replicas: 4, lines: 20, u64(seed))) { found += 1 }
+  }
+
+  expect found > 100
+}
 
 test "the rules hold, and every honest step succeeds" (
   replicas: Replicas,
