@@ -1,11 +1,5 @@
 # Notes
 
-## Open questions about the spec
-
-- **Is it a mistake to remove a branch that the script never names?** Here it's allowed, so a
-  misspelled `remove East` says "East has lost its key", and east keeps its own. The alternative is
-  to refuse the script.
-
 ## Rules that must always hold
 
 1. Two different values never earn certificates for the same version and writer.
@@ -17,6 +11,8 @@
 6. Nobody can write in another branch's name.
 7. An honest branch is never refused, or kept waiting while a quorum of honest replicas runs. A
    branch is honest until it begins a trick or is removed.
+8. A script that runs never removes a branch that none of its steps uses.
+9. Every script that `generate` prints is accepted by `run` with the same `--replicas`.
 
 ## Other rules that a user would notice
 
@@ -30,6 +26,9 @@
 - An unfinished write holds up its writer for that record alone.
 - Fewer than a third of the replicas may be corrupt, and the rules are promised only within that
   limit.
+- Of several removals of unused names, the first is reported. A step that can't be read is reported
+  instead, wherever it is.
+- `generate` removes a cheat only after it has done a step.
 - Of n replicas, f = (n - 1) / 3 may be corrupt, and a quorum is (n + f) / 2 + 1, both rounded down.
 - More than f corrupt replicas may be asked for, to see the rules break, but not a whole quorum.
 - Corrupt replicas endorse anything, and answer queries with a blank, an invention or a held-back

@@ -62,6 +62,10 @@ Lines run in order, and steps joined by `&` run at the same time. Names and valu
 | `remove east` | Takes away the branch's signing key |
 | `stop 2`, `start 2` | Stops a replica, or starts it again |
 
+A script that removes a name which none of its steps uses as a branch is bad input, and nothing
+runs. A name is used if it does a step, before or after the removal, or follows `as` in an
+impersonation. A record, a value, a comment or another removal doesn't count, and capitals matter.
+
 ## What's proved, and what's tested
 
 The proofs hold for any number of replicas, and any messages in any order, lost or repeated, as long
@@ -99,6 +103,12 @@ it.
   (`Simulation.obey`). Nothing else asks the notary to remove a branch.
 - The honest replicas' replies are enough for a quorum, whatever the corrupt ones do.
 
+**Scripts** (src/script.stet)
+
+- The script reader never accepts a script that removes a branch which none of its steps uses, and
+  its check of the removals refuses no other. Reading the words as steps is only tested, and so is
+  which removal the message names.
+
 **Where the proofs stop**
 
 - There's no real cryptography. The proofs are about a notary that records who endorsed and signed
@@ -114,6 +124,7 @@ it.
 - The options and the script's orders take effect. A stopped replica drops what reaches it, and
   remembers what it knew.
 - The script reader, the tricks, the corrupt replicas' lies and the report.
+- `run` accepts the scripts that `generate` prints.
 - The audit agrees with a plain model, and hears of each read or write that goes back in a run, and
   of an honest branch that's held up.
 
@@ -123,4 +134,4 @@ src/audit.stet checks every run as it goes, even one with too many corrupt repli
 endorsements for itself. It looks for a second value, a skipped number, a second certificate before
 a write is finished, a second surfacing write, a read or a write that goes back, a certificate in a
 false name, and an honest branch that's refused, or kept waiting while a quorum of honest replicas
-runs. Those are the seven rules of NOTES.md, and "Every rule held" is about them all.
+runs. Those are rules 1 to 7 of NOTES.md, and "Every rule held" is about them all.

@@ -7,22 +7,42 @@ import ./writes { Number }
 pub type Order = remove(branch: Text) | stop(replica: Size) | start(replica: Size)
 
 pub type Step = job(branch: Text, Job) | order(Order)
-pub data Line { text: Text, steps: List<Step> }
+pub data Line { number: Int, text: Text, steps: List<Step> }
 
 pub data Mistake { line_number: Int, message: Text }
 type BadStep { message: Text }
 
-// Leaves out blank lines and comments.
-pub fn parse(script: Str, replicas: ReplicaCount) -> List<Line> {
-  // A script that's accepted never removes a branch that none of its steps uses.
-  claim if succeeds {
-    every line in result {
-      every step in line.steps {
-        if step is :order(:remove(name)) { is_used(name, result) }
-      }
+// Whether the name does the step, or is impersonated in it.
+spec fn Step.uses_name(self, name: Text) -> Bool {
+  :job(branch, job) = self else return false
+  branch == name or (job.action is :cheat(:impersonate(_, victim)) and victim == name)
+}
+
+spec fn is_used(name: Text, lines: [Line]) -> Bool {
+  any line in lines {
+    any step in line.steps { step.uses_name(name) }
+  }
+}
+
+spec fn removes_only_used_names(lines: [Line]) -> Bool {
+  every line in lines {
+    every step in line.steps {
+      if step is :order(:remove(name)) { is_used(name, lines) }
     }
   }
+}
 
+pub fn parse(script: Str, replicas: ReplicaCount) -> List<Line> {
+  // A script that's accepted never removes a branch that none of its steps uses.
+  claim if succeeds { removes_only_used_names(result) }
+
+  lines = parse_lines(script, replicas)
+  check_removals(lines)
+  lines
+}
+
+// Leaves out blank lines and comments.
+fn parse_lines(script: Str, replicas: ReplicaCount) -> List<Line> {
   var lines = List<Line>()
   for index, line in script.lines() {
     all_words = line.words().list()
@@ -36,20 +56,50 @@ pub fn parse(script: Str, replicas: ReplicaCount) -> List<Line> {
       })
     }
 
-    lines.push(Line { text: words.join(" "), steps })
+    lines.push(Line { number: index + 1, text: words.join(" "), steps })
   }
 
   lines
 }
 
-// Whether the name does a step, or is impersonated in one.
-spec fn is_used(name: Text, lines: [Line]) -> Bool {
-  any line in lines {
-    any step in line.steps {
-      step is :job(branch, job)
-        and (branch == name or (job.action is :cheat(:impersonate(_, victim)) and victim == name))
+// A removal of a name that no step uses is most likely misspelled, and would try nothing.
+fn check_removals(lines: [Line]) {
+  claim succeeds == removes_only_used_names(lines)
+
+  used = used_names(lines)
+  for line in lines {
+    for step in line.steps {
+      if step is :order(:remove(name)) and not used.has(name) {
+        fail Mistake {
+          line_number: line.number,
+          message: "can't remove `{name}`, since no step uses it as a branch",
+        }
+      }
     }
   }
+}
+
+fn used_names(lines: [Line]) -> Set<Text> {
+  claim every name: Text { result.has(name) == is_used(name, lines) }
+
+  var names = Set<Text>()
+  for done, line in lines {
+    invariant every name: Text { names.has(name) == is_used(name, lines[..done]) }
+
+    for at, step in line.steps {
+      invariant every name: Text {
+        names.has(name)
+          == (is_used(name, lines[..done])
+            or any earlier in line.steps[..at] { earlier.uses_name(name) })
+      }
+
+      :job(branch, job) = step else continue
+      names.add(branch)
+      if job.action is :cheat(:impersonate(_, victim)) { names.add(victim) }
+    }
+  }
+
+  names
 }
 
 fn parse_step(words: [Str], replicas: ReplicaCount) -> Step {

@@ -10,8 +10,8 @@ fn mistake_in(script: Str) -> Text {
 test "each kind of step is read" {
   expect steps_of("north reads physics") == [job("north", :read)]
   expect steps_of("stop writes physics A#B") == [job("stop", :write("A#B"))]
-  expect steps_of("remove east & stop 1 & start 4")
-    == [:order(:remove("east")), :order(:stop(0)), :order(:start(3))]
+  expect steps_of("remove east & stop 1 & start 4 & east reads physics")
+    == [:order(:remove("east")), :order(:stop(0)), :order(:start(3)), job("east", :read)]
 }
 
 test "each trick is read" {
@@ -29,7 +29,7 @@ test "each trick is read" {
 
 test "comments, blank lines and extra spaces are left out" {
   lines = parse("# a comment\n\n  stop \t 2  # and & another\r\n", replicas: 4)
-  expect lines == [Line { text: "stop 2", steps: [:order(:stop(1))] }]
+  expect lines == [Line { number: 3, text: "stop 2", steps: [:order(:stop(1))] }]
 }
 
 test "a mistake is reported with its line" {

@@ -185,7 +185,8 @@ fn check_for_hold_up(seed: u64) -> Text? {
   var rng = random.new(seed)
   faults = Faults { loss: if rng.chance(0.5) { 50 } else { 0 } }
   var simulation = Simulation(Setup { replicas: 3, corrupt: 1, faults, seed })
-  _ = simulation.play("cheat forges physics A & remove removed")
+  _ = simulation.play("cheat forges physics A")
+  _ = simulation.run([:order(:remove("removed"))])
   for record in 0..30 {
     for line in two_writes("r{record}", edit rng) {
       events = simulation.play(line)

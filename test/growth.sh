@@ -28,6 +28,9 @@ play 'records' --corrupt 1
 numbered 'branch%g writes physics A' > script.txt
 play 'writers of one record'
 
+{ numbered 'remove branch%g'; numbered 'branch%g reads physics'; } > script.txt
+play 'removals'
+
 numbered 'branch%g reads physics &' | tr '\n' ' ' | sed 's/& $//' > script.txt
 play 'steps on one line' --loss 30
 
