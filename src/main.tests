@@ -77,6 +77,38 @@ test "the report lists every version, refusal and late write" with scenarios {
   })
 }
 
+test "a writer whose write a reader finished is refused for want of a receipt" with scenarios {
+  with_tool(() => {
+    input = "east abandons physics A\nstop 4\nnorth reads physics\nstart 4\neast writes physics B\n"
+    expected = """
+      4 replicas, 0 corrupt, quorum 3, seed 1
+
+      > east abandons physics A
+        certified: physics v1/east = A
+        east had physics v1/east = A stored at 1 replica
+      > stop 4
+        replica 4 is stopped
+      > north reads physics
+        north read physics v1/east = A, after writing it back
+      > start 4
+        replica 4 is running
+      > east writes physics B
+        refused: east preparing physics v2/east = B: the writer showed no receipt for its last write
+
+      Accepted versions:
+        physics v1/east = A
+      Refused tricks:
+        1 because the writer showed no receipt for its last write
+      Writes that surfaced after a removal:
+        none
+      Messages: 49 sent, 0 lost, 0 repeated.
+      Every rule held.
+
+      """
+    expect run_command("run -", input: input) == CommandResult { stdout: expected }
+  })
+}
+
 test "a repeated message doesn't make a write surface" with scenarios {
   with_tool(() => {
     // Replica 1 stores the write before the removal, and nobody reads it or sends it on.
