@@ -1,3 +1,4 @@
+import random { Rng }
 import ./samples { endorse_by_quorum, evidence, proposal, write }
 
 const first = write(1, "north", "A")
@@ -99,4 +100,56 @@ test "a replica holds the newest certified write, whatever order they come in" {
   }
 
   expect bench.ask(:query("physics")) == :holds(evidence(tied))
+}
+
+fn drawn_write(edit rng: Rng) -> Write {
+  write(rng.between(1, 3), ["north", "south"][rng.below(2)], ["A", "B"][rng.below(2)])
+}
+
+fn drawn_proposal(edit rng: Rng) -> Proposal {
+  base: Write? = if rng.chance(0.7) { drawn_write(edit rng) } else { none }
+  receipt: Write? = if rng.chance(0.5) { drawn_write(edit rng) } else { none }
+  proposal(drawn_write(edit rng), base, receipt)
+}
+
+// Goes by the words that a user reads, so new words need a meaning here. `approved` is what the
+// replica has approved so far, in order.
+fn is_true(reason: Str, asked: Proposal, approved: [Write], notary: Notary) -> Bool {
+  own = approved.filter(earlier => earlier.writer == asked.write.writer)
+  number = asked.write.number
+  match reason {
+    "the certificate is forged" => asked.base is some(base) and not notary.verifies(:approved, base)
+    "the receipt is forged" =>
+      asked.receipt is some(receipt) and not notary.verifies(:stored, receipt)
+    "the writer didn't sign it" => not notary.is_signed(asked)
+    "the number isn't one above a certified one" => number != (asked.base?.write.number else 0) + 1
+    "another value is approved for that version" =>
+      own.any(earlier => earlier.number == number and earlier.value != asked.write.value)
+    "the writer has gone past that number" => own.any(earlier => earlier.number > number)
+    "the writer's last write isn't finished" =>
+      own.last() is some(last) and not notary.verifies(:stored, evidence(last))
+    "the writer showed no receipt for its last write" =>
+      own.last() is some(last) and asked.receipt?.write != last
+    else => false
+  }
+}
+
+test "the reason that's given for a refusal is true" {
+  var seen = Set<Refusal>()
+  for seed in 0..100 {
+    var rng = random.new(u64(seed)), bench = Bench {}, approved = List<Write>()
+    for _ in 0..100 {
+      if rng.chance(0.1) { bench.certify(drawn_write(edit rng)) }
+      if rng.chance(0.1) { bench.finish(drawn_write(edit rng)) }
+
+      asked = drawn_proposal(edit rng)
+      reply = if rng.chance(0.9) { bench.propose(asked) } else { bench.ask(:prepare(asked)) }
+      if reply is :endorsed { approved.push(asked.write) }
+      :refused(refusal) = reply else continue
+      expect is_true(refusal.reason, asked, approved, bench.notary)
+      seen.add(refusal)
+    }
+  }
+
+  expect seen == Set.of(Refusal.all)
 }
