@@ -22,7 +22,7 @@ Build it with `stet build`, which writes tmp/main.
       north wrote physics v1/north = ABCD
     > east stockpiles physics AAAA BBBB
       certified: physics v2/east = AAAA
-      refused: east preparing physics v3/east = BBBB: the writer's last write isn't finished
+      refused: east preparing physics v3/east = BBBB: the writer showed no receipt for its last write
       refused: east preparing physics v3/east = BBBB: the receipt is forged
     > remove east
       east has lost its key
@@ -124,6 +124,7 @@ it.
 - The options and the script's orders take effect. A stopped replica drops what reaches it, and
   remembers what it knew.
 - The script reader, the tricks, the corrupt replicas' lies and the report.
+- The reason that a replica gives for refusing a proposal is true.
 - `run` accepts the scripts that `generate` prints.
 - The audit agrees with a plain model, and hears of each read or write that goes back in a run, and
   of an honest branch that's held up.

@@ -91,13 +91,13 @@ test "an honest write overtakes a stockpile" (seed: u64) {
 
 test "a branch that keeps its key may finish its stockpile one write at a time" (seed: u64) {
   story = play("e stockpiles k A B\ne releases k\ne writes k C", seed)
-  expect story.refusals == [:unfinished_write, :forged_receipt]
+  expect story.refusals == [:missing_receipt, :forged_receipt]
   expect story.certified == ["k v1/e = A", "k v2/e = B", "k v3/e = C"]
 }
 
-test "an abandoned write holds up its writer until it's finished" (seed: u64) {
+test "an abandoned write holds up its writer until it has the receipt" (seed: u64) {
   story = play("e abandons k A\nn writes k B\ne writes k C\ne releases k\ne writes k D", seed)
-  expect story.refusals == [:unfinished_write]
+  expect story.refusals == [:missing_receipt]
   expect story.told.last() is some(line) and line.starts_with("e wrote") and line.ends_with("= D")
 }
 

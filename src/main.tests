@@ -64,7 +64,7 @@ test "the report lists every version, refusal and late write" with scenarios {
         3 because the certificate is forged
         2 because the receipt is forged
         2 because the writer didn't sign it
-        2 because the writer's last write isn't finished
+        2 because the writer showed no receipt for its last write
       Writes that surfaced after a removal:
         physics v2/east = C
         maths v2/east = E

@@ -28,7 +28,7 @@ pub table Refusal    | reason: Str {
   skipped_number     | "the number isn't one above a certified one"
   conflicting_value  | "another value is approved for that version"
   old_number         | "the writer has gone past that number"
-  unfinished_write   | "the writer's last write isn't finished"
+  missing_receipt    | "the writer showed no receipt for its last write"
 }
 
 pub type Replica {
@@ -100,8 +100,8 @@ fn clash(proposal: Proposal, latest: Write) -> Refusal? {
   if write.number < latest.number { return :old_number }
 
   // The receipt may be for a later write than `latest`, since this replica may have missed some.
-  receipt = proposal.receipt else return :unfinished_write
+  receipt = proposal.receipt else return :missing_receipt
   finished = receipt.write
   is_between = latest.number <= finished.number < write.number
-  if finished.is_in_series_with(write) and is_between { none } else { :unfinished_write }
+  if finished.is_in_series_with(write) and is_between { none } else { :missing_receipt }
 }

@@ -63,12 +63,12 @@ test "only the receipt for its own last write lets a writer prepare another" {
   bench.finish(first)
   expect bench.propose(proposal(second, first, first)) == :endorsed
   bench.certify(second)
-  expect bench.propose(proposal(third, second)) == :refused(:unfinished_write)
+  expect bench.propose(proposal(third, second)) == :refused(:missing_receipt)
   expect bench.propose(proposal(third, second, second)) == :refused(:forged_receipt)
 
   unrelated = each(first, write(2, "south", "B"), Write { ..second, record: "maths" })
   bench.finish(unrelated)
-  expect bench.propose(proposal(third, second, unrelated)) == :refused(:unfinished_write)
+  expect bench.propose(proposal(third, second, unrelated)) == :refused(:missing_receipt)
 
   bench.finish(second)
   expect bench.propose(proposal(third, second, second)) == :endorsed
@@ -126,8 +126,6 @@ fn is_true(reason: Str, asked: Proposal, approved: [Write], notary: Notary) -> B
     "another value is approved for that version" =>
       own.any(earlier => earlier.number == number and earlier.value != asked.write.value)
     "the writer has gone past that number" => own.any(earlier => earlier.number > number)
-    "the writer's last write isn't finished" =>
-      own.last() is some(last) and not notary.verifies(:stored, evidence(last))
     "the writer showed no receipt for its last write" =>
       own.last() is some(last) and asked.receipt?.write != last
     else => false
