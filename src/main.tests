@@ -34,6 +34,34 @@ test "a script is played from a file or from standard input" with scenarios {
   })
 }
 
+test "a script whose lines end in a bare CR is played" with scenarios {
+  with_tool(() => {
+    write_file("keys.txt", "# keys\rnorth writes physics A\rnorth reads physics\r")
+    expected = """
+      4 replicas, 0 corrupt, quorum 3, seed 1
+
+      > north writes physics A
+        certified: physics v1/north = A
+        north wrote physics v1/north = A
+      > north reads physics
+        north read physics v1/north = A
+
+      Accepted versions:
+        physics v1/north = A
+      Refused tricks:
+        none
+      Writes that surfaced after a removal:
+        none
+      Messages: 32 sent, 0 lost, 0 repeated.
+      Every rule held.
+
+      """
+    expect run_command("run keys.txt") == CommandResult { stdout: expected }
+    expect run_command("run -", input: "east stockpiles physics A\rnorth reads physics\r").stdout
+      .contains("\n> north reads physics\n")
+  })
+}
+
 test "the report lists every version, refusal and late write" with scenarios {
   with_tool(() => {
     input = """
@@ -235,7 +263,7 @@ test "a misspelled removal is refused before anything runs" with scenarios {
       == complaint("line 2: can't remove `eats`, since no step uses it as a branch")
 
     capital =
-      "# East cheats\r\neast writes East East\nnorth reads East & remove East\nremove East\n"
+      "# East cheats\r\neast writes East East\rnorth reads East & remove East\nremove East\n"
     expect run_command("run -", input: capital)
       == complaint("line 3: can't remove `East`, since no step uses it as a branch")
   })
