@@ -108,3 +108,46 @@ test "a script is refused for its first removal of an unused name, and no other"
   expect mistake_in("{script}east reads physics twice")
     == "{lines.size + 1}: expected `BRANCH reads RECORD`"
 }
+
+table Ending | text: Str {
+  lf         | "\n"
+  cr_lf      | "\r\n"
+  cr         | "\r"
+}
+
+table Content | text: Str {
+  empty       | ""
+  space       | " "
+  comment     | "# east cheats"
+  stockpile   | "east stockpiles physics A"
+  commented   | "north reads physics # and waits"
+  removal     | "remove east"
+  unreadable  | "north reads"
+}
+
+fn answer_to(script: Str) -> (List<Line>, Mistake?) {
+  lines = parse(script, replicas: 4) catch e { return ([], e) }
+  (lines, none)
+}
+
+type EndedLines = List<(Content, Ending)> where it.size <= 6
+
+test "a script is read the same, whichever ending each line has" (
+  lines: EndedLines,
+  last: Content,
+) {
+  var mixed = "", plain = ""
+  for (content, ending) in lines {
+    // An LF straight after a CR would be part of that ending, and not an empty line.
+    if mixed.ends_with("\r") and content is :empty and ending is :lf { mixed.add(" ") }
+    mixed.add("{content.text}{ending.text}")
+    plain.add("{content.text}\n")
+  }
+
+  byte_order_mark = each("", "\u{feff}")
+  expect answer_to("{byte_order_mark}{mixed}{last.text}") == answer_to("{plain}{last.text}")
+}
+
+test "each ending counts as one line" {
+  expect mistake_in("\n\r\r\n\r\n\n\rnorth reads").starts_with("7: ")
+}
