@@ -13,6 +13,7 @@
    branch is honest until it begins a trick or is removed.
 8. A script that runs never removes a branch that none of its steps uses.
 9. Every script that `generate` prints is accepted by `run` with the same `--replicas`.
+10. A script gives the same answer whichever of the three line endings it has, on any of its lines.
 
 ## Other rules that a user would notice
 
@@ -28,6 +29,7 @@
   limit.
 - Of several removals of unused names, the first is reported. A step that can't be read is reported
   instead, wherever it is.
+- A CR with an LF straight after it is one line ending, and never a bare CR and an empty line.
 - `generate` removes a cheat only after it has done a step.
 - Of n replicas, f = (n - 1) / 3 may be corrupt, and a quorum is (n + f) / 2 + 1, both rounded down.
 - More than f corrupt replicas may be asked for, to see the rules break, but not a whole quorum.

@@ -46,7 +46,8 @@ replicas take over a gigabyte.
 ## Scripts
 
 Lines run in order, and steps joined by `&` run at the same time. Names and values are single words,
-`&` has a space on each side, and a word that starts with `#` begins a comment.
+`&` has a space on each side, and a word that starts with `#` begins a comment. A line ends at LF,
+CR LF or a bare CR, in any mixture.
 
 | Step | What happens |
 |-|-|
@@ -125,7 +126,8 @@ it.
   remembers what it knew.
 - The script reader, the tricks, the corrupt replicas' lies and the report.
 - The reason that a replica gives for refusing a proposal is true.
-- `run` accepts the scripts that `generate` prints.
+- `run` accepts the scripts that `generate` prints, and reads a script the same whichever line
+  endings it has.
 - The audit agrees with a plain model, and hears of each read or write that goes back in a run, and
   of an honest branch that's held up.
 

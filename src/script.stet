@@ -41,10 +41,11 @@ pub fn parse(script: Str, replicas: ReplicaCount) -> List<Line> {
   lines
 }
 
-// Leaves out blank lines and comments.
+// A line ends at LF, CR LF or a bare CR. Leaves out blank lines and comments.
 fn parse_lines(script: Str, replicas: ReplicaCount) -> List<Line> {
+  with_lf = script.replace("\r\n", "\n").replace("\r", "\n")
   var lines = List<Line>()
-  for index, line in script.lines() {
+  for index, line in with_lf.lines() {
     all_words = line.words().list()
     words = all_words[..all_words.find_where(word => word.starts_with("#")) else all_words.size]
     if words.is_empty() { continue }
