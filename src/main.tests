@@ -256,6 +256,22 @@ test "bad input is refused before anything runs" with scenarios {
   })
 }
 
+test "both commands take 1 to 1,000 replicas, and their help says so" with scenarios {
+  with_tool(() => {
+    command = each("run -", "generate")
+    for replicas in [1001, 40_000, 0] {
+      expect run_command("{command} --replicas {replicas}", input: "stop 1")
+        == complaint("--replicas must be 1 to 1000 (see --help)")
+    }
+
+    for replicas in [1, 1000] {
+      expect run_command("{command} --replicas {replicas}", input: "stop 1").exit_code == 0
+    }
+
+    expect run_command("{command} --help").stdout.contains("(1 to 1000)")
+  })
+}
+
 test "a misspelled removal is refused before anything runs" with scenarios {
   with_tool(() => {
     misspelled = "east writes physics A\nremove eats\neast writes physics B\n"

@@ -16,3 +16,21 @@ play 50000 4 --corrupt 1 --loss 10 --repeats 10
 play 50 301 --corrupt 100 --loss 10
 play 20 4 --loss 99
 play 20 4 --repeats 99
+
+echo 'north writes physics A' | "$PROGRAM" run - --replicas 1000 > out.txt
+diff - out.txt <<'END'
+1,000 replicas, 0 corrupt, quorum 667, seed 1
+
+> north writes physics A
+  certified: physics v1/north = A
+  north wrote physics v1/north = A
+
+Accepted versions:
+  physics v1/north = A
+Refused tricks:
+  none
+Writes that surfaced after a removal:
+  none
+Messages: 6000 sent, 0 lost, 0 repeated.
+Every rule held.
+END
