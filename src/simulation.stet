@@ -7,12 +7,15 @@ import ./branch { Branch, Effect, Job, Outcome, answer_is_timely, request_is_val
 import ./cluster { Cluster }
 import ./corrupt { Conspiracy }
 import ./network { Faults, Network }
-import ./quorums { ReplicaCount, quorum }
+import ./quorums { quorum }
 import ./replica { Refusal, Reply, Request }
 import ./script { Order, Step }
 
+// The rules hold for any number, but a run's memory grows with the square of it.
+pub type SimulatedReplicas = Int where 1 <= it <= 1000
+
 pub data Setup {
-  replicas: ReplicaCount = 4,
+  replicas: SimulatedReplicas = 4,
   corrupt: Size = 0,
   faults: Faults = Faults {},
   seed: u64 = 1,
