@@ -39,9 +39,10 @@ removal, and whether every rule held. It exits with 1 if a rule was broken, and 
     # With too many corrupt replicas, a trick works
     tmp/main run examples/tricks.txt --corrupt 2
 
-Both commands take `--seed`, and the same seed gives the same output. Time and memory grow with
-the square of `--replicas`, since each replica is sent a certificate that names a quorum. 4,000
-replicas take over a gigabyte.
+Both commands take `--seed`, and the same seed gives the same output. For both, `--replicas` is 1 to
+1,000, and anything else is bad input. Time and memory grow with its square, since each replica is
+sent a certificate that names a quorum. With 1,000 replicas, each write that's under way takes about
+25 MB.
 
 ## Scripts
 

@@ -3,7 +3,7 @@ import ./network { Faults }
 import ./quorums { quorum, tolerated }
 import ./replica { Refusal }
 import ./script { Line, Step }
-import ./simulation { Event, Setup, Simulation }
+import ./simulation { Event, Setup, SimulatedReplicas, Simulation }
 
 type Run { simulation: Simulation, steps: List<Step> = [], events: List<Event> = [] }
 
@@ -28,7 +28,7 @@ type Replicas = u8 where 1 <= it <= 13
 type Percent = u8 where it <= 50
 
 test "a script is accepted, and removes only cheats that have done a step" (
-  replicas: Replicas,
+  replicas: SimulatedReplicas,
   lines: u8,
   seed: u64,
 ) {

@@ -8,7 +8,7 @@ import ./notary
 import ./quorums { quorum }
 import ./report
 import ./script
-import ./simulation { Event, Setup, Simulation }
+import ./simulation { Event, Setup, SimulatedReplicas, Simulation }
 
 // A signature is only made for a request that a branch sends, where it's proved to be in that
 // branch's own name. So neither a corrupt replica nor a trick can come by one.
@@ -23,20 +23,18 @@ type Command =
   | generate(Generate)                // print a made-up script
 
 data Run {
-  replicas: Replicas = 4,  // how many replicas there are
-  corrupt: u32 = 0,        // how many of them, counting from the last, help the cheats
-  loss: Percent = 0,       // the percentage of messages that are lost
-  repeats: Percent = 0,    // the percentage of deliveries that are repeated
-  seed: u64 = 1,           // chooses the order of messages, and which go wrong
+  replicas: SimulatedReplicas = 4,  // how many replicas there are
+  corrupt: u32 = 0,                 // how many of them, counting from the last, help the cheats
+  loss: Percent = 0,                // the percentage of messages that are lost
+  repeats: Percent = 0,             // the percentage of deliveries that are repeated
+  seed: u64 = 1,                    // chooses the order of messages, and which go wrong
 }
 
 data Generate {
-  lines: Size = 20,        // how many lines to make up
-  replicas: Replicas = 4,  // how many replicas the script may stop and start
-  seed: u64 = 1,           // chooses the script
+  lines: Size = 20,                 // how many lines to make up
+  replicas: SimulatedReplicas = 4,  // how many replicas the script may stop and start
+  seed: u64 = 1,                    // chooses the script
 }
-
-type Replicas = u32 where it >= 1
 
 Command is cli.Cli
 Run is cli.Cli
