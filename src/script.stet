@@ -85,8 +85,6 @@ fn used_names(lines: [Line]) -> Set<Text> {
 
   var names = Set<Text>()
   for done, line in lines {
-    invariant every name: Text { names.has(name) == is_used(name, lines[..done]) }
-
     for at, step in line.steps {
       invariant every name: Text {
         names.has(name)
