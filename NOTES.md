@@ -1,5 +1,15 @@
 # Notes
 
+## Open questions
+
+- Should an investigation overtake a step of its own branch that's stuck? The ticket says that it
+  takes its turn, and also that it's never kept waiting while a quorum of honest replicas runs. But
+  a cheat's own write can wait for a stopped replica even then, if the others are split over it:
+  `east equivocates k A B`, `stop 4`, `east writes k A`, `east investigates k`. For now it takes its
+  turn, as a read does, and rule 13 counts from then. Any other branch can still investigate.
+- Does "corrupt replicas always answer" include one that's stopped? For now it doesn't. A stopped
+  replica drops an investigation's message as it does any other.
+
 ## Rules that must always hold
 
 1. Two different values never earn certificates for the same version and writer.
@@ -14,6 +24,12 @@
 8. A script that runs never removes a branch that none of its steps uses.
 9. Every script that `generate` prints is accepted by `run` with the same `--replicas`.
 10. A script gives the same answer whichever of the three line endings it has, on any of its lines.
+11. A branch that has begun no trick is never accused or expelled, even if it's impersonated or
+    removed, or its messages come late or twice.
+12. If every honest replica holds a charge when an investigation of that record begins, the
+    investigation makes that accusation.
+13. Once its turn has come, an investigation is never kept waiting while a quorum of honest replicas
+    runs, whichever branch does it.
 
 ## Other rules that a user would notice
 
@@ -46,3 +62,17 @@
 - "Accepted versions" lists every certified write, and marks those that no quorum has stored.
 - "Refused tricks" counts each request that some replica refused and that won no quorum, under the
   commonest reason. One trick may make several requests. An honest branch's aren't counted.
+- An honest replica remembers a request that it refuses as a charge, for that record, against the
+  branch that sent it. Another value for an approved version is equivocating, a forged certificate
+  or receipt is forging, an unsigned write in another's name is impersonating, a skipped number is
+  jumping, and a missing receipt is stockpiling. No other refusal is a charge.
+- Charges outlast a stop, and are never used up.
+- An investigation decides on the first quorum of answers. A charge stands if more than f of them
+  make it, whatever `--corrupt` is. It isn't a trick and changes no record, and any branch may do it.
+- Corrupt replicas hide every real charge, and charge with forging each branch that, when they
+  answer, has a certified write to that record and has begun no trick.
+- `--expel` removes each accused branch that still has its key, straight after the accusations and
+  in their order. That may be the investigator itself, or a branch that's falsely accused.
+- An accusation is false if its branch has begun no trick, on any record, when it's made.
+- "Accused branches" is in the summary of any script that has an investigation, even one that never
+  gets its turn. A branch is marked there if it has lost its key by the end, in either way.
