@@ -19,7 +19,7 @@ fn Branch.carry_out(
       :send(round, ask) => {
         if ask.request is :prepare(proposed) { cluster.sign(proposed) }
         for replica in ask.replicas.filter(asked => reachable.has(asked)) {
-          reply = cluster.deliver(replica, ask.request)
+          reply = cluster.deliver(replica, @name, ask.request)
           effects += @receive(round, replica, reply, cluster)
         }
       }
@@ -49,8 +49,11 @@ test "a reader completes a half-finished write, so the next reader can't miss it
   var cluster = Cluster(4, corrupt: 0), south = Branch("south"), west = Branch("west")
   half = write(1, "north", "A")
   cluster.sign(proposal(half))
-  for replica in 0..3 { _ = cluster.deliver(replica, :prepare(proposal(half))) }
-  _ = cluster.deliver(0, :store(evidence(half)))
+  for replica in 0..3 {
+    _ = cluster.deliver(replica, "north", :prepare(proposal(half)))
+  }
+
+  _ = cluster.deliver(0, "north", :store(evidence(half)))
 
   expect west.run(read_physics, edit cluster, [1, 2, 3]) == [:found("physics", none)]
   expect south.run(read_physics, edit cluster, [0, 1, 2]) == [:wrote_back(half)]
@@ -99,7 +102,7 @@ test "a corrupt replica's refusals don't stop a write" {
     if ask.request is :prepare(proposed) { cluster.sign(proposed) }
     expect north.receive(round, 3, :refused(:unsigned), cluster).is_empty()
     for replica in 0..3 {
-      reply = cluster.deliver(replica, ask.request)
+      reply = cluster.deliver(replica, "north", ask.request)
       effects = north.receive(round, replica, reply, cluster)
     }
   }

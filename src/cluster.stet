@@ -38,7 +38,7 @@ pub fn Cluster.has_few_corrupt(self) -> Bool {
 }
 
 // Hands a request to an honest replica. This is the only way to get its endorsement.
-pub fn Cluster.deliver(edit self, replica: Size, request: Request) -> Reply {
+pub fn Cluster.deliver(edit self, replica: Size, sender: Str, request: Request) -> Reply {
   require @is_honest(replica)
 
   // It answers a query with the newest write that it has ever said it stored, or a newer one.
@@ -49,7 +49,7 @@ pub fn Cluster.deliver(edit self, replica: Size, request: Request) -> Reply {
   // It does all that an honest branch asks, and its reply is true.
   claim if (old self).is_valid(request) { is_granted(request, replica, result, @notary) }
 
-  reply = @honest[replica].answer(request, @notary)
+  reply = @honest[replica].answer(sender, request, @notary)
   if reply is :endorsed and request.subject() is some((stage, write)) {
     @notary.endorse(replica, stage, write)
   }

@@ -11,11 +11,11 @@ fn Cluster.has_certificate(self, write: Write) -> Bool {
   @notary.verifies(:approved, by_all(write))
 }
 
-// Sends a request to some replicas. The corrupt ones among them endorse it unseen.
+// East sends a request to some replicas. The corrupt ones among them endorse it unseen.
 fn Cluster.send(edit self, replicas: [Size], request: Request) {
   for replica in replicas {
     if @is_honest(replica) {
-      _ = @deliver(replica, request)
+      _ = @deliver(replica, "east", request)
     } else if request.subject() is some((stage, write)) {
       @endorse_corruptly(replica, stage, write)
     }

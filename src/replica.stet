@@ -1,4 +1,5 @@
 // The rules that an honest replica follows.
+import ./charges { Charge, Offense }
 import ./notary { Notary }
 import ./writes { Evidence, Proposal, Stage, Write }
 
@@ -31,20 +32,44 @@ pub table Refusal    | reason: Str {
   missing_receipt    | "the writer showed no receipt for its last write"
 }
 
+// An honest branch's late request can have an old number, and a removed branch can't sign its own
+// writes, so neither is an offense.
+table offense_of(refusal: Refusal, is_from_writer: Bool) -> Offense? {
+  :conflicting_value                     | _     => :equivocating
+  :forged_certificate or :forged_receipt | _     => :forging
+  :unsigned                              | false => :impersonating
+  :unsigned                              | true  => none
+  :skipped_number                        | _     => :jumping
+  :missing_receipt                       | _     => :stockpiling
+  :old_number                            | _     => none
+}
+
 pub type Replica {
   pub readonly certificates: Map<Text, Evidence> = Map(),    // the newest, by record
   pub readonly approvals: Map<(Text, Text), Write> = Map(),  // the latest, by record and writer
+  pub readonly charges: Map<Text, Set<Charge>> = Map(),      // by record
 }
 
 pub fn Replica.new() -> Replica { Replica {} }
 
 // The caller endorses the request's write, in this replica's name, if the reply is `:endorsed`.
-pub fn Replica.answer(edit self, request: Request, notary: Notary) -> Reply {
-  match request {
+pub fn Replica.answer(edit self, sender: Str, request: Request, notary: Notary) -> Reply {
+  reply = match request {
     :query(record) => :holds(@certificates.get(record))
     :prepare(proposal) => @prepare(proposal, notary)
     :store(certificate) => @store(certificate, notary)
   }
+
+  if reply is :refused(refusal) and request.subject() is some((_, write)) {
+    @charge(sender, refusal, write)
+  }
+
+  reply
+}
+
+fn Replica.charge(edit self, sender: Str, refusal: Refusal, write: Write) {
+  offense = offense_of(refusal, is_from_writer: sender == write.writer) else return
+  @charges.get_or_insert(write.record, Set()).add(Charge { branch: sender, offense })
 }
 
 fn Replica.prepare(edit self, proposal: Proposal, notary: Notary) -> Reply {

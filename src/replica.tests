@@ -15,7 +15,9 @@ fn Bench.finish(edit self, write: Write) {
   endorse_by_quorum(edit @notary, :stored, write)
 }
 
-fn Bench.ask(edit self, request: Request) -> Reply { @replica.answer(request, @notary) }
+fn Bench.ask(edit self, request: Request, sender: Str = "north") -> Reply {
+  @replica.answer(sender, request, @notary)
+}
 
 fn Bench.propose(edit self, proposal: Proposal) -> Reply {
   @notary.sign(proposal)
@@ -150,4 +152,65 @@ test "the reason that's given for a refusal is true" {
   }
 
   expect seen == Set.of(Refusal.all)
+}
+
+test "an impersonation is held against its sender, and for that record alone" {
+  var bench = Bench {}
+  expect bench.ask(:prepare(proposal(first)), sender: "east") == :refused(:unsigned)
+  expect bench.replica.charges
+    == Map.of_pairs([("physics", Set.of([Charge { branch: "east", offense: :impersonating }]))])
+}
+
+test "a late request and a removed writer's own are refused without a charge" {
+  var bench = Bench {}
+  bench.finish(first)
+  bench.finish(second)
+  expect bench.propose(proposal(second, first, first)) == :endorsed
+  expect bench.propose(proposal(first)) == :refused(:old_number)
+  bench.notary.remove("north")
+  expect bench.propose(proposal(third, second, second)) == :refused(:unsigned)
+  expect bench.replica.charges.is_empty()
+}
+
+// Goes by the words that a user reads.
+fn charge_for(reason: Str, sender: Str, writer: Str) -> Charge? {
+  offense: Offense = match reason {
+    "another value is approved for that version" => :equivocating
+    "the certificate is forged" | "the receipt is forged" => :forging
+    "the writer didn't sign it" if sender != writer => :impersonating
+    "the number isn't one above a certified one" => :jumping
+    "the writer showed no receipt for its last write" => :stockpiling
+    else => return none
+  }
+
+  Charge { branch: sender, offense }
+}
+
+test "a replica holds the charge for each request that it has refused, and no other" {
+  var seen = Set<Offense>()
+  for seed in 0..100 {
+    var rng = random.new(u64(seed)), bench = Bench {}, expected = Set<Charge>()
+    for _ in 0..100 {
+      if rng.chance(0.1) { bench.finish(drawn_write(edit rng)) }
+      asked = drawn_proposal(edit rng)
+      if rng.chance(0.8) { bench.notary.sign(asked) }
+
+      request: Request = if rng.chance(0.8) {
+        :prepare(asked)
+      } else {
+        :store(evidence(asked.write))
+      }
+
+      sender = ["north", "south", "east"][rng.below(3)]
+      if bench.ask(request, sender) is :refused(refusal)
+          and charge_for(refusal.reason, sender, asked.write.writer) is some(charge) {
+        expected.add(charge)
+        seen.add(charge.offense)
+      }
+
+      expect (bench.replica.charges.get("physics") else Set()) == expected
+    }
+  }
+
+  expect seen == Set.of(Offense.all)
 }

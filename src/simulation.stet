@@ -129,7 +129,7 @@ fn Simulation.deliver(edit self) -> Bool {
     :request(request) => if not @stopped.has(replica) {
       spec asked = @cluster
       proof request_is_valid(@branches[branch], round, request, asked)
-      reply = @answer(replica, request)
+      reply = @answer(replica, branch, request)
       proof answer_is_timely(@branches[branch], round, request, replica, reply, asked)
       @network.send(Packet { branch, replica, round, body: :reply(reply) }, edit @rng)
     }
@@ -142,7 +142,7 @@ fn Simulation.deliver(edit self) -> Bool {
   true
 }
 
-fn Simulation.answer(edit self, replica: Size, request: Request) -> Reply {
+fn Simulation.answer(edit self, replica: Size, sender: Str, request: Request) -> Reply {
   proved require not @stopped.has(replica)
   claim identical(@branches, old @branches) and @cluster.follows(old @cluster)
   claim if @cluster.is_honest(replica) and (old @cluster).is_valid(request) {
@@ -154,7 +154,7 @@ fn Simulation.answer(edit self, replica: Size, request: Request) -> Reply {
   }
 
   reply = if @cluster.is_honest(replica) {
-    @cluster.deliver(replica, request)
+    @cluster.deliver(replica, sender, request)
   } else {
     @conspiracy.answer(replica, request, edit @cluster, edit @rng)
   }
