@@ -28,6 +28,7 @@ pub type Audit {
   pub readonly certified: List<Write> = [],
   versions: Set<(Series, Int)> = Set(),    // those that are certified
   highest_number: Map<Text, Int> = Map(),  // by record
+  writers: Map<Text, Set<Text>> = Map(),   // those with certified writes, by record
   highest_write: Map<Series, Write> = Map(),
   finished: Map<Write, Size> = Map(),  // how many writes had finished before each one did
   removed: Map<Text, Size> = Map(),    // how many writes had finished when each branch was removed
@@ -50,6 +51,12 @@ pub fn Audit.is_finished(self, write: Write) -> Bool { @finished.has(write) }
 // A branch is honest until it begins a trick or is removed.
 pub fn Audit.is_honest(self, branch: Str) -> Bool {
   not @cheats.has(branch) and not @removed.has(branch)
+}
+
+// The branches that have a certified write to the record, and have begun no trick.
+pub fn Audit.innocent_writers(self, record: Str) -> List<Text> {
+  writers = @writers.get(record) else return []
+  writers.keys().filter(writer => not @cheats.has(writer))
 }
 
 pub fn Audit.note_proposal(edit self, sender: Str, write: Write) {
@@ -122,6 +129,7 @@ pub fn Audit.note_write(edit self, branch: Str, write: Write) {
 
 fn Audit.note_certificate(edit self, write: Write) {
   @certified.push(write)
+  @writers.get_or_insert(write.record, Set()).add(write.writer)
   @findings.push(:certified(write))
   if not @proposed.has(write) { @note_breach(:own_name, write) }
 

@@ -171,6 +171,7 @@ fn Branch.next_in_write(self, value: Str, round: Round, notary: Notary) -> Next 
     :query(record) => Next.asking(:prepare(@proposal(record, value, base: round.newest)), notary)
     :prepare(_) => Next.asking(:store(round.evidence() else panic("it isn't a query")), notary)
     :store(certificate) => Next { outcome: :wrote(certificate.write) }
+    :inquire(_) => panic("a write makes no inquiry")
   }
 }
 

@@ -1,5 +1,7 @@
 // What the corrupt replicas do. They work together, and check nothing.
 import random { Rng }
+import ./audit { Audit }
+import ./charges { Charge }
 import ./cheats { claimed }
 import ./cluster { Cluster }
 import ./replica { Reply, Request }
@@ -11,11 +13,13 @@ pub type Conspiracy {
 
 pub fn Conspiracy.new() -> Conspiracy { Conspiracy {} }
 
-// They endorse whatever they're asked to, and lie to queries.
+// They endorse whatever they're asked to, and lie to queries and inquiries. They know all that has
+// happened in the run, which is why they can read the audit.
 pub fn Conspiracy.answer(
   edit self,
   replica: Size,
   request: Request,
+  audit: Audit,
   edit cluster: Cluster,
   edit rng: Rng,
 ) -> Reply {
@@ -23,7 +27,12 @@ pub fn Conspiracy.answer(
     return :holds(@lie_about(record, edit rng).map(write => claimed(write, cluster)))
   }
 
-  (stage, write) = request.subject() else panic("it isn't a query")
+  if request is :inquire(record) {
+    framed = audit.innocent_writers(record)
+    return :charges(Set.of(framed.map(branch => Charge { branch, offense: :forging })))
+  }
+
+  (stage, write) = request.subject() else panic("it isn't a query or an inquiry")
   cluster.endorse_corruptly(replica, stage, write)
   @latest[write.record] = write
   :endorsed

@@ -91,6 +91,7 @@ spec fn Branch.is_in_order(self, round: Round, began: Cluster) -> Bool {
     :query(record) => @jobs.size > 0 and record == @jobs[0].record
     :prepare(proposal) => @may_write(proposal.write)
     :store(certificate) => @may_read(certificate.write) or @may_write(certificate.write)
+    :inquire(_) => false
   }
 }
 
@@ -103,6 +104,7 @@ proof fn round_ends_in_order(branch: Branch, now: Cluster) {
         and began.has_finished_nothing_after(record, round.newest?.write)
       :prepare(_) => round.evidence() is some(earned) and now.notary.is_genuine(:approved, earned)
       :store(certificate) => now.is_finished(certificate.write)
+      :inquire(_) => true
     }
   }
 

@@ -7,7 +7,7 @@ pub spec fn Cluster.honest_count(self) -> Size { @honest.size }
 // its own writer has signed. So nothing that other branches send can make a request invalid.
 pub spec fn Cluster.is_valid(self, request: Request) -> Bool {
   match request {
-    :query(_) => true
+    :query(_) | :inquire(_) => true
     :store(certificate) => @notary.is_genuine(:approved, certificate)
     :prepare(proposal) => @notary.is_signed(proposal)
       and shows_version_before(proposal, @notary)
@@ -24,6 +24,7 @@ pub spec fn is_granted(request: Request, replica: Size, reply: Reply, notary: No
       reply is :endorsed and notary.has_endorsed(replica, :approved, proposal.write)
     :store(certificate) =>
       reply is :endorsed and notary.has_endorsed(replica, :stored, certificate.write)
+    :inquire(_) => reply is :charges(_)
   }
 }
 

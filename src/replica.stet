@@ -7,11 +7,12 @@ pub type Request =
   | query(record: Text)           // What's the newest certificate that you hold?
   | prepare(Proposal)             // Approve this write.
   | store(certificate: Evidence)  // Store this write. Anyone may ask, so that readers can.
+  | inquire(record: Text)         // What charges do you hold?
 
 // What a request asks the replica to endorse.
 pub fn Request.subject(self) -> (Stage, Write)? {
   match self {
-    :query(_) => none
+    :query(_) | :inquire(_) => none
     :prepare(proposal) => (:approved, proposal.write)
     :store(certificate) => (:stored, certificate.write)
   }
@@ -21,6 +22,7 @@ pub type Reply =
   | holds(certificate: Evidence?)  // This is none for a blank record.
   | endorsed
   | refused(Refusal)
+  | charges(Set<Charge>)
 
 pub table Refusal    | reason: Str {
   forged_certificate | "the certificate is forged"
@@ -58,6 +60,7 @@ pub fn Replica.answer(edit self, sender: Str, request: Request, notary: Notary) 
     :query(record) => :holds(@certificates.get(record))
     :prepare(proposal) => @prepare(proposal, notary)
     :store(certificate) => @store(certificate, notary)
+    :inquire(record) => :charges(@charges.get(record) else Set())
   }
 
   if reply is :refused(refusal) and request.subject() is some((_, write)) {

@@ -157,8 +157,10 @@ test "the reason that's given for a refusal is true" {
 test "an impersonation is held against its sender, and for that record alone" {
   var bench = Bench {}
   expect bench.ask(:prepare(proposal(first)), sender: "east") == :refused(:unsigned)
-  expect bench.replica.charges
-    == Map.of_pairs([("physics", Set.of([Charge { branch: "east", offense: :impersonating }]))])
+  charges = Set.of([Charge { branch: "east", offense: :impersonating }])
+  expect bench.replica.charges == Map.of_pairs([("physics", charges)])
+  expect bench.ask(:inquire("physics")) == :charges(charges)
+  expect bench.ask(:inquire("maths")) == :charges(Set())
 }
 
 test "a late request and a removed writer's own are refused without a charge" {
@@ -208,7 +210,7 @@ test "a replica holds the charge for each request that it has refused, and no ot
         seen.add(charge.offense)
       }
 
-      expect (bench.replica.charges.get("physics") else Set()) == expected
+      expect bench.ask(:inquire("physics")) == :charges(expected)
     }
   }
 

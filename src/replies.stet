@@ -13,6 +13,7 @@ pub spec fn Round.is_sound(self, notary: Notary) -> Bool {
       :store(certificate) => every id in @agreed {
         notary.has_endorsed(id, :stored, certificate.write)
       }
+      :inquire(_) => true
     }
 }
 

@@ -43,6 +43,7 @@ fn attempt(request: Request) -> Text {
     :query(record) => "querying {record}"
     :prepare(proposal) => "preparing {proposal.write.text()}"
     :store(certificate) => "storing {certificate.write.text()}"
+    :inquire(record) => "investigating {record}"
   }
 }
 

@@ -1,9 +1,10 @@
 // One request from a branch to some replicas, and the replies that it has had so far.
 part replies
 
+import ./charges { Charge }
 import ./cluster { Cluster, is_blank_or_real, is_granted }
 import ./notary { Notary }
-import ./quorums { quorum }
+import ./quorums { quorum, tolerated }
 import ./replica { Refusal, Reply, Request }
 import ./writes { Evidence, Write, is_at_least }
 
@@ -16,11 +17,12 @@ pub fn Ask.everyone(request: Request, notary: Notary) -> Ask {
 pub type Round {
   pub readonly request: Request,
   pub readonly unanswered: Set<Size>,
-  // the replicas that endorsed the request, or answered the query
+  // the replicas that endorsed the request, or answered the query or the inquiry
   pub readonly agreed: Set<Size> = Set(),
-  refusals: Map<Size, Refusal> = Map(),   // by replica
-  pub readonly newest: Evidence? = none,  // the newest certificate that a query has found
-  holders: Set<Size> = Set(),             // the replicas that answered with that one
+  refusals: Map<Size, Refusal> = Map(),      // by replica
+  pub readonly newest: Evidence? = none,     // the newest certificate that a query has found
+  holders: Set<Size> = Set(),                // the replicas that answered with that one
+  accusers: Map<Charge, Set<Size>> = Map(),  // the replicas that made each charge to an inquiry
 }
 
 pub fn Round.new(ask: Ask) -> Round {
@@ -58,6 +60,9 @@ pub fn Round.receive(edit self, replica: Size, reply: Reply, notary: Notary) {
   _ = @unanswered.swap_remove(replica)
   if reply is :refused(refusal) { @refusals[replica] = refusal } else { @agreed.add(replica) }
   if reply is :holds(some(certificate)) { @note_holder(replica, certificate) }
+  if reply is :charges(made) {
+    for charge in made { @accusers.get_or_insert(charge, Set()).add(replica) }
+  }
 }
 
 fn is_believable(request: Request, replica: Size, reply: Reply, notary: Notary) -> Bool {
@@ -67,7 +72,8 @@ fn is_believable(request: Request, replica: Size, reply: Reply, notary: Notary) 
       request == :query(certificate.write.record) and notary.verifies(:approved, certificate)
     :endorsed =>
       request.subject() is some((stage, write)) and notary.has_endorsed(replica, stage, write)
-    :refused(_) => request is not :query(_)
+    :refused(_) => request is :prepare(_) | :store(_)
+    :charges(_) => request is :inquire(_)
   }
 }
 
@@ -94,7 +100,7 @@ pub fn Round.commonest_refusal(self) -> Refusal? {
   Refusal.all.min_by(refusal => -@refusals.count((_, given) => given == refusal))
 }
 
-// The endorsements that it has collected, or none for a query.
+// The endorsements that it has collected, or none for a query or an inquiry.
 pub fn Round.evidence(self) -> Evidence? {
   (_, write) = try @request.subject()
   Evidence { write, signers: @agreed }
@@ -105,4 +111,14 @@ pub fn Round.half_finished(self, notary: Notary) -> Evidence? {
   newest = try @newest
   receipt = Evidence { write: newest.write, signers: @holders }
   if notary.verifies(:stored, receipt) { none } else { newest }
+}
+
+// The charges that an inquiry has had from more replicas than may be corrupt.
+pub fn Round.standing_charges(self, notary: Notary) -> Set<Charge> {
+  var standing = Set<Charge>()
+  for charge, replicas in @accusers {
+    if replicas.size > tolerated(notary.replicas) { standing.add(charge) }
+  }
+
+  standing
 }

@@ -54,3 +54,41 @@ test "a query finds the newest write, which is half finished unless a quorum hol
   expect round.has_quorum(notary) and round.newest == evidence(second)
   expect (round.half_finished(notary) is none) == (behind == 3)
 }
+
+const forging = Charge { branch: "east", offense: :forging }
+
+test "a charge stands once more replicas make it than may be corrupt" {
+  (replicas, needed): (u8, Size) = each((1, 1), (3, 1), (4, 2), (6, 2), (7, 3), (100, 34))
+  notary = Notary(replicas)
+  var round = Round(Ask.everyone(:inquire("physics"), notary))
+  for replica in 0..needed {
+    expect round.standing_charges(notary).is_empty()
+    round.receive(replica, :charges(Set.of([forging])), notary)
+  }
+
+  expect round.standing_charges(notary) == Set.of([forging])
+}
+
+test "a repeated answer, another offense and another branch add nothing to a charge" {
+  notary = Notary(4)
+  var round = Round(Ask.everyone(:inquire("physics"), notary))
+  for _ in 0..2 { round.receive(3, :charges(Set.of([forging])), notary) }
+  round.receive(0, :charges(Set.of([Charge { ..forging, offense: :jumping }])), notary)
+  round.receive(1, :charges(Set.of([Charge { ..forging, branch: "west" }])), notary)
+  round.receive(1, :charges(Set.of([forging])), notary)
+  expect round.has_quorum(notary) and round.standing_charges(notary).is_empty()
+}
+
+test "only charges answer an inquiry, and they answer nothing else" {
+  notary = Notary(4)
+  (request, reply): (Request, Reply) = each(
+    (:inquire("physics"), :holds(none)),
+    (:inquire("physics"), :endorsed),
+    (:inquire("physics"), :refused(:unsigned)),
+    (:query("physics"), :charges(Set())),
+    (:prepare(proposal(first)), :charges(Set())),
+  )
+  var round = Round(Ask.everyone(request, notary))
+  round.receive(3, reply, notary)
+  expect round.unanswered.has(3)
+}

@@ -64,7 +64,7 @@ spec fn Branch.may_sign(self, write: Write) -> Bool {
   if write.writer != @name { return true }
   round = @round else return false
   @has_cheated or match round.request {
-    :query(_) => false
+    :query(_) | :inquire(_) => false
     :prepare(proposal) => proposal.write == write
     :store(certificate) => certificate.write == write and @jobs.first()?.action is some(:write(_))
   }
@@ -76,7 +76,7 @@ spec fn Branch.is_in_line(self, round: Round, began: Cluster, now: Cluster) -> B
     and (@jobs.first()?.action is not some(:write(_))
       or every _, receipt in @receipts { began.is_finished(receipt.write) })
     and match round.request {
-      :query(_) => true
+      :query(_) | :inquire(_) => true
       :prepare(proposal) => shows_version_before(proposal, now.notary)
         and identical(proposal.receipt, @receipts.get(proposal.write.record))
       :store(certificate) => now.notary.is_genuine(:approved, certificate)

@@ -156,7 +156,7 @@ fn Simulation.answer(edit self, replica: Size, sender: Str, request: Request) ->
   reply = if @cluster.is_honest(replica) {
     @cluster.deliver(replica, sender, request)
   } else {
-    @conspiracy.answer(replica, request, edit @cluster, edit @rng)
+    @conspiracy.answer(replica, request, @audit, edit @cluster, edit @rng)
   }
 
   proof nothing_is_upset(@branches, @network.in_flight, old @cluster, @cluster)
