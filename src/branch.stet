@@ -2,9 +2,11 @@
 // - A write queries a quorum for the newest certificate, has the next version approved, and then
 //   has it stored.
 // - A read queries a quorum, and has the newest write stored if that looks half finished.
+// - An investigation asks a quorum for their charges, and reports those that stand.
 // - A cheat sends what cheats.stet plans for it.
 part steps, ordering, service
 
+import ./charges { Charge }
 import ./cheats { Trick }
 import ./cluster { Cluster, is_granted, shows_real_receipt, shows_version_before }
 import ./notary { Notary }
@@ -12,7 +14,7 @@ import ./replica { Refusal, Reply, Request }
 import ./round { Ask, Round, honest_replicas_decide, query_misses_nothing, quorum_earns_evidence }
 import ./writes { Evidence, Proposal, Write, is_at_least }
 
-pub type Action = read | write(value: Text) | cheat(Trick)
+pub type Action = read | write(value: Text) | investigate | cheat(Trick)
 pub data Job { record: Text, action: Action }
 
 pub type Outcome =
@@ -21,6 +23,7 @@ pub type Outcome =
   | wrote_back(Write)  // A read found this write, and had it stored before returning it.
   | planted(Write, replicas: Size)  // A cheat had this write stored.
   | refused(Request, Refusal)
+  | investigated(record: Text, standing: Set<Charge>)
 
 // What a branch wants done. Replies have to come back with the number of the round that asked.
 pub type Effect = began(Job) | send(round: Int, Ask) | report(Outcome)
@@ -103,8 +106,12 @@ fn Branch.begin_job(edit self, cluster: Cluster) -> List<Effect> {
   @began = proof_only(cluster)
   @has_cheated = proof_only(@has_cheated or job.action is :cheat(_))
   var effects: List<Effect> = [:began(job)]
-  effects += @begin_round(Ask.everyone(:query(job.record), cluster.notary))
+  effects += @begin_round(Ask.everyone(job.opening(), cluster.notary))
   effects
+}
+
+fn Job.opening(self) -> Request {
+  if @action is :investigate { :inquire(@record) } else { :query(@record) }
 }
 
 fn Branch.begin_round(edit self, ask: Ask) -> List<Effect> {
@@ -133,6 +140,7 @@ fn Branch.end_round(edit self, cluster: Cluster) -> List<Effect> {
     _ if refusal_of(round, notary) is some(refused) => Next { outcome: refused }
     :read => next_in_read(job.record, round, notary)
     :write(value) => @next_in_write(value, round, notary)
+    :investigate => Next { outcome: :investigated(job.record, round.standing_charges(notary)) }
   }
 
   var effects = List<Effect>()

@@ -5,7 +5,7 @@ import ./report
 import ./script
 import ./simulation { Setup, Simulation }
 
-// `told` has a line for each event.
+// `told` has the lines for each event.
 type Story {
   told: List<Text> = [],
   refusals: List<Refusal> = [],
@@ -18,7 +18,7 @@ fn play(text: Str, seed: u64, replicas: u8 = 4, corrupt: u8 = 0) -> Story {
   var simulation = Simulation(setup), story = Story {}
   for line in script.parse(text, replicas) {
     for event in simulation.run(line.steps) {
-      story.told.push(report.event_line(event))
+      story.told += report.event_lines(event)
       if event is :outcome(_, :refused(_, refusal)) { story.refusals.push(refusal) }
     }
   }
@@ -125,4 +125,26 @@ test "one corrupt replica too many lets a whole stockpile surface" (seed: u64) {
 test "a corrupt replica's lies don't reach a reader" (seed: u64) {
   story = play("n writes k A\ne forges k B\ne jumps k C to 9\ns reads k", seed, corrupt: 1)
   expect story.told.last() is some(line) and line.starts_with("s read k v1/n = A")
+}
+
+test "an investigation names the offenses of each trick" (seed: u64) {
+  (trick, verdict) = each(
+    ("equivocates k A B", "e over k: equivocating, forging"),
+    ("jumps k A to 9", "e over k: forging, jumping"),
+    ("jumps k A to 2", "e over k: forging"),  // The number is right, but one certificate isn't.
+    ("forges k A", "e over k: forging"),
+    ("impersonates k A as n", "e over k: forging, impersonating"),
+    ("stockpiles k A B", "e over k: forging, stockpiling"),
+    ("abandons k A", "no branch over k"),
+    ("forges m A", "no branch over k"),
+  )
+  story = play("n writes k Z\ne {trick}\ns investigates k", seed)
+  expect story.told.filter(line => line.contains(" accuses ")) == ["s accuses {verdict}"]
+}
+
+test "branches are accused in the order of their names, with capitals first" (seed: u64) {
+  story =
+    play("b forges k A & a9 forges k A & Z forges k A & a10 forges k A\nb investigates k", seed)
+  expect story.told.last_items(4)
+    == ["Z", "a10", "a9", "b"].map(name => "b accuses {name} over k: forging")
 }

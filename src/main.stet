@@ -86,7 +86,9 @@ fn run(file: cli.FileOrDash, options: Run) -> u8 {
 }
 
 fn print_events(events: [Event]) {
-  for event in events { print("  {report.event_line(event)}") }
+  for event in events {
+    for line in report.event_lines(event) { print("  {line}") }
+  }
 }
 
 // Names and values come from the script, so they could hold a terminal's control codes.

@@ -19,7 +19,7 @@ pub proof fn jobs_never_go_back(
       :found(record, newest) => if record == floor.record { is_at_least(newest, floor) }
       :wrote_back(newest) => if newest.record == floor.record { is_at_least(newest, floor) }
       :wrote(write) => if write.record == floor.record { write.number > floor.number }
-      :planted(_, _) | :refused(_, _) => true
+      :planted(_, _) | :refused(_, _) | :investigated(_, _) => true
     }
   }
 
@@ -31,7 +31,7 @@ spec fn Outcome.result(self) -> Write? {
   match self {
     :found(_, newest) => newest
     :wrote(write) | :wrote_back(write) => write
-    :planted(_, _) | :refused(_, _) => none
+    :planted(_, _) | :refused(_, _) | :investigated(_, _) => none
   }
 }
 
@@ -49,7 +49,7 @@ pub spec fn Branch.may_report(self, outcome: Outcome, now: Cluster) -> Bool {
     :found(record, newest) => @may_read(newest) and record == @jobs[0].record
     :wrote_back(newest) => @may_read(newest)
     :wrote(write) => @may_write(write)
-    :planted(_, _) | :refused(_, _) => true
+    :planted(_, _) | :refused(_, _) | :investigated(_, _) => true
   }
 }
 
@@ -88,10 +88,11 @@ spec fn Branch.marks_beginning(self, effects: [Effect], now: Cluster) -> Bool {
 // An honest job's round is on its way to a result that it may report.
 spec fn Branch.is_in_order(self, round: Round, began: Cluster) -> Bool {
   round.is_up_to_date(began) and match round.request {
-    :query(record) => @jobs.size > 0 and record == @jobs[0].record
+    :query(record) =>
+      @jobs.size > 0 and record == @jobs[0].record and @jobs[0].action is not :investigate
     :prepare(proposal) => @may_write(proposal.write)
     :store(certificate) => @may_read(certificate.write) or @may_write(certificate.write)
-    :inquire(_) => false
+    :inquire(record) => @jobs.size > 0 and @jobs[0] == Job { record, action: :investigate }
   }
 }
 

@@ -1,6 +1,7 @@
 // Puts a run into words.
 import ./audit { Audit, Finding, Rule }
 import ./branch { Outcome }
+import ./charges { Charge, charged_branches, offenses_of }
 import ./quorums { quorum, tolerated }
 import ./replica { Refusal, Request }
 import ./script { Order }
@@ -18,16 +19,16 @@ pub fn heading(setup: Setup) -> List<Text> {
   lines
 }
 
-pub fn event_line(event: Event) -> Text {
+pub fn event_lines(event: Event) -> List<Text> {
   match event {
-    :outcome(branch, outcome) => outcome_line(branch, outcome)
-    :obeyed(order) => order_line(order)
-    :noticed(finding) => finding_line(finding)
+    :outcome(branch, outcome) => outcome_lines(branch, outcome)
+    :obeyed(order) => [order_line(order)]
+    :noticed(finding) => [finding_line(finding)]
   }
 }
 
-fn outcome_line(branch: Str, outcome: Outcome) -> Text {
-  match outcome {
+fn outcome_lines(branch: Str, outcome: Outcome) -> List<Text> {
+  line = match outcome {
     :wrote(write) => "{branch} wrote {write.text()}"
     :found(record, none) => "{branch} read {record}, which is blank"
     :found(_, some(write)) => "{branch} read {write.text()}"
@@ -35,7 +36,21 @@ fn outcome_line(branch: Str, outcome: Outcome) -> Text {
     :planted(write, replicas) =>
       "{branch} had {write.text()} stored at {replicas.with_noun("replica", "replicas")}"
     :refused(request, refusal) => "refused: {branch} {attempt(request)}: {refusal.reason}"
+    :investigated(record, standing) => return accusation_lines(branch, record, standing)
   }
+
+  [line]
+}
+
+fn accusation_lines(branch: Str, record: Str, standing: Set<Charge>) -> List<Text> {
+  if standing.is_empty() { return ["{branch} accuses no branch over {record}"] }
+  charged_branches(standing).map(accused => {
+    "{branch} accuses {accused} over {record}: {offense_list(accused, standing)}"
+  })
+}
+
+fn offense_list(branch: Str, charges: Set<Charge>) -> Text {
+  offenses_of(branch, charges).map(offense => offense.name).join(", ")
 }
 
 fn attempt(request: Request) -> Text {

@@ -137,6 +137,7 @@ table Verb     | operands: Str {
   abandons     | "RECORD VALUE"
   stockpiles   | "RECORD VALUE..."
   releases     | "RECORD"
+  investigates | "RECORD"
 }
 
 // `rest` is the words after the record.
@@ -156,6 +157,7 @@ fn parse_action(word: Str, rest: [Str]) -> Action {
     (:abandons, [value]) => :cheat(:abandon(value))
     (:stockpiles, [_, ..]) => :cheat(:stockpile(rest.map(value => Text(value))))
     (:releases, []) => :cheat(:release)
+    (:investigates, []) => :investigate
     else => fail BadStep { message: "expected `BRANCH {verb.name} {verb.operands}`" }
   }
 }

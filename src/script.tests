@@ -9,6 +9,7 @@ fn mistake_in(script: Str) -> Text {
 
 test "each kind of step is read" {
   expect steps_of("north reads physics") == [job("north", :read)]
+  expect steps_of("north investigates physics") == [job("north", :investigate)]
   expect steps_of("stop writes physics A#B") == [job("stop", :write("A#B"))]
   expect steps_of("remove east & stop 1 & start 4 & east reads physics")
     == [:order(:remove("east")), :order(:stop(0)), :order(:start(3)), job("east", :read)]
@@ -35,6 +36,7 @@ test "comments, blank lines and extra spaces are left out" {
 test "a mistake is reported with its line" {
   expect mistake_in("\n# fine\nnorth writes physics") == "3: expected `BRANCH writes RECORD VALUE`"
   expect mistake_in("north reads physics twice") == "1: expected `BRANCH reads RECORD`"
+  expect mistake_in("north investigates physics east") == "1: expected `BRANCH investigates RECORD`"
   expect mistake_in("north eats physics").starts_with("1: `eats` isn't one of: reads, writes")
 
   replica = each("0", "5", "-1", "two", "99999999999999999999")

@@ -1,10 +1,11 @@
 // What branches do for rule 7 of NOTES.md, that cheats can't stop an honest branch.
 part of branch
 
-// Any read is owed service, and so is a write by a branch that has its key and has never cheated.
+// Any read or investigation is owed service, and so is a write by a branch that has its key and has
+// never cheated.
 spec fn Branch.is_owed_service(self, now: Cluster) -> Bool {
   now.has_few_corrupt() and @jobs.size > 0 and match @jobs[0].action {
-    :read => true
+    :read | :investigate => true
     :write(_) => not @has_cheated and not now.notary.removed.has(@name)
     :cheat(_) => false
   }
@@ -29,7 +30,8 @@ spec fn Branch.has_queued(self, earlier: Branch, job: Job) -> Bool {
     and every at in 0..earlier.jobs.size { @jobs[at] == earlier.jobs[at] }
 }
 
-// Only the first job leaves the queue, and a read or a write does so with its result or a refusal.
+// Only the first job leaves the queue, and unless it's a trick it does so with its result or a
+// refusal.
 spec fn Branch.loses_no_job(self, earlier: Branch, effects: [Effect]) -> Bool {
   if identical(@jobs, earlier.jobs) { return true }
   @jobs.size == earlier.jobs.size - 1

@@ -224,7 +224,7 @@ fn Simulation.log_outcome(edit self, branch: Str, outcome: Outcome) {
     :wrote(write) => @audit.note_write(branch, write)
     :found(_, newest) => @audit.note_read(branch, newest)
     :wrote_back(write) => @audit.note_read(branch, write)
-    :planted(_, _) => {}
+    :planted(_, _) | :investigated(_, _) => {}
     :refused(_, refusal) => {
       @audit.note_refusal(branch)
       if not @audit.is_honest(branch) { @refusals.increment(refusal) }

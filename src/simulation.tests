@@ -1,3 +1,4 @@
+import ./charges { Charge }
 import ./samples { write }
 import ./writes { Write }
 
@@ -129,7 +130,8 @@ fn check_for_going_back(seed: u64, edit seen: Set<(Text, Bool)>) {
       :found(asked, some(it)) => ("found", asked, it)
       :wrote_back(it) => ("wrote back", it.record, it)
       :wrote(it) => ("wrote", it.record, it)
-      :planted(_, _) | :refused(_, _) => panic("no branch cheats, or writes twice")
+      :planted(_, _) | :refused(_, _) | :investigated(_, _) =>
+        panic("no branch cheats, investigates or writes twice")
     }
 
     version: (Int, Text) = (given?.number else 0, given?.writer else "")
@@ -212,4 +214,54 @@ test "the audit reports an honest branch that's held up, and no other" {
   }
 
   expect seen == Set.of(["refused", "kept waiting"])
+}
+
+const east_forged = Set.of([Charge { branch: "east", offense: :forging }])
+
+test "charges outlast a stop and aren't used up, and any branch may investigate" (seed: u64) {
+  var simulation = Simulation(Setup { corrupt: each(0, 1), faults: rough, seed })
+  _ = simulation.play("north writes physics A\neast forges physics B\nremove north")
+  _ = simulation.play("stop 1 & stop 2 & stop 3\nstart 1 & start 2 & start 3")
+  for branch in ["south", "east", "north"] {
+    expect simulation.play("{branch} investigates physics")
+      == [:outcome(branch, :investigated("physics", east_forged))]
+  }
+
+  expect simulation.audit.is_honest("south")
+}
+
+test "an investigation takes its turn, and waits for a quorum" (seed: u64) {
+  var simulation = Simulation(Setup { faults: rough, seed })
+  _ = simulation.play("stop 1 & stop 2")
+  expect simulation.play("east investigates physics & east forges physics A").is_empty()
+  expect simulation.play("east investigates physics").is_empty()
+  expect simulation.waiting() == [("east", 3)]
+
+  [_, before, :outcome(_, :refused(_, _)), after] = simulation.play("start 2") else {
+    panic("each step ends in turn")
+  }
+
+  expect before == :outcome("east", :investigated("physics", Set()))
+  expect after == :outcome("east", :investigated("physics", east_forged))
+}
+
+// This is the first open question in NOTES.md.
+test "an investigation waits behind a cheat's own stuck write, which holds up no other branch" {
+  var simulation = Simulation(Setup {})
+  _ = simulation.play("east equivocates k A B\nstop 4\neast writes k A\neast investigates k")
+  expect simulation.play("north investigates k") is [:outcome("north", :investigated(_, _))]
+  expect simulation.waiting() == [("east", 2)]
+}
+
+test "an investigation is one message each way, and leaves a half-finished write alone" (
+  seed: u64,
+) {
+  var simulation = Simulation(Setup { corrupt: each(0, 1), seed })
+  _ = simulation.play("east abandons physics A\nremove east")
+  _ = simulation.finish()
+  before = copy simulation
+  expect simulation.play("north investigates physics") + simulation.finish()
+    == [:outcome("north", :investigated("physics", Set()))]
+  expect simulation.network.traffic.sent == before.network.traffic.sent + 8
+  expect simulation.cluster.notary.endorsements == before.cluster.notary.endorsements
 }
