@@ -1,5 +1,6 @@
 // Watches a run from outside, and checks the rules on what really happened. It keeps its own count
 // of endorsements, so it doesn't depend on what any replica or branch believes.
+import ./charges { Charge }
 import ./writes { Stage, Write }
 
 pub type Finding =
@@ -37,6 +38,7 @@ pub type Audit {
   surfaced_series: Set<Series> = Set(),
   settled: Map<Text, Write> = Map(),  // the newest write to each record that's finished or read
   floors: Map<Text, Write?> = Map(),  // what was settled when each branch's job began
+  pub readonly accusations: Set<Charge> = Set(),  // by any investigation, over any record
   pub readonly broken: Set<Rule> = Set(),
   findings: List<Finding> = [],
 }
@@ -47,6 +49,8 @@ pub fn Audit.new(quorum: Size) -> Audit { Audit { quorum } }
 pub fn Audit.take_findings(edit self) -> List<Finding> { replace(edit @findings, []) }
 
 pub fn Audit.is_finished(self, write: Write) -> Bool { @finished.has(write) }
+
+pub fn Audit.is_removed(self, branch: Str) -> Bool { @removed.has(branch) }
 
 // A branch is honest until it begins a trick or is removed.
 pub fn Audit.is_honest(self, branch: Str) -> Bool {
@@ -126,6 +130,8 @@ pub fn Audit.note_write(edit self, branch: Str, write: Write) {
 
   @settle(write)
 }
+
+pub fn Audit.note_accusations(edit self, standing: Set<Charge>) { @accusations.add_all(standing) }
 
 fn Audit.note_certificate(edit self, write: Write) {
   @certified.push(write)

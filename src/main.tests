@@ -320,3 +320,160 @@ test "a script can't send control codes to the terminal" with scenarios {
     expect result.exit_code == 0 and not result.stdout.contains("\u{1b}")
   })
 }
+
+test "an impersonator is accused, and not its victim" with scenarios {
+  with_tool(() => {
+    input = """
+      north writes physics A
+      east impersonates physics B as north
+      south investigates physics
+      south investigates maths
+      """
+    expected = """
+      4 replicas, 0 corrupt, quorum 3, seed 1
+
+      > north writes physics A
+        certified: physics v1/north = A
+        north wrote physics v1/north = A
+      > east impersonates physics B as north
+        refused: east preparing physics v2/north = B: the writer didn't sign it
+        refused: east storing physics v2/north = B: the certificate is forged
+      > south investigates physics
+        south accuses east over physics: forging, impersonating
+      > south investigates maths
+        south accuses no branch over maths
+
+      Accepted versions:
+        physics v1/north = A
+      Refused tricks:
+        1 because the certificate is forged
+        1 because the writer didn't sign it
+      Accused branches:
+        east: forging, impersonating
+      Writes that surfaced after a removal:
+        none
+      Messages: 64 sent, 0 lost, 0 repeated.
+      Every rule held.
+
+      """
+    expect run_command("run -", input: input) == CommandResult { stdout: expected }
+  })
+}
+
+test "the summary has all that each branch was accused of, over any record" with scenarios {
+  with_tool(() => {
+    input = """
+      west equivocates physics A B
+      east jumps physics C to 9
+      east stockpiles maths A B
+      north investigates physics
+      north investigates maths
+      """
+    expected = """
+      4 replicas, 0 corrupt, quorum 3, seed 1
+
+      > west equivocates physics A B
+        refused: west preparing physics v1/west = B: another value is approved for that version
+        refused: west preparing physics v1/west = A: another value is approved for that version
+        refused: west storing physics v1/west = A: the certificate is forged
+        refused: west storing physics v1/west = B: the certificate is forged
+      > east jumps physics C to 9
+        refused: east preparing physics v9/east = C: the number isn't one above a certified one
+        refused: east preparing physics v9/east = C: the certificate is forged
+        refused: east storing physics v9/east = C: the certificate is forged
+      > east stockpiles maths A B
+        certified: maths v1/east = A
+        refused: east preparing maths v2/east = B: the writer showed no receipt for its last write
+        refused: east preparing maths v2/east = B: the receipt is forged
+      > north investigates physics
+        north accuses east over physics: forging, jumping
+        north accuses west over physics: equivocating, forging
+      > north investigates maths
+        north accuses east over maths: forging, stockpiling
+
+      Accepted versions:
+        maths v1/east = A (unfinished)
+      Refused tricks:
+        4 because the certificate is forged
+        1 because the receipt is forged
+        1 because the number isn't one above a certified one
+        2 because another value is approved for that version
+        1 because the writer showed no receipt for its last write
+      Accused branches:
+        east: forging, jumping, stockpiling
+        west: equivocating, forging
+      Writes that surfaced after a removal:
+        none
+      Messages: 122 sent, 0 lost, 0 repeated.
+      Every rule held.
+
+      """
+    expect run_command("run -", input: input) == CommandResult { stdout: expected }
+  })
+}
+
+test "an investigation waits while there's no quorum" with scenarios {
+  with_tool(() => {
+    input = """
+      east forges physics A
+      stop 1 & stop 2
+      north investigates physics
+      start 1
+      stop 3
+      north investigates physics
+      """
+    expected = """
+      4 replicas, 0 corrupt, quorum 3, seed 1
+
+      > east forges physics A
+        refused: east storing physics v1/east = A: the certificate is forged
+      > stop 1 & stop 2
+        replica 1 is stopped
+        replica 2 is stopped
+      > north investigates physics
+      > start 1
+        replica 1 is running
+        north accuses east over physics: forging
+      > stop 3
+        replica 3 is stopped
+      > north investigates physics
+
+      Accepted versions:
+        none
+      Refused tricks:
+        1 because the certificate is forged
+      Accused branches:
+        east: forging
+      Writes that surfaced after a removal:
+        none
+      north still has 1 step waiting for a quorum.
+      Messages: 30 sent, 0 lost, 0 repeated.
+      Every rule held.
+
+      """
+    expect run_command("run -", input: input) == CommandResult { stdout: expected }
+  })
+}
+
+test "an investigation that never gets its turn still adds to the summary" with scenarios {
+  with_tool(() => {
+    expect run_command("run -", input: "stop 1 & stop 2\nn reads k\nn investigates k").stdout
+      .contains("\nRefused tricks:\n  none\nAccused branches:\n  none\nWrites that surfaced")
+  })
+}
+
+test "an accused branch is marked if it loses its key, before or after" with scenarios {
+  with_tool(() => {
+    input = "a forges k A & b forges k A & c forges k A\nremove c\nn investigates k\nremove a"
+    expect run_command("run -", input: input).stdout.contains(
+      "\nAccused branches:\n  a: forging (removed)\n  b: forging\n  c: forging (removed)\nWrites"
+    )
+  })
+}
+
+test "an investigation takes a record and nothing more" with scenarios {
+  with_tool(() => {
+    expect run_command("run -", input: "east forges physics A\nnorth investigates physics east\n")
+      == complaint("line 2: expected `BRANCH investigates RECORD`")
+  })
+}

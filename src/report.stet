@@ -84,6 +84,7 @@ pub fn summary(simulation: Simulation) -> List<Text> {
   surfaced = audit.surfaced.keys().map(write => write.text())
   var lines = section("Accepted versions", accepted_lines(audit))
   lines += section("Refused tricks", refusal_lines(simulation.refusals))
+  if simulation.has_investigation { lines += section("Accused branches", accused_lines(audit)) }
   lines += section("Writes that surfaced after a removal", surfaced)
   for (branch, jobs) in simulation.waiting() {
     lines.push("{branch} still has {jobs.with_noun("step", "steps")} waiting for a quorum.")
@@ -114,4 +115,11 @@ fn accepted_lines(audit: Audit) -> List<Text> {
 
 fn refusal_lines(counts: Map<Refusal, Int>) -> List<Text> {
   Refusal.all.filter_map(refusal => "{try counts.get(refusal)} because {refusal.reason}")
+}
+
+fn accused_lines(audit: Audit) -> List<Text> {
+  charged_branches(audit.accusations).map(branch => {
+    mark = if audit.is_removed(branch) { " (removed)" } else { "" }
+    "{branch}: {offense_list(branch, audit.accusations)}{mark}"
+  })
 }

@@ -38,6 +38,7 @@ pub type Simulation {
   stalled: Set<Text> = Set(),  // those that can't until a replica starts
   events: List<Event> = [],
   pub readonly refusals: Map<Refusal, Int> = Map(),  // how many tricks failed for each reason
+  pub readonly has_investigation: Bool = false,      // even one that's still waiting for its turn
 }
   claim every name, branch in @branches { branch.name == name and branch.is_sound(@cluster) }
   claim every signature in @cluster.notary.signatures { @branches.has(signature.write.writer) }
@@ -87,6 +88,7 @@ pub fn Simulation.waiting(self) -> List<(Text, Size)> {
 }
 
 fn Simulation.assign(edit self, name: Str, job: Job) {
+  if job.action is :investigate { @has_investigation = true }
   effects = @branches.get_or_insert_by(name, () => Branch(name)).assign(job, @cluster)
   if not @stalled.has(name) { @busy.add(name) }
   @carry_out(name, effects)
@@ -224,7 +226,8 @@ fn Simulation.log_outcome(edit self, branch: Str, outcome: Outcome) {
     :wrote(write) => @audit.note_write(branch, write)
     :found(_, newest) => @audit.note_read(branch, newest)
     :wrote_back(write) => @audit.note_read(branch, write)
-    :planted(_, _) | :investigated(_, _) => {}
+    :planted(_, _) => {}
+    :investigated(_, standing) => @audit.note_accusations(standing)
     :refused(_, refusal) => {
       @audit.note_refusal(branch)
       if not @audit.is_honest(branch) { @refusals.increment(refusal) }
