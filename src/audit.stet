@@ -1,13 +1,14 @@
 // Watches a run from outside, and checks the rules on what really happened. It keeps its own count
 // of endorsements, so it doesn't depend on what any replica or branch believes.
-import ./charges { Charge }
+import ./charges { Charge, charged_branches }
 import ./writes { Stage, Write }
 
 pub type Finding =
   | certified(Write)
   | surfaced(Write)  // It was unfinished when its writer was removed, and can now be read.
   | broken(Rule, Write)
-  | held_up(branch: Text)  // This breaks the rule `served`.
+  | held_up(branch: Text)          // This breaks the rule `served`.
+  | falsely_accused(branch: Text)  // This breaks the rule `fair_blame`.
 
 pub table Rule | wording: Str {
   one_value    | "two values never earn certificates for one version and writer"
@@ -17,6 +18,7 @@ pub table Rule | wording: Str {
   no_way_back  | "a read or a write never goes back before one that has ended"
   own_name     | "a write is only certified if its own writer proposed it"
   served       | "an honest branch is never refused, or kept waiting while an honest quorum runs"
+  fair_blame   | "a branch that has begun no trick is never accused"
 }
 
 // A record and a writer.
@@ -131,7 +133,15 @@ pub fn Audit.note_write(edit self, branch: Str, write: Write) {
   @settle(write)
 }
 
-pub fn Audit.note_accusations(edit self, standing: Set<Charge>) { @accusations.add_all(standing) }
+// A removed branch isn't honest, but accusing it is still false unless it has begun a trick.
+pub fn Audit.note_accusations(edit self, standing: Set<Charge>) {
+  @accusations.add_all(standing)
+  for branch in charged_branches(standing) {
+    if @cheats.has(branch) { continue }
+    @broken.add(:fair_blame)
+    @findings.push(:falsely_accused(branch))
+  }
+}
 
 fn Audit.note_certificate(edit self, write: Write) {
   @certified.push(write)

@@ -174,7 +174,7 @@ fn tell_both(edit audit: Audit, edit model: Model, edit rng: Rng) {
   chosen = Write { record, number: rng.between(1, 4), writer, value: "{rng.below(2)}" }
   is_certified = model.certified.has(chosen)
   floors = copy model.ended_before.get(reader)
-  match rng.below(43) {
+  match rng.below(44) {
     0 => {
       audit.note_removal(writer)
       model.removals.push((writer, model.finished))
@@ -212,6 +212,10 @@ fn tell_both(edit audit: Audit, edit model: Model, edit rng: Rng) {
       honest_running = rng.below(4)
       audit.note_stall(writer, honest_running)
       if honest_running >= 2 { model.hold_up(writer) }
+    }
+    16 => {
+      audit.note_accusations(Set.of([Charge { branch: writer, offense: :forging }]))
+      if not model.cheats.has(writer) { model.broken.add(:fair_blame) }
     }
     else => {
       stage = Stage.all[rng.below(2)]

@@ -477,3 +477,70 @@ test "an investigation takes a record and nothing more" with scenarios {
       == complaint("line 2: expected `BRANCH investigates RECORD`")
   })
 }
+
+test "too many corrupt replicas frame an honest writer, which breaks a rule" with scenarios {
+  with_tool(() => {
+    input = """
+      stop 1
+      north writes physics A
+      south investigates physics
+      """
+    expected = """
+      4 replicas, 2 corrupt, quorum 3, seed 1
+      At least a third are corrupt, so the rules aren't promised.
+
+      > stop 1
+        replica 1 is stopped
+      > north writes physics A
+        certified: physics v1/north = A
+        north wrote physics v1/north = A
+      > south investigates physics
+        RULE BROKEN for north: a branch that has begun no trick is never accused
+        south accuses north over physics: forging
+
+      Accepted versions:
+        physics v1/north = A
+      Refused tricks:
+        none
+      Accused branches:
+        north: forging
+      Writes that surfaced after a removal:
+        none
+      Messages: 30 sent, 0 lost, 0 repeated.
+      RULE BROKEN: a branch that has begun no trick is never accused.
+
+      """
+    expect run_command("run - --corrupt 2", input: input)
+      == CommandResult { exit_code: 1, stdout: expected }
+  })
+}
+
+test "each false accusation is reported ahead of them all, even of a removed branch"
+    with scenarios {
+  with_tool(() => {
+    // West only begins its trick after its own investigation, and is no longer framed after that.
+    input = """
+      stop 1
+      west writes k A
+      east writes k B
+      cheat writes k C
+      cheat forges m D & remove east
+      west investigates k & west forges m E
+      south investigates k
+      """
+    expected = """
+      > west investigates k & west forges m E
+        RULE BROKEN for east: a branch that has begun no trick is never accused
+        RULE BROKEN for west: a branch that has begun no trick is never accused
+        west accuses east over k: forging
+        west accuses west over k: forging
+        refused: west storing m v1/west = E: the certificate is forged
+      > south investigates k
+        RULE BROKEN for east: a branch that has begun no trick is never accused
+        south accuses east over k: forging
+
+      """
+    result = run_command("run - --corrupt 2", input: input)
+    expect result.exit_code == 1 and result.stdout.contains(expected)
+  })
+}

@@ -76,6 +76,7 @@ fn finding_line(finding: Finding) -> Text {
     :surfaced(write) => "surfaced: {write.text()}, after {write.writer} was removed"
     :broken(rule, write) => "RULE BROKEN at {write.text()}: {rule.wording}"
     :held_up(branch) => "RULE BROKEN for {branch}: {Rule.served.wording}"
+    :falsely_accused(branch) => "RULE BROKEN for {branch}: {Rule.fair_blame.wording}"
   }
 }
 
