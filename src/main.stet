@@ -28,6 +28,7 @@ data Run {
   loss: Percent = 0,                // the percentage of messages that are lost
   repeats: Percent = 0,             // the percentage of deliveries that are repeated
   seed: u64 = 1,                    // chooses the order of messages, and which go wrong
+  expel: Bool,                      // remove each branch that an investigation accuses
 }
 
 data Generate {
@@ -69,7 +70,14 @@ fn run(file: cli.FileOrDash, options: Run) -> u8 {
   }
 
   faults = Faults { loss: options.loss, repeats: options.repeats }
-  setup = Setup { replicas: options.replicas, corrupt: options.corrupt, faults, seed: options.seed }
+  setup = Setup {
+    replicas: options.replicas,
+    corrupt: options.corrupt,
+    faults,
+    seed: options.seed,
+    expels: options.expel,
+  }
+
   var simulation = Simulation(setup)
   for line in report.heading(setup) { print(line) }
   print("")

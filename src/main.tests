@@ -544,3 +544,148 @@ test "each false accusation is reported ahead of them all, even of a removed bra
     expect result.exit_code == 1 and result.stdout.contains(expected)
   })
 }
+
+test "the accused are expelled once, and a held-back write may still surface" with scenarios {
+  with_tool(() => {
+    input = """
+      east stockpiles physics A B
+      west forges physics C
+      north investigates physics
+      east releases physics
+      east writes physics D
+      north investigates physics
+      """
+    expected = """
+      4 replicas, 0 corrupt, quorum 3, seed 1
+
+      > east stockpiles physics A B
+        certified: physics v1/east = A
+        refused: east preparing physics v2/east = B: the writer showed no receipt for its last write
+        refused: east preparing physics v2/east = B: the receipt is forged
+      > west forges physics C
+        refused: west storing physics v1/west = C: the certificate is forged
+      > north investigates physics
+        north accuses east over physics: forging, stockpiling
+        north accuses west over physics: forging
+        east has lost its key
+        west has lost its key
+      > east releases physics
+        surfaced: physics v1/east = A, after east was removed
+        east had physics v1/east = A stored at 4 replicas
+        refused: east preparing physics v2/east = B: the writer didn't sign it
+        refused: east storing physics v2/east = B: the certificate is forged
+      > east writes physics D
+        refused: east preparing physics v2/east = D: the writer didn't sign it
+      > north investigates physics
+        north accuses east over physics: forging, stockpiling
+        north accuses west over physics: forging
+
+      Accepted versions:
+        physics v1/east = A
+      Refused tricks:
+        2 because the certificate is forged
+        1 because the receipt is forged
+        2 because the writer didn't sign it
+        1 because the writer showed no receipt for its last write
+      Accused branches:
+        east: forging, stockpiling (removed)
+        west: forging (removed)
+      Writes that surfaced after a removal:
+        physics v1/east = A
+      Messages: 110 sent, 0 lost, 0 repeated.
+      Every rule held.
+
+      """
+    expect run_command("run - --expel", input: input) == CommandResult { stdout: expected }
+  })
+}
+
+test "nobody is expelled for writing without a key, or for abandoning a write" with scenarios {
+  with_tool(() => {
+    input = """
+      remove south
+      south writes physics B
+      east abandons physics A
+      south investigates physics
+      """
+    expected = """
+      4 replicas, 0 corrupt, quorum 3, seed 1
+
+      > remove south
+        south has lost its key
+      > south writes physics B
+        refused: south preparing physics v1/south = B: the writer didn't sign it
+      > east abandons physics A
+        certified: physics v1/east = A
+        east had physics v1/east = A stored at 1 replica
+      > south investigates physics
+        south accuses no branch over physics
+
+      Accepted versions:
+        physics v1/east = A (unfinished)
+      Refused tricks:
+        1 because the writer didn't sign it
+      Accused branches:
+        none
+      Writes that surfaced after a removal:
+        none
+      Messages: 42 sent, 0 lost, 0 repeated.
+      Every rule held.
+
+      """
+    expect run_command("run - --expel", input: input) == CommandResult { stdout: expected }
+  })
+}
+
+test "a corrupt replica may hide a charge that some missed, but can't have a writer expelled"
+    with scenarios {
+  with_tool(() => {
+    input = """
+      stop 1
+      north writes physics A
+      east forges physics B
+      start 1
+      stop 2
+      south investigates physics
+      """
+    expected = """
+      4 replicas, 1 corrupt, quorum 3, seed 1
+
+      > stop 1
+        replica 1 is stopped
+      > north writes physics A
+        certified: physics v1/north = A
+        north wrote physics v1/north = A
+      > east forges physics B
+        refused: east storing physics v2/east = B: the certificate is forged
+      > start 1
+        replica 1 is running
+      > stop 2
+        replica 2 is stopped
+      > south investigates physics
+        south accuses no branch over physics
+
+      Accepted versions:
+        physics v1/north = A
+      Refused tricks:
+        1 because the certificate is forged
+      Accused branches:
+        none
+      Writes that surfaced after a removal:
+        none
+      Messages: 42 sent, 0 lost, 0 repeated.
+      Every rule held.
+
+      """
+    expect run_command("run - --corrupt 1 --expel", input: input)
+      == CommandResult { stdout: expected }
+  })
+}
+
+test "a script with no investigation plays the same with --expel" with scenarios {
+  with_tool(() => {
+    input = run_command("generate --lines 30").stdout
+    expect run_command("run - --corrupt 1 --loss 10 --expel", input: input)
+      == run_command("run - --corrupt 1 --loss 10", input: input)
+  })
+}

@@ -4,6 +4,7 @@ part delivery
 import random { Rng }
 import ./audit { Audit, Finding }
 import ./branch { Branch, Effect, Job, Outcome, answer_is_timely, request_is_valid }
+import ./charges { Charge, charged_branches }
 import ./cluster { Cluster }
 import ./corrupt { Conspiracy }
 import ./network { Faults, Network }
@@ -19,6 +20,7 @@ pub data Setup {
   corrupt: Size = 0,
   faults: Faults = Faults {},
   seed: u64 = 1,
+  expels: Bool = false,  // whether an accused branch is removed
 }
 
 pub type Event = outcome(branch: Text, Outcome) | obeyed(Order) | noticed(Finding)
@@ -32,6 +34,7 @@ pub type Simulation {
   pub readonly network: Network<Packet>,
   pub readonly audit: Audit,
   rng: Rng,
+  expels: Bool,
   stopped: Set<Size> = Set(),
   branches: Map<Text, Branch> = Map(),
   busy: Set<Text> = Set(),     // the branches that have jobs left, and may get further with them
@@ -51,6 +54,7 @@ pub fn Simulation.new(setup: Setup) -> Simulation {
     network: Network.new(setup.faults),
     audit: Audit(quorum(setup.replicas)),
     rng: random.new(setup.seed),
+    expels: setup.expels,
   }
 }
 
@@ -236,6 +240,13 @@ fn Simulation.log_outcome(edit self, branch: Str, outcome: Outcome) {
 
   @log_findings()
   @events.push(:outcome(branch, outcome))
+  if @expels and outcome is :investigated(_, standing) { @expel(standing) }
+}
+
+fn Simulation.expel(edit self, standing: Set<Charge>) {
+  for accused in charged_branches(standing) {
+    if not @cluster.notary.removed.has(accused) { @obey(:remove(accused)) }
+  }
 }
 
 fn Simulation.log_findings(edit self) {

@@ -1,5 +1,5 @@
 import ./charges { Charge }
-import ./samples { write }
+import ./samples { proposal, write }
 import ./writes { Write }
 
 fn Simulation.play(edit self, text: Str) -> List<Event> {
@@ -264,4 +264,34 @@ test "an investigation is one message each way, and leaves a half-finished write
     == [:outcome("north", :investigated("physics", Set()))]
   expect simulation.network.traffic.sent == before.network.traffic.sent + 8
   expect simulation.cluster.notary.endorsements == before.cluster.notary.endorsements
+}
+
+test "a cheat that accuses itself is expelled before its next step" (seed: u64) {
+  var simulation = Simulation(Setup { faults: rough, seed, expels: true })
+  events =
+    simulation.play("east forges physics A & east investigates physics & east writes physics B")
+  expect events[1..] == [
+    :outcome("east", :investigated("physics", east_forged)),
+    :obeyed(:remove("east")),
+    :outcome("east", :refused(:prepare(proposal(write(1, "east", "B"))), :unsigned)),
+  ]
+}
+
+test "investigations at the same time expel a branch once" (seed: u64) {
+  var simulation = Simulation(Setup { faults: rough, seed, expels: true })
+  _ = simulation.play("east forges physics A")
+  events = simulation.play("north investigates physics & south investigates physics")
+  expect events is [:outcome(_, _), :obeyed(:remove("east")), :outcome(_, _)]
+}
+
+test "with too many corrupt replicas, a framed branch is expelled like any other" (seed: u64) {
+  var simulation = Simulation(Setup { corrupt: 2, seed, expels: true })
+  _ = simulation.play("stop 1\nnorth writes physics A")
+  expect simulation.play("south investigates physics") == [
+    :noticed(:falsely_accused("north")),
+    :outcome("south", :investigated("physics", Set.of([
+      Charge { branch: "north", offense: :forging },
+    ]))),
+    :obeyed(:remove("north")),
+  ]
 }
