@@ -1,4 +1,6 @@
-import ./charges { Charge }
+import ./charges { Offense }
+import ./generator { Generator, honest_branches }
+import ./quorums { tolerated }
 import ./samples { proposal, write }
 import ./writes { Write }
 
@@ -294,4 +296,101 @@ test "with too many corrupt replicas, a framed branch is expelled like any other
     ]))),
     :obeyed(:remove("north")),
   ]
+}
+
+type Replicas = u8 where 1 <= it <= 13
+type Percent = u8 where it <= 50
+
+test "any branch's investigation ends while a bare quorum of honest replicas runs" (
+  replicas: Replicas,
+  seed: u64,
+) {
+  var simulation = Simulation(Setup { replicas, corrupt: tolerated(replicas), faults: rough, seed })
+  _ = simulation.play("east forges physics A\nsouth reads physics\nremove south")
+  for replica in quorum(replicas)..replicas { _ = simulation.play("stop {replica + 1}") }
+  for branch in ["north", "east", "south"] {
+    expect simulation.play("{branch} investigates physics")
+      == [:outcome(branch, :investigated("physics", east_forged))]
+  }
+}
+
+// What each honest replica would answer now, even if it's stopped.
+fn Simulation.honest_answers(self, record: Str) -> List<Set<Charge>> {
+  var cluster = @cluster, answers = List<Set<Charge>>()
+  for replica in cluster.notary.all_replicas().filter(id => @cluster.is_honest(id)) {
+    :charges(held) =
+      cluster.deliver(replica, "test", :inquire(record)) else panic("it's an inquiry")
+    answers.push(held)
+  }
+
+  answers
+}
+
+// Adds an investigation to each line of a made-up script, at the same time as its other steps, and
+// sometimes removes an honest branch. The generator's honest branches never begin a trick.
+fn with_investigations(setup: Setup, lines: Size) -> List<(List<Step>, Text)> {
+  var rng = random.new(setup.seed), generator = Generator(setup.replicas, setup.seed), text = ""
+  generator.each_line(lines, line => text.add("{line}\n"))
+  script.parse(text, setup.replicas).map(line => {
+    var steps = line.steps
+    record: Text = ["physics", "maths"][rng.below(2)]
+    investigator = ["north", "cheat1", "cheat2", "inspector"][rng.below(4)]
+    steps.insert(
+      rng.below(steps.size + 1),
+      :job(investigator, Job { record, action: :investigate }),
+    )
+    if rng.chance(0.1) { steps.push(:order(:remove(honest_branches[rng.below(3)]))) }
+    (steps, record)
+  })
+}
+
+// Checks rules 11 and 12, and returns the offenses that stood.
+fn check_investigations(setup: Setup, lines: Size) -> Set<Offense> {
+  var simulation = Simulation(setup), seen = Set<Offense>()
+  for (steps, record) in with_investigations(setup, lines) {
+    is_first_in_line = simulation.waiting().is_empty()
+    before = simulation.honest_answers(record)
+    events = simulation.run(steps)
+    after = simulation.honest_answers(record)
+    expect after.all(held => held.all(charge => not honest_branches.has(charge.branch)))
+
+    for event in events {
+      if event is :obeyed(:remove(branch)) and honest_branches.has(branch) {
+        expect steps.has(:order(:remove(branch)))
+      }
+
+      :outcome(_, :investigated(asked, standing)) = event else continue
+      for charge in standing {
+        expect simulation.honest_answers(asked).any(held => held.has(charge))
+        expect not setup.expels or simulation.cluster.notary.removed.has(charge.branch)
+        seen.add(charge.offense)
+      }
+
+      if not is_first_in_line { continue }
+      for charge in before[0] {
+        if before.all(held => held.has(charge)) { expect standing.has(charge) }
+      }
+    }
+  }
+
+  expect simulation.audit.broken.is_empty() and simulation.waiting().is_empty()
+  seen
+}
+
+test "in made-up scripts no honest branch is even charged, and what all replicas hold stands" (
+  replicas: Replicas,
+  has_corrupt: Bool,
+  loss: Percent,
+  repeats: Percent,
+  expels: Bool,
+  seed: u64,
+) {
+  corrupt = if has_corrupt { tolerated(replicas) } else { 0 }
+  setup = Setup { replicas, corrupt, faults: Faults { loss, repeats }, seed, expels }
+  _ = check_investigations(setup, lines: 20)
+}
+
+test "a long made-up script has every offense stand" {
+  setup = Setup { corrupt: 1, faults: Faults { loss: 10, repeats: 30 } }
+  expect check_investigations(setup, lines: 300) == Set.of(Offense.all)
 }

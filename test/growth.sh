@@ -40,4 +40,13 @@ play 'steps that one branch has waiting'
 { echo 'stop 1 & stop 2'; numbered 'branch%g reads physics'; echo 'start 1'; } > script.txt
 play 'branches that are waiting'
 
+{ numbered 'north writes physics %g'; numbered 'south investigates physics # %g'; } > script.txt
+play 'writes before an investigation' --corrupt 1
+
+numbered 'branch%g' | sed 's/.*/& forges & A \& north investigates &/' > script.txt
+play 'records with charges' --corrupt 1 --expel
+
+{ numbered 'branch%g forges physics A'; echo 'north investigates physics'; } > script.txt
+play 'branches that are accused at once' --expel
+
 exit "$status"

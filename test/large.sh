@@ -17,6 +17,12 @@ play 50 301 --corrupt 100 --loss 10
 play 20 4 --loss 99
 play 20 4 --repeats 99
 
+# As many corrupt replicas as may be, of the most that there can be, fail to frame north.
+printf 'north writes physics A\neast forges physics B\nsouth investigates physics\n' |
+  "$PROGRAM" run - --replicas 1000 --corrupt 333 --expel > out.txt
+test "$(grep -E 'accuses|lost its key' out.txt)" = '  south accuses east over physics: forging
+  east has lost its key'
+
 echo 'north writes physics A' | "$PROGRAM" run - --replicas 1000 > out.txt
 diff - out.txt <<'END'
 1,000 replicas, 0 corrupt, quorum 667, seed 1
