@@ -1,7 +1,8 @@
 // The replicas and the notary together. Whatever branches, corrupt replicas and the network do,
 // they can only change a cluster through the methods here, so what's claimed of it covers them all.
-part safety, freshness, progress
+part safety, freshness, progress, blame
 
+import ./charges { Charge }
 import ./notary { Notary, Signature }
 import ./quorums { ReplicaCount, quorum, tolerated }
 import ./replica { Replica, Reply, Request }
@@ -48,6 +49,24 @@ pub fn Cluster.deliver(edit self, replica: Size, sender: Str, request: Request) 
 
   // It does all that an honest branch asks, and its reply is true.
   claim if (old self).is_valid(request) { is_granted(request, replica, result, @notary) }
+
+  // It answers an inquiry with all the charges that it holds for the record, and no others.
+  claim if request is :inquire(record) {
+    result is :charges(made) and every charge: Charge {
+      made.has(charge) == (old self).holds(replica, record, charge)
+    }
+  }
+
+  // It remembers the charge that a refusal earns, and the replicas' charges are otherwise the same.
+  claim every id: Size {
+    every record: Text {
+      every charge: Charge {
+        @holds(id, record, charge)
+          == ((old self).holds(id, record, charge)
+            or (id == replica and earns(sender, request, result, record, charge)))
+      }
+    }
+  }
 
   reply = @honest[replica].answer(sender, request, @notary)
   if reply is :endorsed and request.subject() is some((stage, write)) {

@@ -54,6 +54,10 @@ pub type Replica {
 
 pub fn Replica.new() -> Replica { Replica {} }
 
+pub spec fn Replica.holds(self, record: Text, charge: Charge) -> Bool {
+  @charges.get(record) is some(held) and held.has(charge)
+}
+
 // The caller endorses the request's write, in this replica's name, if the reply is `:endorsed`.
 pub fn Replica.answer(edit self, sender: Str, request: Request, notary: Notary) -> Reply {
   reply = match request {

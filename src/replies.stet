@@ -69,3 +69,13 @@ pub proof fn honest_replicas_decide(round: Round, cluster: Cluster) {
     pigeonhole(range_list(0, honest), id => id, members)
   }
 }
+
+pub spec fn Round.has_made(self, replica: Size, charge: Charge) -> Bool {
+  @accusers.get(charge) is some(replicas) and replicas.has(replica)
+}
+
+// Whether at least a third of all the replicas have made the charge, which is more than may be
+// corrupt.
+pub spec fn Round.stands(self, charge: Charge, notary: Notary) -> Bool {
+  @accusers.get(charge) is some(replicas) and 3 * replicas.size >= notary.replicas
+}

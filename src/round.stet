@@ -55,14 +55,29 @@ pub fn Round.receive(edit self, replica: Size, reply: Reply, notary: Notary) {
     reply is :holds(held) and (held is not some(shown) or is_at_least(@newest?.write, shown.write))
   }
 
+  // An inquiry keeps each charge of the answers that it counts, and no other.
+  claim if @request is :inquire(_) and @agreed.has(replica) and not (old @agreed).has(replica) {
+    (old @unanswered).has(replica) and reply is :charges(_)
+  }
+
+  claim every id: Size {
+    every charge: Charge {
+      @has_made(id, charge)
+        == ((old self).has_made(id, charge)
+          or (id == replica
+            and (old @unanswered).has(id)
+            and @request is :inquire(_)
+            and reply is :charges(made)
+            and made.has(charge)))
+    }
+  }
+
   if not @unanswered.has(replica) or not is_believable(@request, replica, reply, notary) { return }
 
   _ = @unanswered.swap_remove(replica)
   if reply is :refused(refusal) { @refusals[replica] = refusal } else { @agreed.add(replica) }
   if reply is :holds(some(certificate)) { @note_holder(replica, certificate) }
-  if reply is :charges(made) {
-    for charge in made { @accusers.get_or_insert(charge, Set()).add(replica) }
-  }
+  if reply is :charges(made) { @note_accuser(replica, made) }
 }
 
 fn is_believable(request: Request, replica: Size, reply: Reply, notary: Notary) -> Bool {
@@ -84,6 +99,27 @@ fn Round.note_holder(edit self, replica: Size, certificate: Evidence) {
   }
 
   if @newest?.write == certificate.write { @holders.add(replica) }
+}
+
+fn Round.note_accuser(edit self, replica: Size, made: Set<Charge>) {
+  claim every id: Size {
+    every charge: Charge {
+      @has_made(id, charge)
+        == ((old self).has_made(id, charge) or (id == replica and made.has(charge)))
+    }
+  }
+
+  for next in made {
+    invariant every id: Size {
+      every charge: Charge {
+        @has_made(id, charge)
+          == ((old self).has_made(id, charge)
+            or (id == replica and made.has(charge) and not _rest.has(charge)))
+      }
+    }
+
+    @accusers.get_or_insert(next, Set()).add(replica)
+  }
 }
 
 pub fn Round.has_quorum(self, notary: Notary) -> Bool { @agreed.size >= quorum(notary.replicas) }
@@ -115,6 +151,8 @@ pub fn Round.half_finished(self, notary: Notary) -> Evidence? {
 
 // The charges that an inquiry has had from more replicas than may be corrupt.
 pub fn Round.standing_charges(self, notary: Notary) -> Set<Charge> {
+  claim every charge: Charge { result.has(charge) == @stands(charge, notary) }
+
   var standing = Set<Charge>()
   for charge, replicas in @accusers {
     if replicas.size > tolerated(notary.replicas) { standing.add(charge) }

@@ -8,14 +8,15 @@ pub spec fn Cluster.is_certified(self, write: Write) -> Bool {
 
 pub spec fn Cluster.is_finished(self, write: Write) -> Bool { @notary.has_quorum(:stored, write) }
 
-// As time passes, the replicas stay the same, no endorsement or signature is withdrawn, and removed
-// branches stay removed and sign nothing new.
+// As time passes, the replicas stay the same, no endorsement, signature or charge is withdrawn, and
+// removed branches stay removed and sign nothing new.
 pub spec fn Cluster.follows(self, earlier: Cluster) -> Bool {
   @notary.replicas == earlier.notary.replicas
     and @honest.size == earlier.honest.size
     and @notary.endorsements.has_all(earlier.notary.endorsements)
     and @notary.signatures.has_all(earlier.notary.signatures)
     and @notary.removed.has_all(earlier.notary.removed)
+    and @keeps_charges_of(earlier)
     and every signature in @notary.signatures {
       if earlier.notary.removed.has(signature.write.writer) {
         earlier.notary.signatures.has(signature)

@@ -1,0 +1,30 @@
+// What replicas do for rules 11 and 12 of NOTES.md, that cheats are accused and nobody else is.
+part of cluster
+
+// Whether this is an honest replica, and holds the charge for the record.
+pub spec fn Cluster.holds(self, replica: Size, record: Text, charge: Charge) -> Bool {
+  replica < @honest.size and @honest[replica].holds(record, charge)
+}
+
+// Whether the reply refuses a request about the record, in a way that earns the sender this charge.
+spec fn earns(sender: Text, request: Request, reply: Reply, record: Text, charge: Charge) -> Bool {
+  :refused(refusal) = reply else return false
+  (_, write) = request.subject() else return false
+  charge.branch == sender and record == write.record and match charge.offense {
+    :equivocating => refusal is :conflicting_value
+    :forging => refusal is :forged_certificate | :forged_receipt
+    :impersonating => refusal is :unsigned and sender != write.writer
+    :jumping => refusal is :skipped_number
+    :stockpiling => refusal is :missing_receipt
+  }
+}
+
+spec fn Cluster.keeps_charges_of(self, earlier: Cluster) -> Bool {
+  every replica: Size {
+    every record: Text {
+      every charge: Charge {
+        if earlier.holds(replica, record, charge) { @holds(replica, record, charge) }
+      }
+    }
+  }
+}
