@@ -6,6 +6,36 @@ pub spec fn Cluster.holds(self, replica: Size, record: Text, charge: Charge) -> 
   replica < @honest.size and @honest[replica].holds(record, charge)
 }
 
+pub spec fn Cluster.is_held_by_some(self, record: Text, charge: Charge) -> Bool {
+  any replica in 0..@honest.size { @holds(replica, record, charge) }
+}
+
+pub spec fn Cluster.is_held_by_all(self, record: Text, charge: Charge) -> Bool {
+  every replica in 0..@honest.size { @holds(replica, record, charge) }
+}
+
+// A corrupt replica may make any charge.
+pub spec fn Cluster.may_make(self, replica: Size, record: Text, charge: Charge) -> Bool {
+  @holds(replica, record, charge) or @honest.size <= replica < @notary.replicas
+}
+
+// Whether the replica could have answered with these charges, at some time since `began`.
+pub spec fn Cluster.may_have_made(
+  self,
+  replica: Size,
+  record: Text,
+  made: Set<Charge>,
+  began: Cluster,
+) -> Bool {
+  every charge: Charge {
+    if made.has(charge) {
+      not @is_honest(replica) or @holds(replica, record, charge)
+    } else {
+      not began.holds(replica, record, charge)
+    }
+  }
+}
+
 // Whether the reply refuses a request about the record, in a way that earns the sender this charge.
 spec fn earns(sender: Text, request: Request, reply: Reply, record: Text, charge: Charge) -> Bool {
   :refused(refusal) = reply else return false

@@ -4,14 +4,17 @@
 // - A read queries a quorum, and has the newest write stored if that looks half finished.
 // - An investigation asks a quorum for their charges, and reports those that stand.
 // - A cheat sends what cheats.stet plans for it.
-part steps, ordering, service
+part steps, ordering, service, verdicts
 
 import ./charges { Charge }
 import ./cheats { Trick }
 import ./cluster { Cluster, is_granted, shows_real_receipt, shows_version_before }
 import ./notary { Notary }
 import ./replica { Refusal, Reply, Request }
-import ./round { Ask, Round, honest_replicas_decide, query_misses_nothing, quorum_earns_evidence }
+import ./round {
+  Ask, Round, common_charge_stands, honest_replicas_decide, query_misses_nothing,
+  quorum_earns_evidence, standing_charge_is_held,
+}
 import ./writes { Evidence, Proposal, Write, is_at_least }
 
 pub type Action = read | write(value: Text) | investigate | cheat(Trick)
@@ -66,6 +69,7 @@ pub fn Branch.receive(
 ) -> List<Effect> {
   proved require @is_sound(cluster), @may_be_answered(round_number, replica, reply)
   proved require @is_answered_fairly(round_number, replica, reply, cluster)
+  proved require @is_told_the_truth(round_number, replica, reply, cluster)
   claim @has_stepped(old self, result, cluster)
   claim @loses_no_job(old self, result)
 
@@ -128,6 +132,7 @@ fn Branch.end_round(edit self, cluster: Cluster) -> List<Effect> {
 
   proof round_ends_in_order(self, cluster)
   proof round_is_won(self, cluster)
+  proof inquiry_is_just(self, cluster)
   notary = cluster.notary
   round = @round.take() else panic("a round is under way")
   @keep_receipt(round, notary)

@@ -9,6 +9,7 @@ spec fn is_accounted_for(packet: Packet, branches: Map<Text, Branch>, now: Clust
       asker.has_asked(packet.round, request) and asker.has_signed(packet.round, now)
     :reply(reply) => asker.may_be_answered(packet.round, packet.replica, reply)
       and asker.is_answered_fairly(packet.round, packet.replica, reply, now)
+      and asker.is_told_the_truth(packet.round, packet.replica, reply, now)
   }
 }
 

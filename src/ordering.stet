@@ -49,7 +49,8 @@ pub spec fn Branch.may_report(self, outcome: Outcome, now: Cluster) -> Bool {
     :found(record, newest) => @may_read(newest) and record == @jobs[0].record
     :wrote_back(newest) => @may_read(newest)
     :wrote(write) => @may_write(write)
-    :planted(_, _) | :refused(_, _) | :investigated(_, _) => true
+    :investigated(record, standing) => @may_accuse(record, standing, now)
+    :planted(_, _) | :refused(_, _) => true
   }
 }
 

@@ -79,3 +79,61 @@ pub spec fn Round.has_made(self, replica: Size, charge: Charge) -> Bool {
 pub spec fn Round.stands(self, charge: Charge, notary: Notary) -> Bool {
   @accusers.get(charge) is some(replicas) and 3 * replicas.size >= notary.replicas
 }
+
+// An inquiry has counted all that the honest replicas which answered it held when it began, and
+// nothing from them that they don't hold.
+pub spec fn Round.has_true_charges(self, began: Cluster, now: Cluster) -> Bool {
+  :inquire(record) = @request else return true
+  every id: Size {
+    every charge: Charge {
+      (not @has_made(id, charge) or now.may_make(id, record, charge))
+        and if @agreed.has(id) and began.holds(id, record, charge) { @has_made(id, charge) }
+    }
+  }
+}
+
+// The corrupt replicas are too few to make a charge stand.
+pub proof fn standing_charge_is_held(
+  round: Round,
+  began: Cluster,
+  now: Cluster,
+  record: Text,
+  charge: Charge,
+) {
+  require now.has_few_corrupt(), round.request == :inquire(record)
+  require round.has_true_charges(began, now), round.stands(charge, now.notary)
+  claim now.is_held_by_some(record, charge)
+
+  if round.accusers.get(charge) is some(accusers) and not now.is_held_by_some(record, charge) {
+    prove every id in accusers { round.has_made(id, charge) and now.honest_count() <= id }
+    pigeonhole_in_range(accusers.keys(), id => Int(id), now.honest_count(), now.notary.replicas)
+  }
+}
+
+// They're also too few to hide one, since any quorum has more honest replicas than may be corrupt.
+pub proof fn common_charge_stands(
+  round: Round,
+  began: Cluster,
+  now: Cluster,
+  record: Text,
+  charge: Charge,
+) {
+  require now.has_few_corrupt(), now.follows(began), round.request == :inquire(record)
+  require round.is_sound(now.notary),
+    round.has_true_charges(began, now),
+    round.has_quorum(now.notary)
+  require began.is_held_by_all(record, charge)
+  claim round.stands(charge, now.notary)
+
+  spec accusers = (round.accusers.get(charge) else Set()).keys().map(id => Int(id))
+  spec corrupt = range_list(now.honest_count(), now.notary.replicas)
+  prove every id in round.agreed {
+    if id < now.honest_count() {
+      round.has_made(id, charge) and accusers.has(id)
+    } else {
+      corrupt[id - now.honest_count()] == id
+    }
+  }
+
+  pigeonhole(round.agreed.keys(), id => Int(id), accusers + corrupt)
+}

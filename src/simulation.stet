@@ -159,6 +159,10 @@ fn Simulation.answer(edit self, replica: Size, sender: Str, request: Request) ->
     (old @cluster).is_up_to_date(replica, record, held?.write)
   }
 
+  claim if request is :inquire(record) and result is :charges(made) {
+    @cluster.may_have_made(replica, record, made, began: old @cluster)
+  }
+
   reply = if @cluster.is_honest(replica) {
     @cluster.deliver(replica, sender, request)
   } else {
