@@ -58,3 +58,43 @@ spec fn Cluster.keeps_charges_of(self, earlier: Cluster) -> Bool {
     }
   }
 }
+
+// Whether the request shows only real evidence, and any proposal is the sender's own and has the
+// right number. It stays fair however late it arrives, and whether or not it was signed.
+pub spec fn is_fair(sender: Text, request: Request, notary: Notary) -> Bool {
+  match request {
+    :query(_) | :inquire(_) => true
+    :store(certificate) => notary.is_genuine(:approved, certificate)
+    :prepare(proposal) => proposal.write.writer == sender
+      and shows_version_before(proposal, notary)
+      and (proposal.receipt is not some(receipt) or notary.is_genuine(:stored, receipt))
+  }
+}
+
+// Each write that the branch has signed shows a receipt that covers its earlier ones to that
+// record.
+pub spec fn signs_in_turn(branch: Text, notary: Notary) -> Bool {
+  every later in notary.signatures {
+    if later.write.writer == branch {
+      (later.after is not some(finished)
+          or (finished.is_in_series_with(later.write) and finished.number < later.write.number))
+        and every earlier in notary.signatures {
+          if earlier.write.is_in_series_with(later.write) and earlier.write != later.write {
+            earlier.write.number > later.write.number
+              or earlier.write.number <= (later.after?.number else 0)
+          }
+        }
+    }
+  }
+}
+
+// Any new signature is for this proposal, and covers its receipt if that's real.
+pub spec fn Cluster.adds_signature_of(self, proposal: Proposal, earlier: Cluster) -> Bool {
+  every signature in @notary.signatures {
+    earlier.notary.signatures.has(signature)
+      or (signature.write == proposal.write
+        and if shows_real_receipt(proposal, earlier.notary) {
+          signature.after == proposal.receipt?.write
+        })
+  }
+}

@@ -8,7 +8,9 @@ part steps, ordering, service, verdicts
 
 import ./charges { Charge }
 import ./cheats { Trick }
-import ./cluster { Cluster, is_granted, shows_real_receipt, shows_version_before }
+import ./cluster {
+  Cluster, is_fair, is_granted, shows_real_receipt, shows_version_before, signs_in_turn,
+}
 import ./notary { Notary }
 import ./replica { Refusal, Reply, Request }
 import ./round {

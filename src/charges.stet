@@ -7,6 +7,10 @@ pub data Charge { branch: Text, offense: Offense }
 
 // The branches that the charges are against, each once, in the order of names that versions use.
 pub fn charged_branches(charges: Set<Charge>) -> List<Text> {
+  claim every name: Text {
+    result.has(name) == any charge in charges { charge.branch == name }
+  }
+
   Set.of(charges.map(charge => charge.branch)).keys().sorted()
 }
 

@@ -68,6 +68,11 @@ pub fn Cluster.deliver(edit self, replica: Size, sender: Str, request: Request) 
     }
   }
 
+  // A branch that keeps to the rules earns no charge, even if its request is refused.
+  claim if is_fair(sender, request, old @notary) and signs_in_turn(sender, old @notary) {
+    result is not :refused(refusal) or refusal is :old_number | :unsigned
+  }
+
   reply = @honest[replica].answer(sender, request, @notary)
   if reply is :endorsed and request.subject() is some((stage, write)) {
     @notary.endorse(replica, stage, write)
@@ -88,6 +93,8 @@ pub fn Cluster.sign(edit self, proposal: Proposal) {
       and shows_real_receipt(proposal, @notary) {
     @notary.is_signed(proposal)
   }
+
+  claim @adds_signature_of(proposal, old self)
 
   @notary.sign(proposal)
 }

@@ -5,8 +5,9 @@ part of simulation
 spec fn is_accounted_for(packet: Packet, branches: Map<Text, Branch>, now: Cluster) -> Bool {
   asker = branches.get(packet.branch) else return false
   match packet.body {
-    :request(request) =>
-      asker.has_asked(packet.round, request) and asker.has_signed(packet.round, now)
+    :request(request) => asker.has_asked(packet.round, request)
+      and asker.has_signed(packet.round, now)
+      and asker.may_send(request, now)
     :reply(reply) => asker.may_be_answered(packet.round, packet.replica, reply)
       and asker.is_answered_fairly(packet.round, packet.replica, reply, now)
       and asker.is_told_the_truth(packet.round, packet.replica, reply, now)
@@ -31,4 +32,6 @@ proof fn nothing_is_upset(
   }
 
   claim every packet in in_flight { is_accounted_for(packet, branches, later) }
+
+  cluster.evidence_lasts(earlier, later)
 }

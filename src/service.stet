@@ -11,9 +11,9 @@ spec fn Branch.is_owed_service(self, now: Cluster) -> Bool {
   }
 }
 
-// It only counts as a cheat once it begins a trick.
+// It only counts as a cheat once it begins a trick, and then does for good.
 spec fn Branch.is_blamed_fairly(self, earlier: Branch) -> Bool {
-  not @has_cheated or earlier.has_cheated or @jobs.first()?.action is some(:cheat(_))
+  @has_cheated == (earlier.has_cheated or @jobs.first()?.action is some(:cheat(_)))
 }
 
 // A job that's owed service is never refused.
@@ -40,18 +40,19 @@ spec fn Branch.loses_no_job(self, earlier: Branch, effects: [Effect]) -> Bool {
       or (effects.first() is some(:report(outcome)) and outcome is not :planted(_, _)))
 }
 
-// An honest writer has a real receipt for all that it has signed, apart from the write under way.
+// An innocent writer's receipts are real. While it has its key, it has one for all that it has
+// signed, apart from the write under way.
 spec fn Branch.keeps_its_books(self, now: Cluster) -> Bool {
-  if @has_cheated or now.notary.removed.has(@name) or not now.has_few_corrupt() { return true }
+  if not @is_innocent(now) { return true }
   (every record, receipt in @receipts {
     now.notary.is_genuine(:stored, receipt)
       and receipt.write.record == record
       and receipt.write.writer == @name
   })
-    and every signature in now.notary.signatures {
+    and (now.notary.removed.has(@name) or every signature in now.notary.signatures {
       signed = signature.write
       @may_sign(signed) or signed.number <= (@receipts.get(signed.record)?.write.number else 0)
-    }
+    })
 }
 
 // Nothing new has been signed in its name, apart from the write under way.

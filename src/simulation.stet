@@ -1,11 +1,13 @@
 // Runs branches and replicas over the network. The same setup and steps always give the same run.
-part delivery
+part delivery, innocence
 
 import random { Rng }
 import ./audit { Audit, Finding }
-import ./branch { Branch, Effect, Job, Outcome, answer_is_timely, request_is_valid }
+import ./branch {
+  Branch, Effect, Job, Outcome, answer_is_timely, request_is_valid, signature_is_in_turn,
+}
 import ./charges { Charge, charged_branches }
-import ./cluster { Cluster }
+import ./cluster { Cluster, signs_in_turn }
 import ./corrupt { Conspiracy }
 import ./network { Faults, Network }
 import ./quorums { quorum }
@@ -46,6 +48,11 @@ pub type Simulation {
   claim every name, branch in @branches { branch.name == name and branch.is_sound(@cluster) }
   claim every signature in @cluster.notary.signatures { @branches.has(signature.write.writer) }
   claim every packet in @network.in_flight { is_accounted_for(packet, @branches, @cluster) }
+  claim every name, branch in @branches {
+    if branch.is_innocent(@cluster) { signs_in_turn(name, @cluster.notary) }
+  }
+  claim replicas_charge_only_cheats(@branches, @cluster)
+  claim blames_only_cheats(@audit.accusations, @branches, @cluster)
   claim every method { @cluster.follows(old @cluster) }
 
 pub fn Simulation.new(setup: Setup) -> Simulation {
@@ -150,6 +157,7 @@ fn Simulation.deliver(edit self) -> Bool {
 
 fn Simulation.answer(edit self, replica: Size, sender: Str, request: Request) -> Reply {
   proved require not @stopped.has(replica)
+  proved require @branches.get(sender) is some(asker) and asker.may_send(request, @cluster)
   claim identical(@branches, old @branches) and @cluster.follows(old @cluster)
   claim if @cluster.is_honest(replica) and (old @cluster).is_valid(request) {
     result is not :refused(_)
@@ -196,6 +204,11 @@ fn Simulation.stall(edit self, branch: Str) {
 
 fn Simulation.carry_out(edit self, branch: Str, effects: [Effect]) {
   proved require @branches.get(branch) is some(sender) and sender.asks_all(effects)
+  proved require every effect in effects {
+    if effect is :report(:investigated(_, standing)) {
+      blames_only_cheats(standing, @branches, @cluster)
+    }
+  }
 
   // Nobody can sign in another branch's name.
   claim every signature in @cluster.notary.signatures {
@@ -215,6 +228,7 @@ fn Simulation.carry_out(edit self, branch: Str, effects: [Effect]) {
         if ask.request is :prepare(proposal) and proposal.write.writer == branch {
           spec unsigned = @cluster
           @cluster.sign(proposal)
+          proof signature_is_in_turn(@branches[branch], round, proposal, unsigned, @cluster)
           proof nothing_is_upset(@branches, @network.in_flight, unsigned, @cluster)
         }
 
@@ -230,6 +244,10 @@ fn Simulation.carry_out(edit self, branch: Str, effects: [Effect]) {
 }
 
 fn Simulation.log_outcome(edit self, branch: Str, outcome: Outcome) {
+  proved require if outcome is :investigated(_, standing) {
+    blames_only_cheats(standing, @branches, @cluster)
+  }
+
   match outcome {
     :wrote(write) => @audit.note_write(branch, write)
     :found(_, newest) => @audit.note_read(branch, newest)
@@ -248,6 +266,15 @@ fn Simulation.log_outcome(edit self, branch: Str, outcome: Outcome) {
 }
 
 fn Simulation.expel(edit self, standing: Set<Charge>) {
+  proved require blames_only_cheats(standing, @branches, @cluster)
+
+  // It takes the key of each accused branch, and of no other.
+  claim every name: Text {
+    @cluster.notary.removed.has(name)
+      == ((old @cluster).notary.removed.has(name)
+        or any charge in standing { charge.branch == name })
+  }
+
   for accused in charged_branches(standing) {
     if not @cluster.notary.removed.has(accused) { @obey(:remove(accused)) }
   }

@@ -21,6 +21,7 @@ pub spec fn Branch.is_sound(self, now: Cluster) -> Bool {
     and now.follows(began)
     and (@jobs[0].action is not :cheat(_) or @has_cheated)
     and (@round is not some(owed) or not @is_owed_service(now) or @is_in_line(owed, began, now))
+    and (@round is not some(asking) or @may_send(asking.request, now))
     and if @honest_round(now) is some(round) {
       round.is_sound(now.notary)
         and @is_in_order(round, began)

@@ -55,3 +55,29 @@ proof fn inquiry_is_just(branch: Branch, now: Cluster) {
     }
   }
 }
+
+// It has begun no trick, whether or not it has its key, and few enough replicas are corrupt.
+pub spec fn Branch.is_innocent(self, now: Cluster) -> Bool {
+  not @has_cheated and now.has_few_corrupt()
+}
+
+// An innocent branch sends only fair requests.
+pub spec fn Branch.may_send(self, request: Request, now: Cluster) -> Bool {
+  if @is_innocent(now) { is_fair(@name, request, now.notary) }
+}
+
+// An innocent branch still signs in turn once the proposal under way is signed.
+pub proof fn signature_is_in_turn(
+  signer: Branch,
+  round_number: Int,
+  proposal: Proposal,
+  unsigned: Cluster,
+  signed: Cluster,
+) {
+  require signer.is_sound(unsigned),
+    identical(signer.request_of(round_number), some(:prepare(proposal)))
+  require signed.adds_signature_of(proposal, unsigned), signed.follows(unsigned)
+  claim if signer.is_innocent(unsigned) and signs_in_turn(signer.name, unsigned.notary) {
+    signs_in_turn(signer.name, signed.notary)
+  }
+}
