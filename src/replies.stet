@@ -105,7 +105,6 @@ pub proof fn standing_charge_is_held(
   claim now.is_held_by_some(record, charge)
 
   if round.accusers.get(charge) is some(accusers) and not now.is_held_by_some(record, charge) {
-    prove every id in accusers { round.has_made(id, charge) and now.honest_count() <= id }
     pigeonhole_in_range(accusers.keys(), id => Int(id), now.honest_count(), now.notary.replicas)
   }
 }
