@@ -126,3 +126,18 @@ test "a removed branch's write is refused" {
   expect east.run(write_physics("A"), edit cluster, [0, 1, 2, 3])
     == [:refused(:prepare(proposal(write(1, "east", "A"))), :unsigned)]
 }
+
+test "an investigation decides on its first quorum of answers, and not on late ones" {
+  var cluster = Cluster(4, corrupt: 0), south = Branch("south")
+  investigation = Job { record: "physics", action: :investigate }
+  charged: Reply = :charges(Set.of([Charge { branch: "east", offense: :forging }]))
+  for round in 1..=2 {
+    _ = south.assign(investigation, cluster)
+    expect south.receive(round - 1, 3, charged, cluster).is_empty()
+    expect south.receive(round, 0, charged, cluster).is_empty()
+    expect south.receive(round, 1, :charges(Set()), cluster).is_empty()
+    expect south.receive(round, 2, :charges(Set()), cluster)
+      == [:report(:investigated("physics", Set()))]
+    expect south.receive(round, 3, charged, cluster).is_empty()
+  }
+}
