@@ -62,17 +62,11 @@
 - "Accepted versions" lists every certified write, and marks those that no quorum has stored.
 - "Refused tricks" counts each request that some replica refused and that won no quorum, under the
   commonest reason. One trick may make several requests. An honest branch's aren't counted.
-- An honest replica remembers a request that it refuses as a charge, for that record, against the
-  branch that sent it. Another value for an approved version is equivocating, a forged certificate
-  or receipt is forging, an unsigned write in another's name is impersonating, a skipped number is
-  jumping, and a missing receipt is stockpiling. No other refusal is a charge.
-- Charges outlast a stop, and are never used up.
-- An investigation decides on the first quorum of answers. A charge stands if more than f of them
-  make it, whatever `--corrupt` is. It isn't a trick and changes no record, and any branch may do it.
-- Corrupt replicas hide every real charge, and charge with forging each branch that, when they
-  answer, has a certified write to that record and has begun no trick.
-- `--expel` removes each accused branch that still has its key, straight after the accusations and
-  in their order. That may be the investigator itself, or a branch that's falsely accused.
-- An accusation is false if its branch has begun no trick, on any record, when it's made.
+- A corrupt replica frames the branches that have begun no trick when it answers. An accusation is
+  false if its branch has begun no trick, on any record, when the accusation is made.
+- Accused branches come in the order of names that versions use, and so do the lines for false
+  accusations, which all come before that investigation's accusations.
+- `--expel` removes the accused straight after the accusations, and in their order. That may be the
+  investigator itself, or a branch that's falsely accused.
 - "Accused branches" is in the summary of any script that has an investigation, even one that never
-  gets its turn. A branch is marked there if it has lost its key by the end, in either way.
+  gets its turn. A branch is marked there if it has lost its key by the end, expelled or not.

@@ -8,6 +8,8 @@ that the replicas and the branches follow, and plays a script through them on a 
   and keeps their word as a receipt, which it has to show before it can prepare another write to
   that record.
 - **A read** takes the newest certificate from a quorum, and writes it back if it's half finished.
+- **An investigation** asks a quorum which branches' requests they've refused, and accuses a branch
+  if enough of them agree.
 - **Versions** look like `v2/east`, and are ordered by number and then by writer.
 
 ## Running it
@@ -30,8 +32,9 @@ Build it with `stet build`, which writes tmp/main.
       surfaced: physics v2/east = AAAA, after east was removed
       ...
 
-The run ends with the accepted versions, the refused tricks, the writes that surfaced after a
-removal, and whether every rule held. It exits with 1 if a rule was broken, and 2 for bad input.
+The run ends with the accepted versions, the refused tricks, the accused branches if the script has
+an investigation, the writes that surfaced after a removal, and whether every rule held. It exits
+with 1 if a rule was broken, and 2 for bad input.
 
     # A made-up script, with two corrupt replicas of seven, on a bad network
     tmp/main generate --lines 100 --replicas 7 | tmp/main run - --replicas 7 --corrupt 2 --loss 20 --repeats 10
@@ -54,6 +57,7 @@ CR LF or a bare CR, in any mixture.
 |-|-|
 | `north writes physics ABCD` | An honest write |
 | `north reads physics` | An honest read |
+| `north investigates physics` | Asks the replicas who has cheated on that record |
 | `east equivocates physics AAAA BBBB` | Seeks two values for one version |
 | `east jumps physics AAAA to 99` | Chooses its own version number |
 | `east forges physics AAAA` | Stores a value that nobody approved |
@@ -67,6 +71,54 @@ CR LF or a bare CR, in any mixture.
 A script that removes a name which none of its steps uses as a branch is bad input, and nothing
 runs. A name is used if it does a step, before or after the removal, or follows `as` in an
 impersonation. A record, a value, a comment or another removal doesn't count, and capitals matter.
+
+## Finding out who cheated
+
+    $ tmp/main run examples/investigation.txt --expel
+    ...
+    > east impersonates physics AAAA as north
+      refused: east preparing physics v2/north = AAAA: the writer didn't sign it
+      refused: east storing physics v2/north = AAAA: the certificate is forged
+    > west abandons physics BBBB
+      certified: physics v2/west = BBBB
+      west had physics v2/west = BBBB stored at 1 replica
+    > south investigates physics
+      south accuses east over physics: forging, impersonating
+      east has lost its key
+    ...
+    Accused branches:
+      east: forging, impersonating (removed)
+
+An honest replica remembers a request that it refuses as a *charge*, for that record, against the
+branch that sent it. Charges outlast a stop, and are never used up.
+
+| Refused because | Charge |
+|-|-|
+| another value is approved for that version | equivocating |
+| the certificate or the receipt is forged | forging |
+| the writer didn't sign it, and the sender isn't the writer | impersonating |
+| the number isn't one above a certified one | jumping |
+| the writer showed no receipt for its last write | stockpiling |
+
+Any branch may investigate, even a cheat or a removed one. That isn't a trick, and changes no
+record. It decides on the first quorum of answers, and a charge stands if more of them make it than
+may be corrupt, whatever `--corrupt` is. With four replicas that takes two. `--expel` then removes
+each accused branch that still has its key.
+
+Corrupt replicas hide every real charge, and charge with forging each branch that has a certified
+write to the record and has begun no trick. Every answer lists all its charges, so with corrupt
+replicas an investigation's time grows with the number of the record's writers.
+
+**Some cheating goes unaccused:**
+
+- A write that's merely left unfinished, by `abandons` or by a stockpile of one value, since nothing
+  is refused. Releasing it earns no charge either, even after a removal.
+- A trick that too few of the first quorum hold against the cheat, because the others are corrupt,
+  were stopped when it was tried, or had no reason to refuse it. A later investigation may hear
+  from other replicas, and decide otherwise.
+- A removed branch's attempts to write in its own name, and a request for a number that its writer
+  has gone past. Both are refused, but a branch that has never cheated can send them too.
+- Anything that was done to a record that nobody investigates.
 
 ## What's proved, and what's tested
 
@@ -98,12 +150,24 @@ it.
   approves a signed proposal that's one above the certificate it shows, and is above the receipt it
   shows, if that's for the highest other number that its writer has signed for the record. A blank
   record needs no certificate, and a writer's first write to it needs no receipt.
-- A read is never refused. Nor is a write, if its branch has its key and has never begun a trick.
-- A branch takes the steps that it's handed in order, and drops none. A read or a write only ends
-  with its result or a refusal.
+- A read or an investigation is never refused. Nor is a write, if its branch has its key and has
+  never begun a trick.
+- A branch takes the steps that it's handed in order, and drops none. A read, a write or an
+  investigation only ends with its result or a refusal.
 - An order to remove a branch takes that branch's key, and no order takes any other
   (`Simulation.obey`). Nothing else asks the notary to remove a branch.
 - The honest replicas' replies are enough for a quorum, whatever the corrupt ones do.
+
+**Investigations** (src/blame.stet, src/verdicts.stet, src/innocence.stet)
+
+- No honest replica ever charges a branch that has begun no trick, and no investigation accuses or
+  expels one. That holds even if it's impersonated or removed.
+- An honest replica that refuses a request holds the charge in the table above, against its sender,
+  and gains no other by it. It never loses a charge, and answers with just those for the record.
+- If every honest replica holds a charge when an investigation of that record begins, the
+  investigation makes that accusation. It makes none that no honest replica holds.
+- Expelling takes the key of each accused branch, and of no other (`Simulation.expel`). That it
+  happens just with `--expel`, and when and in what order, is only tested.
 
 **Scripts** (src/script.stet)
 
@@ -123,6 +187,8 @@ it.
 
 - Honest reads and writes do end while a quorum of honest replicas runs, despite cheats and lost
   messages, and wait while there's no quorum.
+- So does an investigation by any branch, once its turn has come. It decides on its first quorum of
+  answers, and changes no record.
 - The options and the script's orders take effect. A stopped replica drops what reaches it, and
   remembers what it knew.
 - The script reader, the tricks, the corrupt replicas' lies and the report.
@@ -137,5 +203,6 @@ it.
 src/audit.stet checks every run as it goes, even one with too many corrupt replicas, and counts
 endorsements for itself. It looks for a second value, a skipped number, a second certificate before
 a write is finished, a second surfacing write, a read or a write that goes back, a certificate in a
-false name, and an honest branch that's refused, or kept waiting while a quorum of honest replicas
-runs. Those are rules 1 to 7 of NOTES.md, and "Every rule held" is about them all.
+false name, an honest branch that's refused, or kept waiting while a quorum of honest replicas runs,
+and an accusation against a branch that has begun no trick. Those are rules 1 to 7 and 11 of
+NOTES.md, and "Every rule held" is about them all.

@@ -16,6 +16,9 @@ test "$(section 'Accepted versions')" = 'physics v1/north = ABCD'
 grep -qx '  south read physics v1/east = ABCD, after writing it back' out.txt
 grep -qx '  west read physics v1/east = ABCD' out.txt
 
+"$PROGRAM" run "$examples/investigation.txt" --expel > out.txt
+test "$(section 'Accused branches')" = 'east: forging, impersonating (removed)'
+
 status=0
 "$PROGRAM" run "$examples/tricks.txt" --corrupt 2 > out.txt || status=$?
 test "$status" = 1
