@@ -2,13 +2,14 @@
 
 ## Open questions
 
-- Should an investigation overtake a step of its own branch that's stuck? The ticket says that it
-  takes its turn, and also that it's never kept waiting while a quorum of honest replicas runs. But
-  a cheat's own write can wait for a stopped replica even then, if the others are split over it:
-  `east equivocates k A B`, `stop 4`, `east writes k A`, `east investigates k`. For now it takes its
-  turn, as a read does, and rule 13 counts from then. Any other branch can still investigate.
-- Does "corrupt replicas always answer" include one that's stopped? For now it doesn't. A stopped
-  replica drops an investigation's message as it does any other.
+- Is it all right that a cancelled write can still land? A cancel calls one off completely only
+  until its opening query has ended. After that its proposal is signed and sent, and can't be taken
+  back. If the branch just forgot it, its next write to that record would be refused and charged as
+  equivocating or stockpiling, against rules 7 and 11, and rules 1 and 4 need the replicas to refuse
+  it. So for now the step is dropped and prints no result, but the branch's next write to that
+  record finishes the cancelled one first, and then writes over it. Readers can get the cancelled
+  value in between, or for longer if that write is held up or cancelled too. A reader may also
+  complete a cancelled write that was already certified, as it would any half-finished one.
 
 ## Rules that must always hold
 
@@ -21,7 +22,7 @@
 6. Nobody can write in another branch's name.
 7. An honest branch is never refused, or kept waiting while a quorum of honest replicas runs. A
    branch is honest until it begins a trick or is removed.
-8. A script that runs never removes a branch that none of its steps uses.
+8. A script that runs never removes or cancels a branch that none of its steps uses.
 9. Every script that `generate` prints is accepted by `run` with the same `--replicas`.
 10. A script gives the same answer whichever of the three line endings it has, on any of its lines.
 11. A branch that has begun no trick is never accused or expelled, even if it's impersonated or
@@ -30,6 +31,9 @@
     investigation makes that accusation.
 13. Once its turn has come, an investigation is never kept waiting while a quorum of honest replicas
     runs, whichever branch does it.
+14. A step that a cancel drops never prints a result afterwards, whichever replicas start, and
+    however late its replies come.
+15. A cancel drops no other branch's step, and no step on a later line.
 
 ## Other rules that a user would notice
 
@@ -43,8 +47,8 @@
 - An unfinished write holds up its writer for that record alone.
 - Fewer than a third of the replicas may be corrupt, and the rules are promised only within that
   limit.
-- Of several removals of unused names, the first is reported. A step that can't be read is reported
-  instead, wherever it is.
+- Of several removals or cancels of unused names, the first is reported. A step that can't be read
+  is reported instead, wherever it is.
 - A CR with an LF straight after it is one line ending, and never a bare CR and an empty line.
 - `generate` removes a cheat only after it has done a step.
 - Of n replicas, f = (n - 1) / 3 may be corrupt, and a quorum is (n + f) / 2 + 1, both rounded down.
@@ -52,8 +56,10 @@
 - Corrupt replicas endorse anything, and answer queries with a blank, an invention or a held-back
   write. To make one silent, stop it.
 - A stopped replica drops the messages that reach it, and remembers everything when it starts again.
+  That goes for a corrupt one too, even in an investigation.
 - A branch does its steps one at a time. One that can't reach a quorum waits, while the script goes
-  on, and is reported at the end if it's still waiting.
+  on, and is reported at the end if it's still waiting. An investigation takes its turn too, even
+  behind a cheat's own write that's stuck while an honest quorum runs.
 - A trick waits only for its opening query. After that it skips stopped replicas, so a request may
   get no quorum without being refused, and isn't reported as refused.
 - A removal is for good. A removed branch can still read, and pass on certificates, as anyone can.
@@ -61,7 +67,8 @@
   finished write has overtaken it. One that only stays where it was at the removal isn't reported.
 - "Accepted versions" lists every certified write, and marks those that no quorum has stored.
 - "Refused tricks" counts each request that some replica refused and that won no quorum, under the
-  commonest reason. One trick may make several requests. An honest branch's aren't counted.
+  commonest reason. One trick may make several requests. An honest branch's aren't counted, and nor
+  is a request that was cancelled before its round ended.
 - A corrupt replica frames the branches that have begun no trick when it answers. An accusation is
   false if its branch has begun no trick, on any record, when the accusation is made.
 - Accused branches come in the order of names that versions use, and so do the lines for false
@@ -70,3 +77,13 @@
   investigator itself, or a branch that's falsely accused.
 - "Accused branches" is in the summary of any script that has an investigation, even one that never
   gets its turn. A branch is marked there if it has lost its key by the end, expelled or not.
+- A cancel may drop a step that's written after it on the same line.
+- "certified" and "surfaced" lines say what the replicas did, and aren't a step's result. So they
+  can name a cancelled write.
+- Only an ordinary write by a branch that has its key finishes a cancelled write. A trick doesn't,
+  and may be refused because of it.
+- If a cheat's cancelled write is refused when it's sent again, nothing is printed, and the new write
+  goes ahead. Once one replica has refused it, the cheat doesn't wait for stopped ones.
+- A release that's cancelled part way still holds back the request under way, and those after it. An
+  `abandons` or a `stockpiles` that's cancelled after its opening query holds back all that it would
+  have.
