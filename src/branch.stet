@@ -96,6 +96,22 @@ pub fn Branch.retry(edit self, stopped: Set<Size>, cluster: Cluster) -> List<Eff
   if @waits_for_all(round) { @end_round(cluster) } else { [] }
 }
 
+// Drops all its jobs, and returns how many there were. Late replies find no round to count them.
+pub fn Branch.cancel(edit self, cluster: Cluster) -> Size {
+  if @round.take() is some(round) { @set_aside(round.request, cluster.notary) }
+  @plan = []
+  replace(edit @jobs, Deque()).size
+}
+
+// Keeps what a later job will need, of one that's cancelled while it's asking for this.
+fn Branch.set_aside(edit self, request: Request, notary: Notary) {
+  if request is :query(_) { return }
+  job = @jobs[0]
+  if job.action is :cheat(:release) {
+    @held_back[job.record] = [Ask.everyone(request, notary)] + @plan.reversed()
+  }
+}
+
 fn Branch.is_round_over(self, notary: Notary) -> Bool {
   some(round) = @round else return false
   if @waits_for_all(round) { return round.unanswered.is_empty() }

@@ -141,3 +141,61 @@ test "an investigation decides on its first quorum of answers, and not on late o
     expect south.receive(round, 3, charged, cluster).is_empty()
   }
 }
+
+const all_four: List<Size> = [0, 1, 2, 3]
+
+fn trick_on_physics(trick: Trick) -> Job { Job { record: "physics", action: :cheat(trick) } }
+
+// Begins a job, and has its first `rounds` rounds answered. The next reaches only some replicas.
+fn Branch.run_part_way(edit self, job: Job, edit cluster: Cluster, rounds: Size, reached: [Size]) {
+  var effects = @assign(job, cluster)
+  for done in 0..=rounds {
+    :send(round, ask) = effects.pop() else panic("it has more to ask")
+    if ask.request is :prepare(proposed) { cluster.sign(proposed) }
+    for replica in ask.replicas.filter(asked => done < rounds or reached.has(asked)) {
+      reply = cluster.deliver(replica, @name, ask.request)
+      effects += @receive(round, replica, reply, cluster)
+    }
+  }
+}
+
+test "a cancel drops every job, and late replies end neither those nor the next" {
+  var cluster = Cluster(4, corrupt: 0), south = Branch("south")
+  expect south.cancel(cluster) == 0
+  _ = south.run(read_physics, edit cluster, [0, 1])
+  _ = south.run(trick_on_physics(:forge("A")), edit cluster, [0, 1])
+  expect south.cancel(cluster) == 2 and south.unfinished_jobs() == 0
+  expect south.retry(stopped: Set(), cluster).is_empty()
+  expect south.receive(1, 2, :holds(none), cluster).is_empty()
+
+  effects = south.assign(read_physics, cluster)
+  for replica in all_four {
+    expect south.receive(1, replica, :holds(none), cluster).is_empty()
+  }
+
+  expect south.carry_out(effects, edit cluster, all_four) == [:found("physics", none)]
+}
+
+test "a cancelled release still holds back all that it hadn't finished sending" {
+  var cluster = Cluster(4, corrupt: 0), east = Branch("east")
+  _ = east.run(trick_on_physics(:stockpile(["A", "B"])), edit cluster, all_four)
+
+  // Its rounds are a query, A's store, B's proposal and B's store.
+  rounds = each(0..4)
+  east.run_part_way(trick_on_physics(:release), edit cluster, rounds, reached: [0])
+  expect east.cancel(cluster) == 1
+
+  both: List<Outcome> = [:planted(write(1, "east", "A"), 4), :planted(write(2, "east", "B"), 4)]
+  expect east.run(trick_on_physics(:release), edit cluster, all_four)
+    == both.last_items(if rounds < 2 { 2 } else { 1 })
+  expect east.run(trick_on_physics(:release), edit cluster, all_four).is_empty()
+}
+
+test "a trick that's cancelled once it's certified can still be released" {
+  var cluster = Cluster(4, corrupt: 0), east = Branch("east")
+  east.run_part_way(trick_on_physics(:abandon("A")), edit cluster, rounds: 2, reached: [])
+  expect east.cancel(cluster) == 1
+  expect east.run(read_physics, edit cluster, all_four) == [:found("physics", none)]
+  expect east.run(trick_on_physics(:release), edit cluster, all_four)
+    == [:planted(write(1, "east", "A"), 4)]
+}
