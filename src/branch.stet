@@ -1,6 +1,6 @@
 // The rules that a branch follows. It does one job at a time, in rounds.
 // - A write queries a quorum for the newest certificate, has the next version approved, and then
-//   has it stored.
+//   has it stored. If a cancel cut short its last write to that record, it finishes that one first.
 // - A read queries a quorum, and has the newest write stored if that looks half finished.
 // - An investigation asks a quorum for their charges, and reports those that stand.
 // - A cheat sends what cheats.stet plans for it.
@@ -38,11 +38,13 @@ pub type Branch {
   jobs: Deque<Job> = Deque(),  // The first is under way.
   round: Round? = none,
   round_number: Int = 0,
-  receipts: Map<Text, Evidence> = Map(),          // for its last write to each record
-  plan: List<Ask> = [],                           // the rest of a trick, last first
-  held_back: Map<Text, List<Ask>> = Map(),        // what tricks have kept for later, by record
+  receipts: Map<Text, Evidence> = Map(),    // for its last write to each record
+  plan: List<Ask> = [],                     // the rest of a trick, last first
+  held_back: Map<Text, List<Ask>> = Map(),  // what tricks have kept for later, by record
+  left_over: Map<Text, Request> = Map(),    // what a cancelled write was asking for, by record
+  is_catching_up: Bool = false,             // whether the round is for one of those
+  has_cheated: Bool = false,
   began: ProofOnly<Cluster?> = proof_only(none),  // the cluster, when the job under way began
-  has_cheated: ProofOnly<Bool> = proof_only(false),
 }
 
 pub fn Branch.new(name: Str) -> Branch {
@@ -88,18 +90,20 @@ pub fn Branch.retry(edit self, stopped: Set<Size>, cluster: Cluster) -> List<Eff
   claim @loses_no_job(old self, result)
 
   some(round) = @round else return []
+  if @catches_up_in_vain(cluster.notary) { return @end_round(cluster) }
   replicas = round.unanswered.keys().filter(replica => not stopped.has(replica))
   if not replicas.is_empty() {
     return [:send(@round_number, Ask { request: round.request, replicas })]
   }
 
-  if @waits_for_all(round) { @end_round(cluster) } else { [] }
+  if @skips_stopped(round) { @end_round(cluster) } else { [] }
 }
 
 // Drops all its jobs, and returns how many there were. Late replies find no round to count them.
 pub fn Branch.cancel(edit self, cluster: Cluster) -> Size {
   if @round.take() is some(round) { @set_aside(round.request, cluster.notary) }
   @plan = []
+  @is_catching_up = false
   replace(edit @jobs, Deque()).size
 }
 
@@ -107,8 +111,11 @@ pub fn Branch.cancel(edit self, cluster: Cluster) -> Size {
 fn Branch.set_aside(edit self, request: Request, notary: Notary) {
   if request is :query(_) { return }
   job = @jobs[0]
-  if job.action is :cheat(:release) {
-    @held_back[job.record] = [Ask.everyone(request, notary)] + @plan.reversed()
+  match job.action {
+    // Replicas may have approved it, and would take a different proposal for cheating.
+    :write(_) => @left_over[job.record] = request
+    :cheat(:release) => @held_back[job.record] = [Ask.everyone(request, notary)] + @plan.reversed()
+    :read | :investigate | :cheat(_) => {}
   }
 }
 
@@ -126,10 +133,23 @@ fn Branch.begin_job(edit self, cluster: Cluster) -> List<Effect> {
 
   job = @jobs.first() else return []
   @began = proof_only(cluster)
-  @has_cheated = proof_only(@has_cheated or job.action is :cheat(_))
+  @has_cheated = @has_cheated or job.action is :cheat(_)
+  left_over = @take_left_over(job, cluster.notary)
+  @is_catching_up = left_over is not none
   var effects: List<Effect> = [:began(job)]
-  effects += @begin_round(Ask.everyone(job.opening(), cluster.notary))
+  effects += @begin_round(Ask.everyone(left_over else job.opening(), cluster.notary))
   effects
+}
+
+// Only a write has to finish a cancelled one, and it would gain nothing by that without a key.
+fn Branch.take_left_over(edit self, job: Job, notary: Notary) -> Request? {
+  if job.action is not :write(_) or notary.removed.has(@name) { return none }
+  @left_over.swap_remove(job.record)
+}
+
+// It has been removed meanwhile, so it could never write over the cancelled value.
+fn Branch.catches_up_in_vain(self, notary: Notary) -> Bool {
+  @is_catching_up and notary.removed.has(@name)
 }
 
 fn Job.opening(self) -> Request {
@@ -144,7 +164,10 @@ fn Branch.begin_round(edit self, ask: Ask) -> List<Effect> {
 
 fn Branch.end_round(edit self, cluster: Cluster) -> List<Effect> {
   proved require @is_sound(cluster)
-  proved require @round is some(over) and (@waits_for_all(over) or @is_round_over(cluster.notary))
+  proved require @round is some(over)
+    and (@skips_stopped(over)
+      or @catches_up_in_vain(cluster.notary)
+      or @is_round_over(cluster.notary))
   claim @has_stepped(old self, result, cluster)
   claim @loses_no_job(old self, result)
 
@@ -154,6 +177,15 @@ fn Branch.end_round(edit self, cluster: Cluster) -> List<Effect> {
   notary = cluster.notary
   round = @round.take() else panic("a round is under way")
   @keep_receipt(round, notary)
+
+  // A cancelled write reports nothing. Once it's stored or given up, the job begins afresh.
+  if @is_catching_up {
+    is_approved = round.request is :prepare(_) and round.has_quorum(notary)
+    if not is_approved or @catches_up_in_vain(notary) { return @begin_job(cluster) }
+
+    return @begin_round(Ask.everyone(store_of(round), notary))
+  }
+
   job = @jobs[0]
   next = match job.action {
     :cheat(trick) => {
@@ -200,10 +232,14 @@ fn next_in_read(record: Str, round: Round, notary: Notary) -> Next {
 fn Branch.next_in_write(self, value: Str, round: Round, notary: Notary) -> Next {
   match round.request {
     :query(record) => Next.asking(:prepare(@proposal(record, value, base: round.newest)), notary)
-    :prepare(_) => Next.asking(:store(round.evidence() else panic("it isn't a query")), notary)
+    :prepare(_) => Next.asking(store_of(round), notary)
     :store(certificate) => Next { outcome: :wrote(certificate.write) }
     :inquire(_) => panic("a write makes no inquiry")
   }
+}
+
+fn store_of(approved: Round) -> Request {
+  :store(approved.evidence() else panic("it isn't a query"))
 }
 
 // A cheat queries as anyone would, and then goes through its plan whatever the replies are.
@@ -216,6 +252,12 @@ fn Branch.plan_trick(edit self, trick: Trick, record: Str, base: Evidence?, clus
 // A cheat waits for every replica that it asked, so that its requests arrive in the planned order.
 fn Branch.waits_for_all(self, round: Round) -> Bool {
   @jobs[0].action is :cheat(_) and round.request is not :query(_)
+}
+
+// A cheat may have split the replicas over its cancelled write, and doesn't get stuck on it again.
+fn Branch.skips_stopped(self, round: Round) -> Bool {
+  @waits_for_all(round)
+    or (@is_catching_up and @has_cheated and round.commonest_refusal() is not none)
 }
 
 fn Branch.proposal(self, record: Str, value: Str, base: Evidence?) -> Proposal {
@@ -231,6 +273,7 @@ fn Branch.keep_receipt(edit self, round: Round, notary: Notary) {
   if write.writer != @name { return }
   if @receipts.get(write.record) is not some(kept) or write.is_newer_than(kept.write) {
     @receipts[write.record] = receipt
+    _ = @left_over.swap_remove(write.record)
   }
 }
 
