@@ -689,3 +689,248 @@ test "a script with no investigation plays the same with --expel" with scenarios
       == run_command("run - --corrupt 1 --loss 10", input: input)
   })
 }
+
+test "a cancelled draft doesn't land on top of the final key" with scenarios {
+  with_tool(() => {
+    input = """
+      stop 1 & stop 2
+      south writes physics DRAFT
+      north writes physics FINAL
+      cancel south
+      start 1
+      west reads physics
+      """
+    expected = """
+      4 replicas, 0 corrupt, quorum 3, seed 1
+
+      > stop 1 & stop 2
+        replica 1 is stopped
+        replica 2 is stopped
+      > south writes physics DRAFT
+      > north writes physics FINAL
+      > cancel south
+        south cancelled 1 step
+      > start 1
+        replica 1 is running
+        certified: physics v1/north = FINAL
+        north wrote physics v1/north = FINAL
+      > west reads physics
+        west read physics v1/north = FINAL
+
+      Accepted versions:
+        physics v1/north = FINAL
+      Refused tricks:
+        none
+      Writes that surfaced after a removal:
+        none
+      Messages: 35 sent, 0 lost, 0 repeated.
+      Every rule held.
+
+      """
+    expect run_command("run -", input: input) == CommandResult { stdout: expected }
+  })
+}
+
+test "a cancel drops queued steps on every record, and later ones run" with scenarios {
+  with_tool(() => {
+    input = """
+      stop 1 & stop 2
+      north reads maths
+      north writes physics A
+      north investigates physics
+      cancel north
+      start 1
+      north writes physics B
+      """
+    expected = """
+      4 replicas, 0 corrupt, quorum 3, seed 1
+
+      > stop 1 & stop 2
+        replica 1 is stopped
+        replica 2 is stopped
+      > north reads maths
+      > north writes physics A
+      > north investigates physics
+      > cancel north
+        north cancelled 3 steps
+      > start 1
+        replica 1 is running
+      > north writes physics B
+        certified: physics v1/north = B
+        north wrote physics v1/north = B
+
+      Accepted versions:
+        physics v1/north = B
+      Refused tricks:
+        none
+      Accused branches:
+        none
+      Writes that surfaced after a removal:
+        none
+      Messages: 27 sent, 0 lost, 0 repeated.
+      Every rule held.
+
+      """
+    expect run_command("run -", input: input) == CommandResult { stdout: expected }
+  })
+}
+
+test "a cancel may find no step, and a branch may be called cancel" with scenarios {
+  with_tool(() => {
+    input = """
+      north writes physics A
+      cancel north
+      cancel reads maths
+      """
+    expected = """
+      4 replicas, 0 corrupt, quorum 3, seed 1
+
+      > north writes physics A
+        certified: physics v1/north = A
+        north wrote physics v1/north = A
+      > cancel north
+        north has no step to cancel
+      > cancel reads maths
+        cancel read maths, which is blank
+
+      Accepted versions:
+        physics v1/north = A
+      Refused tricks:
+        none
+      Writes that surfaced after a removal:
+        none
+      Messages: 32 sent, 0 lost, 0 repeated.
+      Every rule held.
+
+      """
+    expect run_command("run -", input: input) == CommandResult { stdout: expected }
+  })
+}
+
+test "a cancel frees an investigation from behind a cheat's stuck write" with scenarios {
+  with_tool(() => {
+    input = """
+      east equivocates physics A B
+      stop 4
+      east writes physics A
+      east investigates physics
+      cancel east
+      east investigates physics
+      """
+    expected = """
+      4 replicas, 0 corrupt, quorum 3, seed 1
+
+      > east equivocates physics A B
+        refused: east preparing physics v1/east = B: another value is approved for that version
+        refused: east preparing physics v1/east = A: another value is approved for that version
+        refused: east storing physics v1/east = A: the certificate is forged
+        refused: east storing physics v1/east = B: the certificate is forged
+      > stop 4
+        replica 4 is stopped
+      > east writes physics A
+      > east investigates physics
+      > cancel east
+        east cancelled 2 steps
+      > east investigates physics
+        east accuses east over physics: equivocating, forging
+
+      Accepted versions:
+        none
+      Refused tricks:
+        2 because the certificate is forged
+        2 because another value is approved for that version
+      Accused branches:
+        east: equivocating, forging
+      Writes that surfaced after a removal:
+        none
+      Messages: 65 sent, 0 lost, 0 repeated.
+      Every rule held.
+
+      """
+    expect run_command("run -", input: input) == CommandResult { stdout: expected }
+  })
+}
+
+test "the summary counts only the steps that weren't cancelled" with scenarios {
+  with_tool(() => {
+    input = """
+      stop 1 & stop 2
+      east stockpiles physics A B
+      west reads physics
+      cancel east
+      cancel east
+      """
+    expected = """
+      4 replicas, 0 corrupt, quorum 3, seed 1
+
+      > stop 1 & stop 2
+        replica 1 is stopped
+        replica 2 is stopped
+      > east stockpiles physics A B
+      > west reads physics
+      > cancel east
+        east cancelled 1 step
+      > cancel east
+        east has no step to cancel
+
+      Accepted versions:
+        none
+      Refused tricks:
+        none
+      Writes that surfaced after a removal:
+        none
+      west still has 1 step waiting for a quorum.
+      Messages: 12 sent, 0 lost, 0 repeated.
+      Every rule held.
+
+      """
+    expect run_command("run -", input: input) == CommandResult { stdout: expected }
+  })
+}
+
+test "a removed branch's cancelled release leaves its write held back" with scenarios {
+  with_tool(() => {
+    input = """
+      stop 4
+      east abandons physics A
+      remove east
+      stop 3
+      east releases physics
+      cancel east
+      start 3
+      east releases physics
+      """
+    expected = """
+      4 replicas, 0 corrupt, quorum 3, seed 1
+
+      > stop 4
+        replica 4 is stopped
+      > east abandons physics A
+        certified: physics v1/east = A
+        east had physics v1/east = A stored at 1 replica
+      > remove east
+        east has lost its key
+      > stop 3
+        replica 3 is stopped
+      > east releases physics
+      > cancel east
+        east cancelled 1 step
+      > start 3
+        replica 3 is running
+      > east releases physics
+        surfaced: physics v1/east = A, after east was removed
+        east had physics v1/east = A stored at 3 replicas
+
+      Accepted versions:
+        physics v1/east = A
+      Refused tricks:
+        none
+      Writes that surfaced after a removal:
+        physics v1/east = A
+      Messages: 36 sent, 0 lost, 0 repeated.
+      Every rule held.
+
+      """
+    expect run_command("run -", input: input) == CommandResult { stdout: expected }
+  })
+}

@@ -23,6 +23,8 @@ pub fn event_lines(event: Event) -> List<Text> {
   match event {
     :outcome(branch, outcome) => outcome_lines(branch, outcome)
     :obeyed(order) => [order_line(order)]
+    :cancelled(branch, 0) => ["{branch} has no step to cancel"]
+    :cancelled(branch, jobs) => ["{branch} cancelled {jobs.with_noun("step", "steps")}"]
     :noticed(finding) => [finding_line(finding)]
   }
 }
@@ -65,6 +67,7 @@ fn attempt(request: Request) -> Text {
 fn order_line(order: Order) -> Text {
   match order {
     :remove(branch) => "{branch} has lost its key"
+    :cancel(_) => panic("a cancel has an event of its own")
     :stop(replica) => "replica {replica + 1} is stopped"
     :start(replica) => "replica {replica + 1} is running"
   }

@@ -4,7 +4,11 @@ import ./quorums { ReplicaCount }
 import ./writes { Number }
 
 // Something that the institute does.
-pub type Order = remove(branch: Text) | stop(replica: Size) | start(replica: Size)
+pub type Order =
+  | remove(branch: Text)
+  | cancel(branch: Text)
+  | stop(replica: Size)
+  | start(replica: Size)
 
 pub type Step = job(branch: Text, Job) | order(Order)
 pub data Line { number: Int, text: Text, steps: List<Step> }
@@ -104,6 +108,7 @@ fn used_names(lines: [Line]) -> Set<Text> {
 fn parse_step(words: [Str], replicas: ReplicaCount) -> Step {
   match words {
     ["remove", branch] => :order(:remove(branch))
+    ["cancel", branch] => :order(:cancel(branch))
     ["stop", replica] => :order(:stop(parse_replica(replica, replicas)))
     ["start", replica] => :order(:start(parse_replica(replica, replicas)))
     [branch, verb, record, ..] =>

@@ -15,6 +15,11 @@ test "each kind of step is read" {
     == [:order(:remove("east")), :order(:stop(0)), :order(:start(3)), job("east", :read)]
 }
 
+test "a cancel is read, and so is a step by a branch called cancel" {
+  expect steps_of("cancel cancel & cancel reads physics")
+    == [:order(:cancel("cancel")), job("cancel", :read)]
+}
+
 test "each trick is read" {
   expect steps_of("e equivocates physics A B") == [job("e", :cheat(:equivocate("A", "B")))]
   expect steps_of("e jumps physics A to 99") == [job("e", :cheat(:jump("A", 99)))]

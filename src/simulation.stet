@@ -25,7 +25,11 @@ pub data Setup {
   expels: Bool = false,  // whether an accused branch is removed
 }
 
-pub type Event = outcome(branch: Text, Outcome) | obeyed(Order) | noticed(Finding)
+pub type Event =
+  | outcome(branch: Text, Outcome)
+  | obeyed(Order)  // any but a cancel
+  | cancelled(branch: Text, jobs: Size)
+  | noticed(Finding)
 
 type Body = request(Request) | reply(Reply)
 type Packet { branch: Text, replica: Size, round: Int, body: Body }
@@ -112,19 +116,28 @@ fn Simulation.obey(edit self, order: Order) {
       == (order == :remove(name) or (old @cluster).notary.removed.has(name))
   }
 
-  @events.push(:obeyed(order))
+  if order is not :cancel(_) { @events.push(:obeyed(order)) }
   match order {
     :remove(branch) => {
       @cluster.remove(branch)
       proof nothing_is_upset(@branches, @network.in_flight, old @cluster, @cluster)
       @audit.note_removal(branch)
     }
+    :cancel(branch) => @cancel(branch)
     :stop(replica) => @stopped.add(replica)
     :start(replica) => {
       _ = @stopped.swap_remove(replica)
       @busy.add_all(replace(edit @stalled, Set()))
     }
   }
+}
+
+// The branch may have had no job yet. Its messages that are in flight still arrive.
+fn Simulation.cancel(edit self, name: Str) {
+  jobs = if edit @branches.get(name) is some(branch) { branch.cancel(@cluster) } else { 0 }
+  _ = @busy.swap_remove(name)
+  _ = @stalled.swap_remove(name)
+  @events.push(:cancelled(name, jobs))
 }
 
 // Returns false if no job can go any further.
