@@ -934,3 +934,27 @@ test "a removed branch's cancelled release leaves its write held back" with scen
     expect run_command("run -", input: input) == CommandResult { stdout: expected }
   })
 }
+
+test "a misspelled cancel is refused before anything runs" with scenarios {
+  with_tool(() => {
+    input = "south reads physics\ncancel south\ncancel suoth\nremove suoth\n"
+    expect run_command("run -", input: input)
+      == complaint("line 3: can't cancel `suoth`, since no step uses it as a branch")
+  })
+}
+
+test "a cancel may name a branch that a later step uses, or impersonates" with scenarios {
+  with_tool(() => {
+    input = "cancel east\ncancel north\neast impersonates physics A as north\n"
+    expected = """
+      > cancel east
+        east has no step to cancel
+      > cancel north
+        north has no step to cancel
+      > east impersonates physics A as north
+        refused: east preparing
+      """
+    result = run_command("run -", input: input)
+    expect result.exit_code == 0 and result.stdout.contains(expected)
+  })
+}

@@ -28,20 +28,20 @@ spec fn is_used(name: Text, lines: [Line]) -> Bool {
   }
 }
 
-spec fn removes_only_used_names(lines: [Line]) -> Bool {
+spec fn orders_name_used_branches(lines: [Line]) -> Bool {
   every line in lines {
     every step in line.steps {
-      if step is :order(:remove(name)) { is_used(name, lines) }
+      if step is :order(:remove(name) | :cancel(name)) { is_used(name, lines) }
     }
   }
 }
 
 pub fn parse(script: Str, replicas: ReplicaCount) -> List<Line> {
-  // A script that's accepted never removes a branch that none of its steps uses.
-  claim if succeeds { removes_only_used_names(result) }
+  // A script that's accepted never removes or cancels a branch that none of its steps uses.
+  claim if succeeds { orders_name_used_branches(result) }
 
   lines = parse_lines(script, replicas)
-  check_removals(lines)
+  check_names(lines)
   lines
 }
 
@@ -67,17 +67,19 @@ fn parse_lines(script: Str, replicas: ReplicaCount) -> List<Line> {
   lines
 }
 
-// A removal of a name that no step uses is most likely misspelled, and would try nothing.
-fn check_removals(lines: [Line]) {
-  claim succeeds == removes_only_used_names(lines)
+// A name that no step uses is most likely misspelled, and removing or cancelling it would try
+// nothing.
+fn check_names(lines: [Line]) {
+  claim succeeds == orders_name_used_branches(lines)
 
   used = used_names(lines)
   for line in lines {
     for step in line.steps {
-      if step is :order(:remove(name)) and not used.has(name) {
+      if step is :order(:remove(name) | :cancel(name)) and not used.has(name) {
+        verb = if step is :order(:remove(_)) { "remove" } else { "cancel" }
         fail Mistake {
           line_number: line.number,
-          message: "can't remove `{name}`, since no step uses it as a branch",
+          message: "can't {verb} `{name}`, since no step uses it as a branch",
         }
       }
     }

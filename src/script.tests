@@ -62,6 +62,7 @@ fn Name.word(self) -> Text {
 
 type Phrase =
   | removal(Name)
+  | cancel(Name)
   | write(branch: Name, record: Name, value: Name)
   | impersonation(branch: Name, record: Name, value: Name, victim: Name)
   | stockpile(branch: Name, last_value: Name)  // Its values look like an impersonation.
@@ -69,6 +70,7 @@ type Phrase =
 fn Phrase.text(self) -> Text {
   match self {
     :removal(name) => "remove {name.word()}"
+    :cancel(name) => "cancel {name.word()}"
     :write(branch, record, value) => "{branch.word()} writes {record.word()} {value.word()}"
     :impersonation(branch, record, value, victim) =>
       "{branch.word()} impersonates {record.word()} {value.word()} as {victim.word()}"
@@ -78,7 +80,7 @@ fn Phrase.text(self) -> Text {
 
 fn Phrase.has_branch(self, name: Name) -> Bool {
   match self {
-    :removal(_) => false
+    :removal(_) | :cancel(_) => false
     :write(branch, _, _) | :stockpile(branch, _) => branch == name
     :impersonation(branch, _, _, victim) => branch == name or victim == name
   }
@@ -93,23 +95,28 @@ fn DrawnLine.text(self) -> Text {
   if @comment is some(comment) { "{steps} # {comment.text()}" } else { steps }
 }
 
-fn first_unused_removal(lines: DrawnScript) -> Text {
+fn first_unused_name(lines: DrawnScript) -> Text {
   for index, line in lines {
     for phrase in line.phrases {
-      :removal(name) = phrase else continue
+      (verb, name) = match phrase {
+        :removal(named) => ("remove", named)
+        :cancel(named) => ("cancel", named)
+        else => continue
+      }
+
       if lines.any(other => other.phrases.any(step => step.has_branch(name))) { continue }
-      return "{index + 1}: can't remove `{name.word()}`, since no step uses it as a branch"
+      return "{index + 1}: can't {verb} `{name.word()}`, since no step uses it as a branch"
     }
   }
 
   "no mistake"
 }
 
-test "a script is refused for its first removal of an unused name, and no other" (
+test "a script is refused for its first removal or cancel of an unused name, and no other" (
   lines: DrawnScript,
 ) {
   script = lines.map(line => "{line.text()}\n").join("")
-  expect mistake_in(script) == first_unused_removal(lines)
+  expect mistake_in(script) == first_unused_name(lines)
 
   // A step that can't be read is reported instead, even though it comes later.
   expect mistake_in("{script}east reads physics twice")
