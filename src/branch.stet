@@ -38,11 +38,11 @@ pub type Branch {
   jobs: Deque<Job> = Deque(),  // The first is under way.
   round: Round? = none,
   round_number: Int = 0,
-  receipts: Map<Text, Evidence> = Map(),    // for its last write to each record
-  plan: List<Ask> = [],                     // the rest of a trick, last first
-  held_back: Map<Text, List<Ask>> = Map(),  // what tricks have kept for later, by record
-  left_over: Map<Text, Request> = Map(),    // what a cancelled write was asking for, by record
-  is_catching_up: Bool = false,             // whether the round is for one of those
+  receipts: Map<Text, Evidence> = Map(),     // for its last write to each record
+  plan: Deque<Ask> = Deque(),                // the rest of a trick
+  held_back: Map<Text, Deque<Ask>> = Map(),  // what tricks have kept for later, by record
+  left_over: Map<Text, Request> = Map(),     // what a cancelled write was asking for, by record
+  is_catching_up: Bool = false,              // whether the round is for one of those
   has_cheated: Bool = false,
   began: ProofOnly<Cluster?> = proof_only(none),  // the cluster, when the job under way began
 }
@@ -102,7 +102,7 @@ pub fn Branch.retry(edit self, stopped: Set<Size>, cluster: Cluster) -> List<Eff
 // Drops all its jobs, and returns how many there were. Late replies find no round to count them.
 pub fn Branch.cancel(edit self, cluster: Cluster) -> Size {
   if @round.take() is some(round) { @set_aside(round.request, cluster.notary) }
-  @plan = []
+  @plan.clear()
   @is_catching_up = false
   replace(edit @jobs, Deque()).size
 }
@@ -114,7 +114,10 @@ fn Branch.set_aside(edit self, request: Request, notary: Notary) {
   match job.action {
     // Replicas may have approved it, and would take a different proposal for cheating.
     :write(_) => @left_over[job.record] = request
-    :cheat(:release) => @held_back[job.record] = [Ask.everyone(request, notary)] + @plan.reversed()
+    :cheat(:release) => {
+      @plan.push_front(Ask.everyone(request, notary))
+      @held_back[job.record] = replace(edit @plan, Deque())
+    }
     :read | :investigate | :cheat(_) => {}
   }
 }
@@ -190,7 +193,7 @@ fn Branch.end_round(edit self, cluster: Cluster) -> List<Effect> {
   next = match job.action {
     :cheat(trick) => {
       if round.request is :query(record) { @plan_trick(trick, record, round.newest, cluster) }
-      Next { outcome: refusal_of(round, notary) else planting_of(round), ask: @plan.pop() }
+      Next { outcome: refusal_of(round, notary) else planting_of(round), ask: @plan.pop_front() }
     }
     _ if refusal_of(round, notary) is some(refused) => Next { outcome: refused }
     :read => next_in_read(job.record, round, notary)
@@ -245,8 +248,8 @@ fn store_of(approved: Round) -> Request {
 // A cheat queries as anyone would, and then goes through its plan whatever the replies are.
 fn Branch.plan_trick(edit self, trick: Trick, record: Str, base: Evidence?, cluster: Cluster) {
   honest = @proposal(record, value: "", base)
-  edit held_back = @held_back.get_or_insert(record, [])
-  @plan = cheats.plan(trick, honest, edit held_back, cluster).reversed()
+  edit held_back = @held_back.get_or_insert(record, Deque())
+  @plan = cheats.plan(trick, honest, edit held_back, cluster)
 }
 
 // A cheat waits for every replica that it asked, so that its requests arrive in the planned order.

@@ -20,10 +20,10 @@ pub type Values = List<Text> where it.size > 0
 pub fn plan(
   trick: Trick,
   honest: Proposal,
-  edit held_back: List<Ask>,
+  edit held_back: Deque<Ask>,
   cluster: Cluster,
-) -> List<Ask> {
-  match trick {
+) -> Deque<Ask> {
+  asks: List<Ask> = match trick {
     :equivocate(first, second) =>
       equivocate(with_value(honest, first), with_value(honest, second), cluster)
     :jump(value, number) => jump(with_value(honest, value), number, cluster)
@@ -37,8 +37,10 @@ pub fn plan(
     }
     :abandon(value) => abandon(with_value(honest, value), edit held_back, cluster)
     :stockpile(values) => stockpile(honest, values, edit held_back, cluster)
-    :release => replace(edit held_back, [])
+    :release => return replace(edit held_back, Deque())
   }
+
+  Deque.of(asks)
 }
 
 // Half of the honest replicas hear the first value first, and the corrupt ones approve both.
@@ -66,9 +68,9 @@ fn jump(honest: Proposal, number: Number, cluster: Cluster) -> List<Ask> {
   ]
 }
 
-fn abandon(proposal: Proposal, edit held_back: List<Ask>, cluster: Cluster) -> List<Ask> {
+fn abandon(proposal: Proposal, edit held_back: Deque<Ask>, cluster: Cluster) -> List<Ask> {
   whole = store(proposal.write, cluster)
-  held_back.push(whole)
+  held_back.push_back(whole)
   [prepare(proposal, cluster), Ask { ..whole, replicas: [0] }]
 }
 
@@ -78,20 +80,21 @@ fn abandon(proposal: Proposal, edit held_back: List<Ask>, cluster: Cluster) -> L
 fn stockpile(
   honest: Proposal,
   values: Values,
-  edit held_back: List<Ask>,
+  edit held_back: Deque<Ask>,
   cluster: Cluster,
 ) -> List<Ask> {
   first = with_value(honest, values[0])
   everyone = cluster.notary.all_replicas()
   replicas = copy everyone[everyone.size - quorum(cluster.notary.replicas)..]
   var asks: List<Ask> = [Ask { request: :prepare(first), replicas }], previous = first.write
-  held_back.push(store(previous, cluster))
+  held_back.push_back(store(previous, cluster))
   for value in values[1..] {
     write = Write { ..previous, number: previous.number + 1, value }
     base = claimed(previous, cluster)
     hopeful = prepare(Proposal { write, base, receipt: base }, cluster)
     asks += [prepare(Proposal { write, base, receipt: copy honest.receipt }, cluster), hopeful]
-    held_back += [hopeful, store(write, cluster)]
+    held_back.push_back(hopeful)
+    held_back.push_back(store(write, cluster))
     previous = write
   }
 

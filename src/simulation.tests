@@ -247,7 +247,6 @@ test "an investigation takes its turn, and waits for a quorum" (seed: u64) {
   expect after == :outcome("east", :investigated("physics", east_forged))
 }
 
-// This is the first open question in NOTES.md.
 test "an investigation waits behind a cheat's own stuck write, which holds up no other branch" {
   var simulation = Simulation(Setup {})
   _ = simulation.play("east equivocates k A B\nstop 4\neast writes k A\neast investigates k")
@@ -393,4 +392,123 @@ test "in made-up scripts no honest branch is even charged, and what all replicas
 test "a long made-up script has every offense stand" {
   setup = Setup { corrupt: 1, faults: Faults { loss: 10, repeats: 30 } }
   expect check_investigations(setup, lines: 300) == Set.of(Offense.all)
+}
+
+test "a cancel during a write comes at any point in it, and the next write always succeeds" {
+  var seen = Set<(Size, Int)>()
+  for seed in 0..100 {
+    var simulation = Simulation(Setup { corrupt: 1, seed: u64(seed) })
+    events = simulation.play("cancel south & south writes physics A")
+    some(:cancelled("south", dropped)) = events.last() else panic("the line ends with the cancel")
+    expect events.count(event => event is :outcome(_, _)) == 1 - dropped
+
+    [:outcome("south", :wrote(written))] = simulation.play("south writes physics B")
+        .filter(event => event is not :noticed(_)) else {
+      panic("only the new write has a result")
+    }
+
+    expect written.value == "B" and last_read(simulation.play("west reads physics")) == written
+    seen.add((dropped, written.number))
+  }
+
+  // It came during the query, after that, or too late.
+  expect seen == Set.of([(1, 1), (1, 2), (0, 2)])
+}
+
+test "a cancel isn't a trick, and undoes only one that hadn't begun" {
+  var simulation = Simulation(Setup {})
+  text =
+    "stop 1 & stop 2\neast forges k A\nwest reads k & west forges k A\ncancel east & cancel west"
+  expect simulation.play(text)[2..] == [:cancelled("east", 1), :cancelled("west", 2)]
+  expect not simulation.audit.is_honest("east") and simulation.audit.is_honest("west")
+}
+
+// Adds cancels and outages to a made-up script, and makes each write's value different. The last
+// line starts every replica.
+fn with_cancels(setup: Setup, lines: Size) -> List<List<Step>> {
+  var rng = random.new(setup.seed), writes = 0
+  var made_up = with_investigations(setup, lines).map(((steps, _)) => steps)
+  for edit steps in made_up {
+    steps.retain(step => step is not :order(:remove(name)) or name != "north")
+    for step in copy steps {
+      if step is :job(branch, _) and rng.chance(0.3) { steps.push(:order(:cancel(branch))) }
+    }
+
+    for edit step in steps {
+      if edit step is :job(_, job) and job.action is :write(_) {
+        writes += 1
+        job.action = :write("{writes}")
+      }
+    }
+
+    if rng.chance(0.2) { steps.push(:order(:cancel(honest_branches[rng.below(3)]))) }
+    if rng.chance(0.3) { steps.push(:order(:stop(rng.below(setup.replicas)))) }
+    if rng.chance(0.3) { steps += start_all(setup) }
+  }
+
+  made_up.push(start_all(setup))
+  made_up
+}
+
+fn start_all(setup: Setup) -> List<Step> {
+  List.filled_by(setup.replicas, replica => Step.order(:start(replica)))
+}
+
+fn is_result_of(outcome: Outcome, job: Job) -> Bool {
+  match outcome {
+    :wrote(it) => job == Job { record: it.record, action: :write(it.value) }
+    :refused(:prepare(it), :unsigned) => job
+      == Job { record: it.write.record, action: :write(it.write.value) }
+    :found(record, _) => job == Job { record, action: :read }
+    :wrote_back(it) => job == Job { record: it.record, action: :read }
+    :investigated(record, _) => job == Job { record, action: :investigate }
+    :planted(_, _) | :refused(_, _) => false
+  }
+}
+
+// Checks rules 14 and 15 against a plain queue for each branch. A trick has any number of outcomes,
+// so a cheat's queue only says that it has had a step since its last cancel.
+fn check_cancels(setup: Setup, lines: Size) {
+  var simulation = Simulation(setup), queues = Map<Text, List<Job>>()
+  for steps in with_cancels(setup, lines) {
+    for step in steps {
+      if step is :job(branch, job) { queues.get_or_insert(branch, []).push(job) }
+    }
+
+    for event in simulation.run(steps) {
+      if event is :cancelled(branch, dropped) {
+        expect steps.has(:order(:cancel(branch)))
+        queue = replace(edit queues.get_or_insert(branch, []), [])
+        expect branch.starts_with("cheat") or dropped == queue.size
+      }
+
+      :outcome(branch, outcome) = event else continue
+      expect not queues[branch].is_empty()
+      if not branch.starts_with("cheat") { expect is_result_of(outcome, queues[branch].remove(0)) }
+    }
+
+    for branch, queue in queues {
+      waiting = simulation.waiting().first_where(((name, _)) => name == branch)?.1 else 0
+      expect if branch.starts_with("cheat") { waiting <= queue.size } else { waiting == queue.size }
+    }
+  }
+
+  expect simulation.finish().all(event => event is :noticed(_))
+  expect simulation.audit.broken.is_empty() and simulation.waiting().is_empty()
+  for held in simulation.honest_answers("physics") + simulation.honest_answers("maths") {
+    expect held.all(charge => charge.branch.starts_with("cheat"))
+  }
+}
+
+test "in made-up scripts a cancel drops just its branch's steps, and gets no honest one charged" (
+  replicas: Replicas,
+  has_corrupt: Bool,
+  loss: Percent,
+  repeats: Percent,
+  expels: Bool,
+  seed: u64,
+) {
+  corrupt = if has_corrupt { tolerated(replicas) } else { 0 }
+  setup = Setup { replicas, corrupt, faults: Faults { loss, repeats }, seed, expels }
+  check_cancels(setup, lines: 25)
 }

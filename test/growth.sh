@@ -49,4 +49,16 @@ play 'records with charges' --corrupt 1 --expel
 { numbered 'branch%g forges physics A'; echo 'north investigates physics'; } > script.txt
 play 'branches that are accused at once' --expel
 
+{ echo 'stop 1 & stop 2'; numbered 'north reads record%g'; echo 'cancel north'; } > script.txt
+play 'steps that are cancelled at once'
+
+{ echo 'stop 1 & stop 2'; numbered 'branch%g reads physics'; numbered 'cancel branch%g'; } > script.txt
+play 'branches that are cancelled'
+
+{ numbered 'north writes record%g A & cancel north'; numbered 'north writes record%g B'; } > script.txt
+play 'records with cancelled writes' --corrupt 1
+
+{ numbered 'east abandons physics %g'; numbered 'east releases physics & cancel east # %g'; } > script.txt
+play 'releases that are cancelled'
+
 exit "$status"
