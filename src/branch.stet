@@ -77,6 +77,11 @@ pub fn Branch.receive(
   claim @has_stepped(old self, result, cluster)
   claim @loses_no_job(old self, result)
 
+  // A reply to a round that has ended, or was cancelled, comes to nothing.
+  claim if (old self).request_of(round_number) is none {
+    result.is_empty() and identical(self, old self)
+  }
+
   if round_number != @round_number { return [] }
   if edit @round is some(round) { round.receive(replica, reply, cluster.notary) }
   if @is_round_over(cluster.notary) { @end_round(cluster) } else { [] }
@@ -101,6 +106,10 @@ pub fn Branch.retry(edit self, stopped: Set<Size>, cluster: Cluster) -> List<Eff
 
 // Drops all its jobs, and returns how many there were. Late replies find no round to count them.
 pub fn Branch.cancel(edit self, cluster: Cluster) -> Size {
+  proved require @is_sound(cluster)
+  claim @has_stepped(old self, [], cluster)
+  claim result == (old @jobs).size and @jobs.size == 0 and @round is none
+
   if @round.take() is some(round) { @set_aside(round.request, cluster.notary) }
   @plan.clear()
   @is_catching_up = false
@@ -177,6 +186,7 @@ fn Branch.end_round(edit self, cluster: Cluster) -> List<Effect> {
   proof round_ends_in_order(self, cluster)
   proof round_is_won(self, cluster)
   proof inquiry_is_just(self, cluster)
+  proof stored_write_was_signed(self, cluster)
   notary = cluster.notary
   round = @round.take() else panic("a round is under way")
   @keep_receipt(round, notary)

@@ -2,6 +2,7 @@ import cli
 import io
 import printf
 import system
+import ./branch
 import ./generator { Generator }
 import ./network { Faults, Percent }
 import ./notary
@@ -16,6 +17,9 @@ claim never uses notary.Notary.sign except [Simulation.carry_out]
 
 // Only an order takes a branch's key, so a cheat can't stop an honest writer that way.
 claim never uses notary.Notary.remove except [Simulation.obey]
+
+// Only an order drops a branch's steps.
+claim never uses branch.Branch.cancel except [Simulation.obey]
 
 // Simulates replicas that protect shared records from cheating writers.
 type Command =

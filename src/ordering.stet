@@ -86,8 +86,13 @@ spec fn Branch.marks_beginning(self, effects: [Effect], now: Cluster) -> Bool {
   }
 }
 
-// An honest job's round is on its way to a result that it may report.
+// An honest job's round is on its way to a result that it may report. One that's for a cancelled
+// write reports none.
 spec fn Branch.is_in_order(self, round: Round, began: Cluster) -> Bool {
+  if @is_catching_up {
+    return round.is_up_to_date(began) and @jobs.first()?.action is some(:write(_))
+  }
+
   round.is_up_to_date(began) and match round.request {
     :query(record) =>
       @jobs.size > 0 and record == @jobs[0].record and @jobs[0].action is not :investigate

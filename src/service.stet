@@ -41,18 +41,57 @@ spec fn Branch.loses_no_job(self, earlier: Branch, effects: [Effect]) -> Bool {
 }
 
 // An innocent writer's receipts are real. While it has its key, it has one for all that it has
-// signed, apart from the write under way.
+// signed, apart from the write under way and those that are left over from a cancel.
 spec fn Branch.keeps_its_books(self, now: Cluster) -> Bool {
   if not @is_innocent(now) { return true }
   (every record, receipt in @receipts {
     now.notary.is_genuine(:stored, receipt)
       and receipt.write.record == record
       and receipt.write.writer == @name
+  }) and (now.notary.removed.has(@name) or @can_finish_all(now))
+}
+
+spec fn Branch.can_finish_all(self, now: Cluster) -> Bool {
+  (every signature in now.notary.signatures {
+    signed = signature.write
+    @may_sign(signed)
+      or (@left_over.get(signed.record) is some(request) and is_about(request, signed))
+      or signed.number <= (@receipts.get(signed.record)?.write.number else 0)
   })
-    and (now.notary.removed.has(@name) or every signature in now.notary.signatures {
-      signed = signature.write
-      @may_sign(signed) or signed.number <= (@receipts.get(signed.record)?.write.number else 0)
-    })
+    and (every record, request in @left_over { @can_finish(record, request, now) })
+    and if @round is some(round) and @jobs.first() is some(job) and job.action is :write(_) {
+      not @left_over.has(job.record)
+        and ((round.request is :query(_) and not @is_catching_up)
+          or @can_finish(job.record, round.request, now))
+    }
+}
+
+spec fn is_about(request: Request, write: Write) -> Bool {
+  request.subject() is some((_, subject)) and subject == write
+}
+
+// The request is for its own write to the record, and would be valid if it were sent again now.
+spec fn Branch.can_finish(self, record: Text, request: Request, now: Cluster) -> Bool {
+  (_, write) = request.subject() else return false
+  write.record == record and write.writer == @name and match request {
+    :query(_) | :inquire(_) => false
+    :prepare(proposal) => shows_version_before(proposal, now.notary)
+      and identical(proposal.receipt, @receipts.get(record))
+      and (proposal.receipt?.write.number else 0) < write.number
+    :store(certificate) => now.notary.is_genuine(:approved, certificate)
+  }
+}
+
+// So if a read gets the branch a new receipt of its own, that's for the write that was left over.
+proof fn stored_write_was_signed(branch: Branch, now: Cluster) {
+  require branch.is_sound(now)
+  claim if branch.is_owed_service(now) and branch.round?.request is some(:store(certificate)) {
+    any signature in now.notary.signatures { signature.write == certificate.write }
+  }
+
+  if branch.is_owed_service(now) and branch.round?.request is some(:store(certificate)) {
+    cluster.no_write_is_unsigned(now, certificate.write)
+  }
 }
 
 // Nothing new has been signed in its name, apart from the write under way.

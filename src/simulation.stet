@@ -1,5 +1,5 @@
 // Runs branches and replicas over the network. The same setup and steps always give the same run.
-part delivery, innocence
+part delivery, innocence, cancels
 
 import random { Rng }
 import ./audit { Audit, Finding }
@@ -116,6 +116,13 @@ fn Simulation.obey(edit self, order: Order) {
       == (order == :remove(name) or (old @cluster).notary.removed.has(name))
   }
 
+  // A cancel drops all the jobs of the branch that it names, and no order touches any other branch.
+  claim if order is :cancel(name) {
+    @has_cancelled(name, old self)
+  } else {
+    identical(@branches, old @branches)
+  }
+
   if order is not :cancel(_) { @events.push(:obeyed(order)) }
   match order {
     :remove(branch) => {
@@ -134,6 +141,8 @@ fn Simulation.obey(edit self, order: Order) {
 
 // The branch may have had no job yet. Its messages that are in flight still arrive.
 fn Simulation.cancel(edit self, name: Str) {
+  claim @has_cancelled(name, old self)
+
   jobs = if edit @branches.get(name) is some(branch) { branch.cancel(@cluster) } else { 0 }
   _ = @busy.swap_remove(name)
   _ = @stalled.swap_remove(name)
@@ -261,6 +270,8 @@ fn Simulation.log_outcome(edit self, branch: Str, outcome: Outcome) {
     blames_only_cheats(standing, @branches, @cluster)
   }
 
+  claim identical(@branches, old @branches)
+
   match outcome {
     :wrote(write) => @audit.note_write(branch, write)
     :found(_, newest) => @audit.note_read(branch, newest)
@@ -280,6 +291,7 @@ fn Simulation.log_outcome(edit self, branch: Str, outcome: Outcome) {
 
 fn Simulation.expel(edit self, standing: Set<Charge>) {
   proved require blames_only_cheats(standing, @branches, @cluster)
+  claim identical(@branches, old @branches)
 
   // It takes the key of each accused branch, and of no other.
   claim every name: Text {

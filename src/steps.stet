@@ -10,6 +10,14 @@ pub spec fn Branch.has_stepped(self, earlier: Branch, effects: [Effect], now: Cl
     and @is_blamed_fairly(earlier)
     and earlier.reports_in_order(effects, now)
     and earlier.reports_no_unfair_refusal(effects, now)
+    and earlier.reports_nothing_cancelled(effects)
+}
+
+// It reports nothing while it has no job, or while it's finishing a cancelled write.
+spec fn Branch.reports_nothing_cancelled(self, effects: [Effect]) -> Bool {
+  if @jobs.size == 0 or @is_catching_up {
+    every effect in effects { effect is not :report(_) }
+  }
 }
 
 // The simulation claims this of all its branches.
