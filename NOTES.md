@@ -78,12 +78,10 @@
 - "Accused branches" is in the summary of any script that has an investigation, even one that never
   gets its turn. A branch is marked there if it has lost its key by the end, expelled or not.
 - A cancel may drop a step that's written after it on the same line.
-- "certified" and "surfaced" lines say what the replicas did, and aren't a step's result. So they
-  can name a cancelled write.
-- Only an ordinary write by a branch that has its key finishes a cancelled write. A trick doesn't,
-  and may be refused because of it.
-- If a cheat's cancelled write is refused when it's sent again, nothing is printed, and the new write
-  goes ahead. Once one replica has refused it, the cheat doesn't wait for stopped ones.
+- Only an ordinary write finishes a cancelled one, and only while its branch has its key. A trick
+  doesn't, and may be refused and charged because of it.
+- If a cheat's cancelled write is refused when it's sent again, nothing is printed, and the new
+  write goes ahead. Once one replica has refused it, the cheat doesn't wait for stopped ones.
 - A release that's cancelled part way still holds back the request under way, and those after it. An
   `abandons` or a `stockpiles` that's cancelled after its opening query holds back all that it would
   have.

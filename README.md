@@ -66,11 +66,43 @@ CR LF or a bare CR, in any mixture.
 | `east stockpiles physics AAAA BBBB ...` | Seeks a run of certificates, and stores none |
 | `east releases physics` | Sends what it abandoned or stockpiled, even after its removal |
 | `remove east` | Takes away the branch's signing key |
+| `cancel south` | Drops the branch's steps that haven't ended |
 | `stop 2`, `start 2` | Stops a replica, or starts it again |
 
-A script that removes a name which none of its steps uses as a branch is bad input, and nothing
-runs. A name is used if it does a step, before or after the removal, or follows `as` in an
-impersonation. A record, a value, a comment or another removal doesn't count, and capitals matter.
+A script that removes or cancels a name which none of its steps uses as a branch is bad input, and
+nothing runs. A name is used if it does a step, before or after that order, or follows `as` in an
+impersonation. A record, a value, a comment, a removal or a cancel doesn't count, and capitals
+matter.
+
+## Cancelling steps
+
+    $ tmp/main run examples/cancel.txt
+    ...
+    > south writes physics DRAFT
+    > north writes physics FINAL
+    > cancel south
+      south cancelled 1 step
+    > start 1
+      replica 1 is running
+      certified: physics v1/north = FINAL
+      north wrote physics v1/north = FINAL
+    ...
+
+`cancel south` drops south's step under way and those queued behind it, on every record, and prints
+how many, or `south has no step to cancel`. It works for any step and any branch, even a removed
+one. It needs no quorum and sends no message. Joined by `&`, it takes effect at some point in that
+line's work, as `stop` does. A dropped step prints no result afterwards, and isn't counted as
+waiting. The branch's later steps run as usual.
+
+A cancel isn't a trick. A trick that had begun still counts as begun, and what tricks held back
+stays held back.
+
+**A cancel can't take back what was sent.** A write that's dropped during its opening query, as
+above, leaves no trace. One that had got further may still be certified, and a reader may complete
+it. The replicas also hold its writer to it. So that branch's next write to the record finishes the
+cancelled one first, and then writes over it, and readers can get the cancelled value in between.
+The "certified" and "surfaced" lines and "Accepted versions" tell what the replicas did, so they may
+name a cancelled write.
 
 ## Finding out who cheated
 
@@ -151,9 +183,9 @@ it.
   shows, if that's for the highest other number that its writer has signed for the record. A blank
   record needs no certificate, and a writer's first write to it needs no receipt.
 - A read or an investigation is never refused. Nor is a write, if its branch has its key and has
-  never begun a trick.
-- A branch takes the steps that it's handed in order, and drops none. A read, a write or an
-  investigation only ends with its result or a refusal.
+  never begun a trick, wherever its earlier steps were cancelled.
+- A branch takes the steps that it's handed in order, and drops none unless it's cancelled. A read,
+  a write or an investigation otherwise only ends with its result or a refusal.
 - An order to remove a branch takes that branch's key, and no order takes any other
   (`Simulation.obey`). Nothing else asks the notary to remove a branch.
 - The honest replicas' replies are enough for a quorum, whatever the corrupt ones do.
@@ -161,7 +193,7 @@ it.
 **Investigations** (src/blame.stet, src/verdicts.stet, src/innocence.stet)
 
 - No honest replica ever charges a branch that has begun no trick, and no investigation accuses or
-  expels one. That holds even if it's impersonated or removed.
+  expels one. That holds even if it's impersonated, removed or cancelled.
 - An honest replica that refuses a request holds the charge in the table above, against its sender,
   and gains no other by it. It never loses a charge, and answers with just those for the record.
 - If every honest replica holds a charge when an investigation of that record begins, the
@@ -169,11 +201,18 @@ it.
 - Expelling takes the key of each accused branch, and of no other (`Simulation.expel`). That it
   happens just with `--expel`, and when and in what order, is only tested.
 
+**Cancels** (src/cancels.stet, src/steps.stet)
+
+- A cancel leaves its branch with no step, and counts those that it had. It leaves every other
+  branch as it was, and no other order drops a step (`Simulation.obey`).
+- A reply to a cancelled request changes nothing at its branch and gives no result, however late it
+  comes. A branch gives no result while it has no step, or while it's finishing a cancelled write.
+
 **Scripts** (src/script.stet)
 
-- The script reader never accepts a script that removes a branch which none of its steps uses, and
-  its check of the removals refuses no other. Reading the words as steps is only tested, and so is
-  which removal the message names.
+- The script reader never accepts a script that removes or cancels a branch which none of its steps
+  uses, and its check of those names refuses no other. Reading the words as steps is only tested,
+  and so is which order the message names.
 
 **Where the proofs stop**
 
@@ -191,6 +230,8 @@ it.
   answers, and changes no record.
 - The options and the script's orders take effect. A stopped replica drops what reaches it, and
   remembers what it knew.
+- A cancel takes effect within its own line, so it drops no step on a later one. It sends no
+  message, and what tricks held back stays held back.
 - The script reader, the tricks, the corrupt replicas' lies and the report.
 - The reason that a replica gives for refusing a proposal is true.
 - `run` accepts the scripts that `generate` prints, and reads a script the same whichever line

@@ -19,6 +19,9 @@ grep -qx '  west read physics v1/east = ABCD' out.txt
 "$PROGRAM" run "$examples/investigation.txt" --expel > out.txt
 test "$(section 'Accused branches')" = 'east: forging, impersonating (removed)'
 
+"$PROGRAM" run "$examples/cancel.txt" > out.txt
+test "$(section 'Accepted versions')" = 'physics v1/north = FINAL'
+
 status=0
 "$PROGRAM" run "$examples/tricks.txt" --corrupt 2 > out.txt || status=$?
 test "$status" = 1
