@@ -156,7 +156,8 @@ replicas an investigation's time grows with the number of the record's writers.
 
 The proofs hold for any number of replicas, and any messages in any order, lost or repeated, as long
 as fewer than a third of the replicas are corrupt. A write is *finished* once a quorum has stored
-it.
+it. *Older* and *newer* compare versions, and not times. So a write that was left unfinished can
+still replace one that was made after it.
 
 **Certificates** (src/safety.stet)
 
@@ -178,16 +179,17 @@ it.
 
 **Honest branches** (src/service.stet, src/progress.stet, src/replies.stet)
 
-- An honest replica answers every query that it's handed, and stores every real certificate. It
-  approves a signed proposal that's one above the certificate it shows, and is above the receipt it
-  shows, if that's for the highest other number that its writer has signed for the record. A blank
-  record needs no certificate, and a writer's first write to it needs no receipt.
+- An honest replica answers every query that it's handed, and stores every real certificate.
+- It approves any signed proposal whose number is one above the certificate that it shows, and above
+  the receipt that it shows. The receipt has to be for the highest other number that the writer has
+  signed for that record. A blank record needs no certificate, and a writer's first write to a
+  record needs no receipt.
 - A read or an investigation is never refused. Nor is a write, if its branch has its key and has
   never begun a trick, wherever its earlier steps were cancelled.
 - A branch takes the steps that it's handed in order, and drops none unless it's cancelled. A read,
   a write or an investigation otherwise only ends with its result or a refusal.
 - An order to remove a branch takes that branch's key, and no order takes any other
-  (`Simulation.obey`). Nothing else asks the notary to remove a branch.
+  (`Simulation.obey`). No other code asks for a key to be taken.
 - The honest replicas' replies are enough for a quorum, whatever the corrupt ones do.
 
 **Investigations** (src/blame.stet, src/verdicts.stet, src/innocence.stet)
@@ -207,6 +209,9 @@ it.
   branch as it was, and no other order drops a step (`Simulation.obey`).
 - A reply to a cancelled request changes nothing at its branch and gives no result, however late it
   comes. A branch gives no result while it has no step, or while it's finishing a cancelled write.
+- **That doesn't mean that a cancelled write is never stored.** One that was past its opening query
+  can still land, even on top of a later write (see "Cancelling steps"). It's only tested that one
+  which is cancelled sooner leaves no trace.
 
 **Scripts** (src/script.stet)
 
@@ -246,4 +251,4 @@ endorsements for itself. It looks for a second value, a skipped number, a second
 a write is finished, a second surfacing write, a read or a write that goes back, a certificate in a
 false name, an honest branch that's refused, or kept waiting while a quorum of honest replicas runs,
 and an accusation against a branch that has begun no trick. Those are rules 1 to 7 and 11 of
-NOTES.md, and "Every rule held" is about them all.
+NOTES.md, and "Every rule held" is about them all. It says nothing about cancels.
