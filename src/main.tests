@@ -958,3 +958,60 @@ test "a cancel may name a branch that a later step uses, or impersonates" with s
     expect result.exit_code == 0 and result.stdout.contains(expected)
   })
 }
+
+test "a branch that expels itself doesn't go on to finish its cancelled write" with scenarios {
+  with_tool(() => {
+    input = """
+      south forges physics X
+      south writes physics DRAFT & stop 1 & stop 2 & stop 3 & stop 4
+      cancel south
+      start 1 & start 2 & start 3 & start 4
+      north writes physics FINAL
+      south investigates physics & south writes physics NEW
+      """
+    expected = """
+      4 replicas, 0 corrupt, quorum 3, seed 111
+
+      > south forges physics X
+        refused: south storing physics v1/south = X: the certificate is forged
+      > south writes physics DRAFT & stop 1 & stop 2 & stop 3 & stop 4
+        replica 1 is stopped
+        replica 2 is stopped
+        replica 3 is stopped
+        certified: physics v1/south = DRAFT
+        replica 4 is stopped
+      > cancel south
+        south cancelled 1 step
+      > start 1 & start 2 & start 3 & start 4
+        replica 1 is running
+        replica 2 is running
+        replica 3 is running
+        replica 4 is running
+      > north writes physics FINAL
+        certified: physics v1/north = FINAL
+        north wrote physics v1/north = FINAL
+      > south investigates physics & south writes physics NEW
+        south accuses south over physics: forging
+        south has lost its key
+        refused: south preparing physics v2/south = NEW: the writer didn't sign it
+
+      Accepted versions:
+        physics v1/north = FINAL
+        physics v1/south = DRAFT (unfinished)
+      Refused tricks:
+        1 because the certificate is forged
+        1 because the writer didn't sign it
+      Accused branches:
+        south: forging (removed)
+      Writes that surfaced after a removal:
+        none
+      Messages: 83 sent, 0 lost, 0 repeated.
+      Every rule held.
+
+      """
+    expect run_command("run - --expel --seed 111", input: input)
+      == CommandResult { stdout: expected }
+    expect run_command("run - --expel --seed 111", input: "{input}\nwest reads physics").stdout
+      .contains("\n  west read physics v1/north = FINAL\n")
+  })
+}
