@@ -34,6 +34,8 @@
 14. A step that a cancel drops never prints a result afterwards, whichever replicas start, and
     however late its replies come.
 15. A cancel drops no other branch's step, and no step on a later line.
+16. Once a branch has lost its key, however it lost it, it sends nothing more for a cancelled write.
+    Its reads still write back a half-finished one, as rule 5 needs every reader to.
 
 ## Other rules that a user would notice
 

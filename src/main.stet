@@ -21,6 +21,9 @@ claim never uses notary.Notary.remove except [Simulation.obey]
 // Only an order drops a branch's steps.
 claim never uses branch.Branch.cancel except [Simulation.obey]
 
+// Every message leaves by one function, where it's proved that its sender may send it.
+claim never uses network.Network.send except [Simulation.post]
+
 // Simulates replicas that protect shared records from cheating writers.
 type Command =
   | run(script: cli.FileOrDash, Run)  // play a script, or standard input for -

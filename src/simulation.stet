@@ -156,6 +156,18 @@ fn Simulation.advance(edit self) -> Bool {
   true
 }
 
+fn Simulation.post(edit self, take packet: Packet) {
+  proved require is_accounted_for(packet, @branches, @cluster)
+
+  // A branch that has lost its key sends nothing more for a cancelled write.
+  proved require if packet.body is :request(request)
+      and @cluster.notary.removed.has(packet.branch) {
+    @branches.get(packet.branch) is some(sender) and sender.is_for_its_job(request, @cluster)
+  }
+
+  @network.send(packet, edit @rng)
+}
+
 // Delivers one message, or returns false if there's none.
 fn Simulation.deliver(edit self) -> Bool {
   packet = @network.next(edit @rng) else return false
@@ -166,7 +178,7 @@ fn Simulation.deliver(edit self) -> Bool {
       proof request_is_valid(@branches[branch], round, request, asked)
       reply = @answer(replica, branch, request)
       proof answer_is_timely(@branches[branch], round, request, replica, reply, asked)
-      @network.send(Packet { branch, replica, round, body: :reply(reply) }, edit @rng)
+      @post(Packet { branch, replica, round, body: :reply(reply) })
     }
     :reply(reply) => {
       effects = @branches[branch].receive(round, replica, reply, @cluster)
@@ -255,7 +267,7 @@ fn Simulation.carry_out(edit self, branch: Str, effects: [Effect]) {
         }
 
         for replica in ask.replicas {
-          @network.send(Packet { branch, replica, round, body: :request(ask.request) }, edit @rng)
+          @post(Packet { branch, replica, round, body: :request(ask.request) })
         }
       }
       :report(outcome) => @log_outcome(branch, outcome)

@@ -512,3 +512,53 @@ test "in made-up scripts a cancel drops just its branch's steps, and gets no hon
   setup = Setup { replicas, corrupt, faults: Faults { loss, repeats }, seed, expels }
   check_cancels(setup, lines: 25)
 }
+
+// How many of the branch's requests in flight are for a write of any value but this one.
+fn Simulation.other_writes_in_flight(self, branch: Str, value: Str) -> Size {
+  @network.in_flight.count(packet => {
+    packet.branch == branch
+      and packet.body is :request(request)
+      and request.subject() is some((_, subject))
+      and subject.value != value
+  })
+}
+
+// Checks rule 16 after each message. A cheat writes and cancels, and loses its key by an order or
+// by anyone's investigation. Each cancel changes the value that it writes. It never reads, since a
+// reader may write back any write.
+fn Simulation.check_sending_without_key(edit self, cheat: Str, edit rng: Rng) {
+  record = "key_of_{cheat}"
+  _ = @play("{cheat} forges {record} X")
+  var cancels = 0
+  for _ in 0..150 {
+    before = @other_writes_in_flight(cheat, "{cancels}")
+    match rng.below(100) {
+      0..=5 => @assign(cheat, Job { record, action: :write("{cancels}") })
+      6 | 7 => @assign(cheat, Job { record, action: :investigate })
+      8 => @assign("inspector", Job { record, action: :investigate })
+      9 => @obey(:remove(cheat))
+      10..=13 => {
+        @obey(:cancel(cheat))
+        cancels += 1
+        continue
+      }
+      else => _ = @advance()
+    }
+
+    if @cluster.notary.removed.has(cheat) {
+      expect @other_writes_in_flight(cheat, "{cancels}") <= before
+    }
+  }
+}
+
+test "a branch sends nothing for a cancelled write once it has lost its key, in any way" (
+  loss: Percent,
+  repeats: Percent,
+  seed: u64,
+) {
+  setup = Setup { replicas: each(1, 2, 4), faults: Faults { loss, repeats }, seed, expels: true }
+  var simulation = Simulation(setup), rng = random.new(seed)
+  for cheat in 0..10 {
+    simulation.check_sending_without_key("cheat{cheat}", edit rng)
+  }
+}

@@ -20,6 +20,18 @@ spec fn Branch.reports_nothing_cancelled(self, effects: [Effect]) -> Bool {
   }
 }
 
+// Whether the request is for the job under way, and not for a write that was cancelled.
+pub spec fn Branch.is_for_its_job(self, request: Request, now: Cluster) -> Bool {
+  not @is_catching_up
+    and if @honest_round(now) is not none {
+      match request {
+        :query(_) | :inquire(_) => true
+        :prepare(proposal) => @may_write(proposal.write)
+        :store(certificate) => @may_write(certificate.write) or @may_read(certificate.write)
+      }
+    }
+}
+
 // The simulation claims this of all its branches.
 pub spec fn Branch.is_sound(self, now: Cluster) -> Bool {
   if not @keeps_its_books(now) { return false }
