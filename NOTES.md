@@ -2,14 +2,7 @@
 
 ## Open questions
 
-- Is it all right that a cancelled write can still land? A cancel calls one off completely only
-  until its opening query has ended. After that its proposal is signed and sent, and can't be taken
-  back. If the branch just forgot it, its next write to that record would be refused and charged as
-  equivocating or stockpiling, against rules 7 and 11, and rules 1 and 4 need the replicas to refuse
-  it. So for now the step is dropped and prints no result, but the branch's next write to that
-  record finishes the cancelled one first, and then writes over it. Readers can get the cancelled
-  value in between, or for longer if that write is held up or cancelled too. A reader may also
-  complete a cancelled write that was already certified, as it would any half-finished one.
+None.
 
 ## Rules that must always hold
 
@@ -80,8 +73,8 @@
 - "Accused branches" is in the summary of any script that has an investigation, even one that never
   gets its turn. A branch is marked there if it has lost its key by the end, expelled or not.
 - A cancel may drop a step that's written after it on the same line.
-- Only an ordinary write finishes a cancelled one, and only while its branch has its key. A trick
-  doesn't, and may be refused and charged because of it.
+- Only an ordinary write finishes a cancelled one. A trick doesn't, and may be refused and charged
+  because of it.
 - If a cheat's cancelled write is refused when it's sent again, nothing is printed, and the new
   write goes ahead. Once one replica has refused it, the cheat doesn't wait for stopped ones.
 - A release that's cancelled part way still holds back the request under way, and those after it. An

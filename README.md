@@ -101,6 +101,8 @@ stays held back.
 above, leaves no trace. One that had got further may still be certified, and a reader may complete
 it. The replicas also hold its writer to it. So that branch's next write to the record finishes the
 cancelled one first, and then writes over it, and readers can get the cancelled value in between.
+Once the branch has lost its key, by a removal or by `--expel`, it sends nothing more for the
+cancelled write, though its reads write back a half-finished one as anyone's do.
 The "certified" and "surfaced" lines and "Accepted versions" tell what the replicas did, so they may
 name a cancelled write.
 
@@ -209,6 +211,8 @@ still replace one that was made after it.
   branch as it was, and no other order drops a step (`Simulation.obey`).
 - A reply to a cancelled request changes nothing at its branch and gives no result, however late it
   comes. A branch gives no result while it has no step, or while it's finishing a cancelled write.
+- A branch that has lost its key sends no request to finish a cancelled write (`Simulation.post`).
+  The simulator checks that before each request, and has the branch choose another.
 - **That doesn't mean that a cancelled write is never stored.** One that was past its opening query
   can still land, even on top of a later write (see "Cancelling steps"). It's only tested that one
   which is cancelled sooner leaves no trace.

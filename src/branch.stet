@@ -31,6 +31,7 @@ pub type Outcome =
   | investigated(record: Text, standing: Set<Charge>)
 
 // What a branch wants done. Replies have to come back with the number of the round that asked.
+// Nothing comes after a send, in a list of these.
 pub type Effect = began(Job) | send(round: Int, Ask) | report(Outcome)
 
 pub type Branch {
@@ -160,7 +161,7 @@ fn Branch.take_left_over(edit self, job: Job, notary: Notary) -> Request? {
 }
 
 // It has been removed meanwhile, so it could never write over the cancelled value.
-fn Branch.catches_up_in_vain(self, notary: Notary) -> Bool {
+pub fn Branch.catches_up_in_vain(self, notary: Notary) -> Bool {
   @is_catching_up and notary.removed.has(@name)
 }
 

@@ -255,6 +255,12 @@ fn Simulation.carry_out(edit self, branch: Str, effects: [Effect]) {
         @audit.note_start(branch, job.record)
         if job.action is :cheat(_) { @audit.note_trick(branch) }
       }
+      // The report just before this got it expelled, so it has to choose its request again.
+      :send(_, _) if @branches[branch].catches_up_in_vain(@cluster.notary) => {
+        instead = @branches[branch].retry(@stopped, @cluster)
+        @carry_out(branch, instead)
+        return
+      }
       :send(round, ask) => {
         if ask.request is :prepare(proposal) { @audit.note_proposal(branch, proposal.write) }
 
