@@ -1015,3 +1015,117 @@ test "a branch that expels itself doesn't go on to finish its cancelled write" w
       .contains("\n  west read physics v1/north = FINAL\n")
   })
 }
+
+test "a stockpile is certified with the last replica stopped, and its release is no forgery"
+    with scenarios {
+  with_tool(() => {
+    input = """
+      stop 4
+      east stockpiles physics A
+      east releases physics
+      north investigates physics
+      """
+    expected = """
+      4 replicas, 0 corrupt, quorum 3, seed 1
+
+      > stop 4
+        replica 4 is stopped
+      > east stockpiles physics A
+        certified: physics v1/east = A
+      > east releases physics
+        east had physics v1/east = A stored at 3 replicas
+      > north investigates physics
+        north accuses no branch over physics
+
+      Accepted versions:
+        physics v1/east = A
+      Refused tricks:
+        none
+      Accused branches:
+        none
+      Writes that surfaced after a removal:
+        none
+      Messages: 34 sent, 0 lost, 0 repeated.
+      Every rule held.
+
+      """
+    expect run_command("run - --expel", input: input) == CommandResult { stdout: expected }
+  })
+}
+
+test "a stockpile passes over each stopped replica" with scenarios {
+  with_tool(() => {
+    input = """
+      stop 3
+      stop 7
+      east stockpiles physics A B
+      north investigates physics
+      """
+    expected = """
+      7 replicas, 0 corrupt, quorum 5, seed 1
+
+      > stop 3
+        replica 3 is stopped
+      > stop 7
+        replica 7 is stopped
+      > east stockpiles physics A B
+        certified: physics v1/east = A
+        refused: east preparing physics v2/east = B: the writer showed no receipt for its last write
+        refused: east preparing physics v2/east = B: the receipt is forged
+      > north investigates physics
+        north accuses east over physics: forging, stockpiling
+
+      Accepted versions:
+        physics v1/east = A (unfinished)
+      Refused tricks:
+        1 because the receipt is forged
+        1 because the writer showed no receipt for its last write
+      Accused branches:
+        east: forging, stockpiling
+      Writes that surfaced after a removal:
+        none
+      Messages: 58 sent, 0 lost, 0 repeated.
+      Every rule held.
+
+      """
+    expect run_command("run - --replicas 7", input: input) == CommandResult { stdout: expected }
+  })
+}
+
+test "abandoning or releasing a write that has no certificate is forging" with scenarios {
+  with_tool(() => {
+    input = """
+      remove east
+      east abandons physics A
+      east releases physics
+      north investigates physics
+      """
+    expected = """
+      4 replicas, 0 corrupt, quorum 3, seed 1
+
+      > remove east
+        east has lost its key
+      > east abandons physics A
+        refused: east preparing physics v1/east = A: the writer didn't sign it
+        refused: east storing physics v1/east = A: the certificate is forged
+      > east releases physics
+        refused: east storing physics v1/east = A: the certificate is forged
+      > north investigates physics
+        north accuses east over physics: forging
+
+      Accepted versions:
+        none
+      Refused tricks:
+        2 because the certificate is forged
+        1 because the writer didn't sign it
+      Accused branches:
+        east: forging (removed)
+      Writes that surfaced after a removal:
+        none
+      Messages: 42 sent, 0 lost, 0 repeated.
+      Every rule held.
+
+      """
+    expect run_command("run -", input: input) == CommandResult { stdout: expected }
+  })
+}
