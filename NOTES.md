@@ -29,6 +29,7 @@ None.
 15. A cancel drops no other branch's step, and no step on a later line.
 16. Once a branch has lost its key, however it lost it, it sends nothing more for a cancelled write.
     Its reads still write back a half-finished one, as rule 5 needs every reader to.
+17. While a quorum is running, a stockpile never picks a stopped replica for its first value.
 
 ## Other rules that a user would notice
 
