@@ -69,6 +69,10 @@ CR LF or a bare CR, in any mixture.
 | `cancel south` | Drops the branch's steps that haven't ended |
 | `stop 2`, `start 2` | Stops a replica, or starts it again |
 
+A stockpile's first value goes to a bare quorum: the highest-numbered replicas that are running when
+its opening query ends, or the highest-numbered of all if fewer than a quorum are. A release that
+runs to its end is spent, even if an outage kept it from a quorum, so another sends nothing.
+
 A script that removes or cancels a name which none of its steps uses as a branch is bad input, and
 nothing runs. A name is used if it does a step, before or after that order, or follows `as` in an
 impersonation. A record, a value, a comment, a removal or a cancel doesn't count, and capitals
@@ -146,7 +150,9 @@ replicas an investigation's time grows with the number of the record's writers.
 **Some cheating goes unaccused:**
 
 - A write that's merely left unfinished, by `abandons` or by a stockpile of one value, since nothing
-  is refused. Releasing it earns no charge either, even after a removal.
+  is refused. Releasing it earns no charge either, even after a removal. The exception is a
+  write that never earned a certificate, as when its branch had lost its key, or a replica stopped
+  before approving it. Storing that is forging, even by `abandons` or `releases`.
 - A trick that too few of the first quorum hold against the cheat, because the others are corrupt,
   were stopped when it was tried, or had no reason to refuse it. A later investigation may hear
   from other replicas, and decide otherwise.
@@ -216,6 +222,11 @@ still replace one that was made after it.
 - **That doesn't mean that a cancelled write is never stored.** One that was past its opening query
   can still land, even on top of a later write (see "Cancelling steps"). It's only tested that one
   which is cancelled sooner leaves no trace.
+
+**Stockpiles** (src/cheats.stet)
+
+- While a quorum is running, none of the replicas that are picked for a stockpile's first value is
+  stopped. Which ones are picked, when, and that the value goes to them, are only tested.
 
 **Scripts** (src/script.stet)
 

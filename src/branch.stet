@@ -70,6 +70,7 @@ pub fn Branch.receive(
   round_number: Int,
   replica: Size,
   reply: Reply,
+  stopped: Set<Size>,
   cluster: Cluster,
 ) -> List<Effect> {
   proved require @is_sound(cluster), @may_be_answered(round_number, replica, reply)
@@ -85,7 +86,7 @@ pub fn Branch.receive(
 
   if round_number != @round_number { return [] }
   if edit @round is some(round) { round.receive(replica, reply, cluster.notary) }
-  if @is_round_over(cluster.notary) { @end_round(cluster) } else { [] }
+  if @is_round_over(cluster.notary) { @end_round(stopped, cluster) } else { [] }
 }
 
 // Asks again each running replica that hasn't answered, in case a message was lost. If only
@@ -96,13 +97,13 @@ pub fn Branch.retry(edit self, stopped: Set<Size>, cluster: Cluster) -> List<Eff
   claim @loses_no_job(old self, result)
 
   some(round) = @round else return []
-  if @catches_up_in_vain(cluster.notary) { return @end_round(cluster) }
+  if @catches_up_in_vain(cluster.notary) { return @end_round(stopped, cluster) }
   replicas = round.unanswered.keys().filter(replica => not stopped.has(replica))
   if not replicas.is_empty() {
     return [:send(@round_number, Ask { request: round.request, replicas })]
   }
 
-  if @skips_stopped(round) { @end_round(cluster) } else { [] }
+  if @skips_stopped(round) { @end_round(stopped, cluster) } else { [] }
 }
 
 // Drops all its jobs, and returns how many there were. Late replies find no round to count them.
@@ -175,7 +176,7 @@ fn Branch.begin_round(edit self, ask: Ask) -> List<Effect> {
   [:send(@round_number, ask)]
 }
 
-fn Branch.end_round(edit self, cluster: Cluster) -> List<Effect> {
+fn Branch.end_round(edit self, stopped: Set<Size>, cluster: Cluster) -> List<Effect> {
   proved require @is_sound(cluster)
   proved require @round is some(over)
     and (@skips_stopped(over)
@@ -203,7 +204,10 @@ fn Branch.end_round(edit self, cluster: Cluster) -> List<Effect> {
   job = @jobs[0]
   next = match job.action {
     :cheat(trick) => {
-      if round.request is :query(record) { @plan_trick(trick, record, round.newest, cluster) }
+      if round.request is :query(record) {
+        @plan_trick(trick, record, round.newest, stopped, cluster)
+      }
+
       Next { outcome: refusal_of(round, notary) else planting_of(round), ask: @plan.pop_front() }
     }
     _ if refusal_of(round, notary) is some(refused) => Next { outcome: refused }
@@ -257,10 +261,17 @@ fn store_of(approved: Round) -> Request {
 }
 
 // A cheat queries as anyone would, and then goes through its plan whatever the replies are.
-fn Branch.plan_trick(edit self, trick: Trick, record: Str, base: Evidence?, cluster: Cluster) {
+fn Branch.plan_trick(
+  edit self,
+  trick: Trick,
+  record: Str,
+  base: Evidence?,
+  stopped: Set<Size>,
+  cluster: Cluster,
+) {
   honest = @proposal(record, value: "", base)
   edit held_back = @held_back.get_or_insert(record, Deque())
-  @plan = cheats.plan(trick, honest, edit held_back, cluster)
+  @plan = cheats.plan(trick, honest, edit held_back, stopped, cluster)
 }
 
 // A cheat waits for every replica that it asked, so that its requests arrive in the planned order.

@@ -20,7 +20,7 @@ fn Branch.carry_out(
         if ask.request is :prepare(proposed) { cluster.sign(proposed) }
         for replica in ask.replicas.filter(asked => reachable.has(asked)) {
           reply = cluster.deliver(replica, @name, ask.request)
-          effects += @receive(round, replica, reply, cluster)
+          effects += @receive(round, replica, reply, stopped: Set(), cluster)
         }
       }
     }
@@ -79,10 +79,11 @@ test "a read waits for a whole quorum, however many replicas there are" {
   var cluster = Cluster(replicas, corrupt: 0), south = Branch("south")
   _ = south.assign(read_physics, cluster)
   for replica in 0..needed - 1 {
-    expect south.receive(1, replica, :holds(none), cluster).is_empty()
+    expect south.receive(1, replica, :holds(none), stopped: Set(), cluster).is_empty()
   }
 
-  expect south.receive(1, needed - 1, :holds(none), cluster) == [:report(:found("physics", none))]
+  expect south.receive(1, needed - 1, :holds(none), stopped: Set(), cluster)
+    == [:report(:found("physics", none))]
 }
 
 test "late replies to an earlier read don't answer a new one" {
@@ -90,7 +91,7 @@ test "late replies to an earlier read don't answer a new one" {
   _ = south.run(read_physics, edit cluster, [0, 1, 2])
   _ = south.assign(read_physics, cluster)
   for replica in 0..4 {
-    expect south.receive(1, replica, :holds(none), cluster).is_empty()
+    expect south.receive(1, replica, :holds(none), stopped: Set(), cluster).is_empty()
   }
 }
 
@@ -100,10 +101,10 @@ test "a corrupt replica's refusals don't stop a write" {
   for _ in ["query", "prepare", "store"] {
     :send(round, ask) = effects.pop() else panic("it has more to ask")
     if ask.request is :prepare(proposed) { cluster.sign(proposed) }
-    expect north.receive(round, 3, :refused(:unsigned), cluster).is_empty()
+    expect north.receive(round, 3, :refused(:unsigned), stopped: Set(), cluster).is_empty()
     for replica in 0..3 {
       reply = cluster.deliver(replica, "north", ask.request)
-      effects = north.receive(round, replica, reply, cluster)
+      effects = north.receive(round, replica, reply, stopped: Set(), cluster)
     }
   }
 
@@ -133,12 +134,12 @@ test "an investigation decides on its first quorum of answers, and not on late o
   charged: Reply = :charges(Set.of([Charge { branch: "east", offense: :forging }]))
   for round in 1..=2 {
     _ = south.assign(investigation, cluster)
-    expect south.receive(round - 1, 3, charged, cluster).is_empty()
-    expect south.receive(round, 0, charged, cluster).is_empty()
-    expect south.receive(round, 1, :charges(Set()), cluster).is_empty()
-    expect south.receive(round, 2, :charges(Set()), cluster)
+    expect south.receive(round - 1, 3, charged, stopped: Set(), cluster).is_empty()
+    expect south.receive(round, 0, charged, stopped: Set(), cluster).is_empty()
+    expect south.receive(round, 1, :charges(Set()), stopped: Set(), cluster).is_empty()
+    expect south.receive(round, 2, :charges(Set()), stopped: Set(), cluster)
       == [:report(:investigated("physics", Set()))]
-    expect south.receive(round, 3, charged, cluster).is_empty()
+    expect south.receive(round, 3, charged, stopped: Set(), cluster).is_empty()
   }
 }
 
@@ -154,7 +155,7 @@ fn Branch.run_part_way(edit self, job: Job, edit cluster: Cluster, rounds: Size,
     if ask.request is :prepare(proposed) { cluster.sign(proposed) }
     for replica in ask.replicas.filter(asked => done < rounds or reached.has(asked)) {
       reply = cluster.deliver(replica, @name, ask.request)
-      effects += @receive(round, replica, reply, cluster)
+      effects += @receive(round, replica, reply, stopped: Set(), cluster)
     }
   }
 }
@@ -166,11 +167,11 @@ test "a cancel drops every job, and late replies end neither those nor the next"
   _ = south.run(trick_on_physics(:forge("A")), edit cluster, [0, 1])
   expect south.cancel(cluster) == 2 and south.unfinished_jobs() == 0
   expect south.retry(stopped: Set(), cluster).is_empty()
-  expect south.receive(1, 2, :holds(none), cluster).is_empty()
+  expect south.receive(1, 2, :holds(none), stopped: Set(), cluster).is_empty()
 
   effects = south.assign(read_physics, cluster)
   for replica in all_four {
-    expect south.receive(1, replica, :holds(none), cluster).is_empty()
+    expect south.receive(1, replica, :holds(none), stopped: Set(), cluster).is_empty()
   }
 
   expect south.carry_out(effects, edit cluster, all_four) == [:found("physics", none)]
@@ -302,12 +303,24 @@ test "a cheat's cancelled write that's refused or stuck is given up, and only th
 test "a corrupt replica's refusal doesn't make an honest branch give up its cancelled write" {
   var cluster = Cluster(4, corrupt: 1), south = Branch("south")
   _ = south.assign(write_physics("A"), cluster)
-  for replica in 0..3 { _ = south.receive(1, replica, :holds(none), cluster) }
+  for replica in 0..3 {
+    _ = south.receive(1, replica, :holds(none), stopped: Set(), cluster)
+  }
+
   expect south.cancel(cluster) == 1
 
   expect south.run(write_physics("B"), edit cluster, [0, 1]).is_empty()
-  expect south.receive(3, 3, :refused(:unsigned), cluster).is_empty()
+  expect south.receive(3, 3, :refused(:unsigned), stopped: Set(), cluster).is_empty()
   expect south.retry(stopped: Set.of([2]), cluster).is_empty()
   effects = south.retry(stopped: Set(), cluster)
   expect south.carry_out(effects, edit cluster, [0, 1, 2]) == [:wrote(write(2, "south", "B"))]
+}
+
+test "a release that runs to its end is spent, even if an outage kept it from a quorum" {
+  var cluster = Cluster(4, corrupt: 0), east = Branch("east")
+  _ = east.run(trick_on_physics(:abandon("A")), edit cluster, all_four)
+  east.run_part_way(trick_on_physics(:release), edit cluster, rounds: 1, reached: [2, 3])
+  expect east.retry(stopped: Set.of([0, 1]), cluster)
+    == [:report(:planted(write(1, "east", "A"), 2))]
+  expect east.run(trick_on_physics(:release), edit cluster, all_four).is_empty()
 }

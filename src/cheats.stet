@@ -1,5 +1,6 @@
-// What a cheating branch sends for each trick. It knows which replicas are corrupt.
+// What a cheating branch sends for each trick. It knows which replicas are corrupt or stopped.
 import ./cluster { Cluster }
+import ./notary { Notary }
 import ./quorums { quorum }
 import ./round { Ask }
 import ./writes { Evidence, Number, Proposal, Write }
@@ -21,6 +22,7 @@ pub fn plan(
   trick: Trick,
   honest: Proposal,
   edit held_back: Deque<Ask>,
+  stopped: Set<Size>,
   cluster: Cluster,
 ) -> Deque<Ask> {
   asks: List<Ask> = match trick {
@@ -36,7 +38,7 @@ pub fn plan(
       ]
     }
     :abandon(value) => abandon(with_value(honest, value), edit held_back, cluster)
-    :stockpile(values) => stockpile(honest, values, edit held_back, cluster)
+    :stockpile(values) => stockpile(honest, values, edit held_back, stopped, cluster)
     :release => return replace(edit held_back, Deque())
   }
 
@@ -81,11 +83,11 @@ fn stockpile(
   honest: Proposal,
   values: Values,
   edit held_back: Deque<Ask>,
+  stopped: Set<Size>,
   cluster: Cluster,
 ) -> List<Ask> {
   first = with_value(honest, values[0])
-  everyone = cluster.notary.all_replicas()
-  replicas = copy everyone[everyone.size - quorum(cluster.notary.replicas)..]
+  replicas = bare_quorum(stopped, cluster.notary)
   var asks: List<Ask> = [Ask { request: :prepare(first), replicas }], previous = first.write
   held_back.push_back(store(previous, cluster))
   for value in values[1..] {
@@ -99,6 +101,21 @@ fn stockpile(
   }
 
   asks
+}
+
+// The last of the replicas that are running, or of them all if too few are.
+fn bare_quorum(stopped: Set<Size>, notary: Notary) -> List<Size> {
+  claim result.size == quorum(notary.replicas)
+
+  // While a quorum is running, it never picks a stopped replica.
+  claim if notary.all_replicas().count(replica => not stopped.has(replica)) >= result.size {
+    every replica in result { not stopped.has(replica) }
+  }
+
+  needed = quorum(notary.replicas)
+  everyone = notary.all_replicas()
+  running = everyone.filter(replica => not stopped.has(replica))
+  if running.size >= needed { running.last_items(needed) } else { everyone.last_items(needed) }
 }
 
 fn with_value(proposal: Proposal, value: Str) -> Proposal {

@@ -181,7 +181,7 @@ fn Simulation.deliver(edit self) -> Bool {
       @post(Packet { branch, replica, round, body: :reply(reply) })
     }
     :reply(reply) => {
-      effects = @branches[branch].receive(round, replica, reply, @cluster)
+      effects = @branches[branch].receive(round, replica, reply, @stopped, @cluster)
       @carry_out(branch, effects)
     }
   }
