@@ -1,3 +1,4 @@
+import sim
 import ./charges { Offense }
 import ./generator { Generator, honest_branches }
 import ./quorums { tolerated }
@@ -599,4 +600,17 @@ test "a stockpile's first value goes to the last bare quorum that's running when
   expect simulation.play("east releases physics\nnorth investigates physics").last()
     == :outcome("north", :investigated("physics", Set()))
   expect simulation.audit.is_finished(write(1, "east", "A"))
+}
+
+// All that it asks the heap for while it plays the script, which is more than it can keep.
+fn Simulation.bytes_to_play(edit self, text: Str) -> Int {
+  sim.bytes_allocated(() => {
+    _ = @play(text)
+    _ = @finish()
+  })
+}
+
+test "with 1,000 replicas, writes to new records take under 5 MB each" {
+  var simulation = Simulation(Setup { replicas: 1000 })
+  expect simulation.bytes_to_play("north writes r1 A\nnorth writes r2 A") < 2 * 5_000_000
 }
