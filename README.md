@@ -43,9 +43,12 @@ with 1 if a rule was broken, and 2 for bad input.
     tmp/main run examples/tricks.txt --corrupt 2
 
 Both commands take `--seed`, and the same seed gives the same output. For both, `--replicas` is 1 to
-1,000, and anything else is bad input. Time and memory grow with its square, since each replica is
-sent a certificate that names a quorum. With 1,000 replicas, each write that's under way takes about
-25 MB.
+1,000, and anything else is bad input. Time grows with its square, since each replica checks a
+certificate that names a quorum. Memory grows with the replicas times the writes, finished or not,
+since every endorsement is kept until the run ends. With 1,000 replicas, a record's first write
+keeps about 1 MB, so 200 records take about 200 MB. A later write keeps 0.4 MB, or 0.8 MB if it's
+its branch's first to that record, and a write takes another 0.5 MB while it's under way. That's
+with short words: each byte of a write's value or names adds up to about 6 KB.
 
 ## Scripts
 
@@ -253,6 +256,7 @@ still replace one that was made after it.
 - A cancel takes effect within its own line, so it drops no step on a later one. It sends no
   message, and what tricks held back stays held back.
 - The script reader, the tricks, the corrupt replicas' lies and the report.
+- A step's memory grows in proportion to the number of replicas.
 - The reason that a replica gives for refusing a proposal is true.
 - `run` accepts the scripts that `generate` prints, and reads a script the same whichever line
   endings it has.

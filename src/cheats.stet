@@ -125,7 +125,7 @@ fn with_value(proposal: Proposal, value: Str) -> Proposal {
 // Says that every replica endorsed the write. That verifies whenever a quorum really has, so a
 // cheat loses nothing if their replies don't reach it. Otherwise it's a forgery.
 pub fn claimed(write: Write, cluster: Cluster) -> Evidence {
-  Evidence { write, signers: Set.of(cluster.notary.all_replicas()) }
+  Evidence { write, signers: cluster.notary.all_signers }
 }
 
 fn prepare(proposal: Proposal, cluster: Cluster) -> Ask {

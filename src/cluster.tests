@@ -5,7 +5,7 @@ const first = write(1, "east", "A")
 const rival = write(1, "east", "Z")
 
 // Names every replica, so it verifies just when a quorum has endorsed the write.
-fn by_all(write: Write) -> Evidence { Evidence { write, signers: Set.of([0, 1, 2, 3]) } }
+fn by_all(write: Write) -> Evidence { Evidence { write, signers: Frozen.of(Set.of([0, 1, 2, 3])) } }
 
 fn Cluster.has_certificate(self, write: Write) -> Bool {
   @notary.verifies(:approved, by_all(write))

@@ -10,12 +10,18 @@ pub data Signature { write: Write, after: Write? }
 
 pub type Notary {
   pub readonly replicas: ReplicaCount,
+  pub readonly all_signers: Frozen<Set<Size>>,  // shared by all evidence that names every replica
   pub readonly endorsements: Set<Endorsement> = Set(),
   pub readonly signatures: Set<Signature> = Set(),
   pub readonly removed: Set<Text> = Set(),  // the branches that have lost their keys
 }
 
-pub fn Notary.new(replicas: ReplicaCount) -> Notary { Notary { replicas } }
+pub fn Notary.new(replicas: ReplicaCount) -> Notary {
+  Notary {
+    replicas,
+    all_signers: Frozen.of(Set.of(List.filled_by(replicas, replica => Size(replica)))),
+  }
+}
 
 pub fn Notary.all_replicas(self) -> List<Size> { List.filled_by(@replicas, replica => replica) }
 
@@ -62,15 +68,15 @@ pub fn Notary.verifies(self, stage: Stage, evidence: Evidence) -> Bool {
   // Evidence can't be forged.
   claim if result { @has_quorum(stage, evidence.write) }
 
-  var genuine = 0
+  // One endorsement serves for every lookup, so that the write isn't copied for each replica.
+  var sought = Endorsement { replica: 0, stage, write: evidence.write }, genuine = 0
   for replica in 0..@replicas {
     invariant genuine == @genuine_signers(stage, evidence, below: replica)
     invariant genuine
       <= range_list(0, replica).count(at => @has_endorsed(at, stage, evidence.write))
 
-    if evidence.signers.has(replica) and @has_endorsed(replica, stage, evidence.write) {
-      genuine += 1
-    }
+    sought.replica = replica
+    if evidence.signers.has(replica) and @endorsements.has(sought) { genuine += 1 }
   }
 
   genuine >= quorum(@replicas)

@@ -17,7 +17,10 @@ test "only the real replicas that are named, and did endorse, count toward a quo
   endorse_by_quorum(edit notary, :approved, first)
   notary.endorse(4, :approved, first)
   signers: List<Size> = each([0, 1], [0, 1, 3], [0, 1, 4])
-  expect not notary.verifies(:approved, Evidence { write: first, signers: Set.of(signers) })
+  expect not notary.verifies(:approved, Evidence {
+    write: first,
+    signers: Frozen.of(Set.of(signers)),
+  })
 }
 
 test "a removed branch can't sign, though what it signed before stays signed" {

@@ -139,13 +139,13 @@ pub fn Round.commonest_refusal(self) -> Refusal? {
 // The endorsements that it has collected, or none for a query or an inquiry.
 pub fn Round.evidence(self) -> Evidence? {
   (_, write) = try @request.subject()
-  Evidence { write, signers: @agreed }
+  Evidence { write, signers: Frozen.of(@agreed) }
 }
 
 // The newest certificate that a query found, unless the replies show that its write is finished.
 pub fn Round.half_finished(self, notary: Notary) -> Evidence? {
   newest = try @newest
-  receipt = Evidence { write: newest.write, signers: @holders }
+  receipt = Evidence { write: newest.write, signers: Frozen.of(@holders) }
   if notary.verifies(:stored, receipt) { none } else { newest }
 }
 

@@ -7,7 +7,9 @@ pub fn write(number: Number, writer: Str, value: Str) -> Write {
 }
 
 // Says that three replicas, which is a quorum of four, endorsed the write.
-pub fn evidence(write: Write) -> Evidence { Evidence { write, signers: Set.of([0, 1, 2]) } }
+pub fn evidence(write: Write) -> Evidence {
+  Evidence { write, signers: Frozen.of(Set.of([0, 1, 2])) }
+}
 
 pub fn proposal(write: Write, base: Write? = none, receipt: Write? = none) -> Proposal {
   Proposal {

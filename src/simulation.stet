@@ -14,7 +14,7 @@ import ./quorums { quorum }
 import ./replica { Refusal, Reply, Request }
 import ./script { Order, Step }
 
-// The rules hold for any number, but a run's memory grows with the square of it.
+// The rules hold for any number, but a run's time grows with the square of it.
 pub type SimulatedReplicas = Int where 1 <= it <= 1000
 
 pub data Setup {

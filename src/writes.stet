@@ -12,8 +12,9 @@ pub type Stage = approved | stored
 
 // Names the replicas that are said to have endorsed a write. Only the notary can tell if they did.
 // A quorum's approvals are the write's certificate. A quorum's word that they stored it is its
-// receipt, which shows that the write is finished.
-pub data Evidence { write: Write, signers: Set<Size> }
+// receipt, which shows that the write is finished. Every replica keeps the certificate, so its
+// copies share their signers.
+pub data Evidence { write: Write, signers: Frozen<Set<Size>> }
 
 // A writer's request for approval.
 pub data Proposal {
