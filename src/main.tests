@@ -1129,3 +1129,40 @@ test "abandoning or releasing a write that has no certificate is forging" with s
     expect run_command("run -", input: input) == CommandResult { stdout: expected }
   })
 }
+
+test "a removed branch can't write behind the byte order mark of a joined script" with scenarios {
+  with_tool(() => {
+    input = "\u{feff}east writes physics A\r\n\u{feff}# The second \u{feff} file\rremove east\n"
+      + "\u{feff}\u{feff}east writes physics B\n"
+    expected = """
+      4 replicas, 0 corrupt, quorum 3, seed 1
+
+      > east writes physics A
+        certified: physics v1/east = A
+        east wrote physics v1/east = A
+      > remove east
+        east has lost its key
+      > east writes physics B
+        refused: east preparing physics v2/east = B: the writer didn't sign it
+
+      Accepted versions:
+        physics v1/east = A
+      Refused tricks:
+        1 because the writer didn't sign it
+      Writes that surfaced after a removal:
+        none
+      Messages: 40 sent, 0 lost, 0 repeated.
+      Every rule held.
+
+      """
+    expect run_command("run -", input: input) == CommandResult { stdout: expected }
+  })
+}
+
+test "a byte order mark inside a line is bad input" with scenarios {
+  with_tool(() => {
+    input = "east writes physics A\nremove east & \u{feff}east writes physics B\n"
+    expect run_command("run -", input: input)
+      == complaint("line 2: `<U+FEFF>east` has a byte order mark, which may only begin a line")
+  })
+}
