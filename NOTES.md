@@ -30,6 +30,8 @@ None.
 16. Once a branch has lost its key, however it lost it, it sends nothing more for a cancelled write.
     Its reads still write back a half-finished one, as rule 5 needs every reader to.
 17. While a quorum is running, a stockpile never picks a stopped replica for its first value.
+18. A script gives the same answer with or without a byte order mark at the start of any of its
+    lines.
 
 ## Other rules that a user would notice
 
@@ -46,6 +48,7 @@ None.
 - Of several removals or cancels of unused names, the first is reported. A step that can't be read
   is reported instead, wherever it is.
 - A CR with an LF straight after it is one line ending, and never a bare CR and an empty line.
+  With a byte order mark between them they're two, as rule 10 needs, and messages count both lines.
 - `generate` removes a cheat only after it has done a step.
 - Of n replicas, f = (n - 1) / 3 may be corrupt, and a quorum is (n + f) / 2 + 1, both rounded down.
 - More than f corrupt replicas may be asked for, to see the rules break, but not a whole quorum.

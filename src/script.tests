@@ -165,3 +165,44 @@ test "a script is read the same, whichever ending each line has" (
 test "each ending counts as one line" {
   expect mistake_in("\n\r\r\n\r\n\n\rnorth reads").starts_with("7: ")
 }
+
+type MarkCount = u8 where it <= 3
+type MarkedLines = List<(MarkCount, Content, Ending)> where it.size <= 6
+
+test "a script is read the same, however many byte order marks begin each line" (
+  lines: MarkedLines,
+) {
+  var marked = "", plain = ""
+  for (marks, content, ending) in lines {
+    line = "\u{feff}".repeat(marks) + content.text
+
+    // An LF straight after a CR would be part of that ending, and not an empty line.
+    if marked.ends_with("\r") and line.is_empty() and ending is :lf { marked.add(" ") }
+    marked.add("{line}{ending.text}")
+    plain.add("{content.text}\n")
+  }
+
+  expect answer_to(marked) == answer_to(plain)
+}
+
+test "a byte order mark later in a line is a mistake on that line, unless it's in a comment" (
+  phrases: Phrases,
+  comment: Phrase?,
+) {
+  line = " {DrawnLine { phrases, comment }.text()}"
+  for at in 1..=line.size {
+    script = "east reads physics\n{line[..at]}\u{feff}{line[at..]}"
+    if line[..at].has('#') {
+      expect answer_to(script) == answer_to("east reads physics\n{line}")
+    } else {
+      mistake = mistake_in(script)
+      expect mistake.starts_with("2: ") and mistake.contains("byte order mark")
+    }
+  }
+}
+
+test "other invisible characters are part of their word" {
+  invisible = each("\u{200b}", "\u{200d}", "\u{2060}", "\u{a0}")
+  expect steps_of("{invisible}east writes physics A{invisible}")
+    == [job("{invisible}east", :write("A{invisible}"))]
+}
