@@ -56,6 +56,10 @@ Lines run in order, and steps joined by `&` run at the same time. Names and valu
 `&` has a space on each side, and a word that starts with `#` begins a comment. A line ends at LF,
 CR LF or a bare CR, in any mixture.
 
+Byte order marks (U+FEFF) at the start of any line are ignored, so scripts can be joined. One
+anywhere else, outside a comment, is bad input. Other invisible characters, such as a zero-width
+space, stay part of their word, so two names that look the same may still be different branches.
+
 | Step | What happens |
 |-|-|
 | `north writes physics ABCD` | An honest write |
@@ -259,7 +263,7 @@ still replace one that was made after it.
 - A step's memory grows in proportion to the number of replicas.
 - The reason that a replica gives for refusing a proposal is true.
 - `run` accepts the scripts that `generate` prints, and reads a script the same whichever line
-  endings it has.
+  endings it has, and with or without byte order marks at the start of its lines.
 - The audit agrees with a plain model, and hears of each read or write that goes back in a run, and
   of an honest branch that's held up.
 

@@ -50,9 +50,17 @@ fn parse_lines(script: Str, replicas: ReplicaCount) -> List<Line> {
   with_lf = script.replace("\r\n", "\n").replace("\r", "\n")
   var lines = List<Line>()
   for index, line in with_lf.lines() {
-    all_words = line.words().list()
+    all_words = without_leading_marks(line).words().list()
     words = all_words[..all_words.find_where(word => word.starts_with("#")) else all_words.size]
     if words.is_empty() { continue }
+
+    if words.first_where(word => word.contains(byte_order_mark)) is some(marked) {
+      visible = marked.replace(byte_order_mark, "<U+FEFF>")
+      fail Mistake {
+        line_number: index + 1,
+        message: "`{visible}` has a byte order mark, which may only begin a line",
+      }
+    }
 
     var steps = List<Step>()
     for step in words.split_where(word => word == "&") {
@@ -65,6 +73,15 @@ fn parse_lines(script: Str, replicas: ReplicaCount) -> List<Line> {
   }
 
   lines
+}
+
+// Some editors begin a file with one, so joining scripts can put several at the start of any line.
+const byte_order_mark = "\u{feff}"
+
+fn without_leading_marks(line: Str) -> Str {
+  var rest = line
+  while rest.strip_prefix(byte_order_mark) is some(after) { rest = after }
+  rest
 }
 
 // A name that no step uses is most likely misspelled, and removing or cancelling it would try
