@@ -1166,3 +1166,42 @@ test "a byte order mark inside a line is bad input" with scenarios {
       == complaint("line 2: `<U+FEFF>east` has a byte order mark, which may only begin a line")
   })
 }
+
+test "a missing space doesn't turn a removal into a stockpile's values" with scenarios {
+  with_tool(() => {
+    input = "north writes physics A\neast stockpiles physics B C&remove east\n"
+    expect run_command("run -", input: input) == complaint(
+      "line 2: the stockpile's value `C&remove` has `&`, which needs a space on each side"
+    )
+  })
+}
+
+test "other words and comments may have an ampersand" with scenarios {
+  with_tool(() => {
+    input = """
+      east stockpiles R&D A # B& C
+      north writes P&C A&B
+      """
+    expected = """
+      4 replicas, 0 corrupt, quorum 3, seed 1
+
+      > east stockpiles R&D A
+        certified: R&D v1/east = A
+      > north writes P&C A&B
+        certified: P&C v1/north = A&B
+        north wrote P&C v1/north = A&B
+
+      Accepted versions:
+        P&C v1/north = A&B
+        R&D v1/east = A (unfinished)
+      Refused tricks:
+        none
+      Writes that surfaced after a removal:
+        none
+      Messages: 38 sent, 0 lost, 0 repeated.
+      Every rule held.
+
+      """
+    expect run_command("run -", input: input) == CommandResult { stdout: expected }
+  })
+}
