@@ -206,3 +206,31 @@ test "other invisible characters are part of their word" {
   expect steps_of("{invisible}east writes physics A{invisible}")
     == [job("{invisible}east", :write("A{invisible}"))]
 }
+
+table Joint   | text: Str {
+  spaced      | " & "
+  none_before | "& "
+  none_after  | " &"
+  none_at_all | "&"
+}
+
+type JoinedPhrases = List<(Joint, Phrase)> where it.size <= 3
+
+test "a line keeps all its steps, or is refused if a space is missing beside an ampersand" (
+  first: Phrase,
+  rest: JoinedPhrases,
+) {
+  line = first.text() + rest.map(((joint, phrase)) => "{joint.text}{phrase.text()}").join("")
+  (lines, mistake) = answer_to("east reads k & East reads k & north reads k\n{line}")
+  if rest.all(((joint, _)) => joint is :spaced) {
+    expect mistake is none and lines[1].steps.size == 1 + rest.size
+  } else {
+    expect mistake?.line_number == 2
+  }
+}
+
+test "a stockpile is refused for its first value that has an ampersand anywhere" {
+  value = each("B&", "&B", "B&C", "&&", "B&#")
+  expect mistake_in("east stockpiles R&D {each("", "A ")}{value}{each("", " remove east", " C&")}")
+    == "1: the stockpile's value `{value}` has `&`, which needs a space on each side"
+}
