@@ -76,6 +76,9 @@ space, stay part of their word, so two names that look the same may still be dif
 | `cancel south` | Drops the branch's steps that haven't ended |
 | `stop 2`, `start 2` | Stops a replica, or starts it again |
 
+A stockpile's value that has `&` anywhere in it is bad input, since a missing space would otherwise
+turn the next step into values. Other words may have one, such as a record called `R&D`.
+
 A stockpile's first value goes to a bare quorum: the highest-numbered replicas that are running when
 its opening query ends, or the highest-numbered of all if fewer than a quorum are. A release that
 runs to its end is spent, even if an outage kept it from a quorum, so another sends nothing.

@@ -151,6 +151,14 @@ fn parse_number(word: Str) -> Number {
   }
 }
 
+// A stockpile takes any number of values, so it would swallow a step that's joined without a space.
+fn parse_stockpiled(word: Str) -> Text {
+  if not word.has('&') { return word }
+  fail BadStep {
+    message: "the stockpile's value `{word}` has `&`, which needs a space on each side",
+  }
+}
+
 table Verb     | operands: Str {
   reads        | "RECORD"
   writes       | "RECORD VALUE"
@@ -179,7 +187,7 @@ fn parse_action(word: Str, rest: [Str]) -> Action {
     (:forges, [value]) => :cheat(:forge(value))
     (:impersonates, [value, "as", victim]) => :cheat(:impersonate(value, victim))
     (:abandons, [value]) => :cheat(:abandon(value))
-    (:stockpiles, [_, ..]) => :cheat(:stockpile(rest.map(value => Text(value))))
+    (:stockpiles, [_, ..]) => :cheat(:stockpile(rest.map(value => parse_stockpiled(value))))
     (:releases, []) => :cheat(:release)
     (:investigates, []) => :investigate
     else => fail BadStep { message: "expected `BRANCH {verb.name} {verb.operands}`" }
