@@ -77,7 +77,8 @@ space, stay part of their word, so two names that look the same may still be dif
 | `stop 2`, `start 2` | Stops a replica, or starts it again |
 
 A stockpile's value that has `&` anywhere in it is bad input, since a missing space would otherwise
-turn the next step into values. Other words may have one, such as a record called `R&D`.
+turn the next step into values. Other words may have one, such as a record called `R&D`. So
+`east stockpiles physics& remove east` is read as one step, on a record called `physics&`.
 
 A stockpile's first value goes to a bare quorum: the highest-numbered replicas that are running when
 its opening query ends, or the highest-numbered of all if fewer than a quorum are. A release that
