@@ -278,4 +278,5 @@ endorsements for itself. It looks for a second value, a skipped number, a second
 a write is finished, a second surfacing write, a read or a write that goes back, a certificate in a
 false name, an honest branch that's refused, or kept waiting while a quorum of honest replicas runs,
 and an accusation against a branch that has begun no trick. Those are rules 1 to 7 and 11 of
-NOTES.md, and "Every rule held" is about them all. It says nothing about cancels.
+NOTES.md, and "Every rule held" is about them all. It says nothing about cancels, or about how long
+a cheat's or a removed branch's investigation waits.

@@ -1,4 +1,4 @@
-// What the simulation does for rules 14 and 15 of NOTES.md, about the steps that a cancel drops.
+// What the simulation does for rule 13 of NOTES.md, about the steps that a cancel drops.
 part of simulation
 
 // The branch has no job left and isn't waiting, the one new event says how many it had, and every

@@ -467,7 +467,7 @@ fn is_result_of(outcome: Outcome, job: Job) -> Bool {
   }
 }
 
-// Checks rules 14 and 15 against a plain queue for each branch. A trick has any number of outcomes,
+// Checks rule 13 against a plain queue for each branch. A trick has any number of outcomes,
 // so a cheat's queue only says that it has had a step since its last cancel.
 fn check_cancels(setup: Setup, lines: Size) {
   var simulation = Simulation(setup), queues = Map<Text, List<Job>>()
@@ -524,7 +524,7 @@ fn Simulation.other_writes_in_flight(self, branch: Str, value: Str) -> Size {
   })
 }
 
-// Checks rule 16 after each message. A cheat writes and cancels, and loses its key by an order or
+// Checks rule 14 after each message. A cheat writes and cancels, and loses its key by an order or
 // by anyone's investigation. Each cancel changes the value that it writes. It never reads, since a
 // reader may write back any write.
 fn Simulation.check_sending_without_key(edit self, cheat: Str, edit rng: Rng) {
