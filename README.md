@@ -178,7 +178,7 @@ as fewer than a third of the replicas are corrupt. A write is *finished* once a 
 it. *Older* and *newer* compare versions, and not times. So a write that was left unfinished can
 still replace one that was made after it.
 
-**Certificates** (src/safety.stet)
+**Certificates** (src/proofs/cluster/certificates.stet)
 
 - Two different values never earn certificates for the same version and writer.
 - A certified number is 1, or exactly one above a certified number of the same record.
@@ -188,7 +188,7 @@ still replace one that was made after it.
 - Nothing is certified in a branch's name unless it was signed with that branch's key. The simulator
   signs only when a branch sends a request, and only in that branch's name (`Simulation.carry_out`).
 
-**Reads and writes** (src/ordering.stet, src/freshness.stet)
+**Reads and writes** (src/proofs/\*/reads_never_go_back.stet)
 
 - An honest replica that has said it stored a write goes on answering with it, or a newer one.
 - A read gives nothing older than a write that was finished when it began, and a write takes a
@@ -196,7 +196,7 @@ still replace one that was made after it.
 - The write that a read gives, or that a writer says it wrote, is finished by then. So a read never
   goes back before a write or a read that ended before it began.
 
-**Honest branches** (src/service.stet, src/progress.stet, src/replies.stet)
+**Honest branches** (src/proofs/\*/honest_service.stet, src/proofs/round/quorum_of_replies.stet)
 
 - An honest replica answers every query that it's handed, and stores every real certificate.
 - It approves any signed proposal whose number is one above the certificate that it shows, and above
@@ -211,7 +211,7 @@ still replace one that was made after it.
   (`Simulation.obey`). No other code asks for a key to be taken.
 - The honest replicas' replies are enough for a quorum, whatever the corrupt ones do.
 
-**Investigations** (src/blame.stet, src/verdicts.stet, src/innocence.stet)
+**Investigations** (src/proofs/\*/fair_accusations.stet)
 
 - No honest replica ever charges a branch that has begun no trick, and no investigation accuses or
   expels one. That holds even if it's impersonated, removed or cancelled.
@@ -222,7 +222,7 @@ still replace one that was made after it.
 - Expelling takes the key of each accused branch, and of no other (`Simulation.expel`). That it
   happens just with `--expel`, and when and in what order, is only tested.
 
-**Cancels** (src/cancels.stet, src/steps.stet)
+**Cancels** (src/proofs/simulation/cancels.stet, src/proofs/branch/promises.stet)
 
 - A cancel leaves its branch with no step, and counts those that it had. It leaves every other
   branch as it was, and no other order drops a step (`Simulation.obey`).

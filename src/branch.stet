@@ -4,7 +4,10 @@
 // - A read queries a quorum, and has the newest write stored if that looks half finished.
 // - An investigation asks a quorum for their charges, and reports those that stand.
 // - A cheat sends what cheats.stet plans for it.
-part steps, ordering, service, verdicts
+part proofs/branch/promises
+part proofs/branch/reads_never_go_back
+part proofs/branch/honest_service
+part proofs/branch/fair_accusations
 
 import ./charges { Charge }
 import ./cheats { Trick }

@@ -1,6 +1,9 @@
 // The replicas and the notary together. Whatever branches, corrupt replicas and the network do,
 // they can only change a cluster through the methods here, so what's claimed of it covers them all.
-part safety, freshness, progress, blame
+part proofs/cluster/certificates
+part proofs/cluster/reads_never_go_back
+part proofs/cluster/honest_service
+part proofs/cluster/fair_accusations
 
 import ./charges { Charge }
 import ./notary { Notary, Signature }

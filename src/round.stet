@@ -1,5 +1,5 @@
 // One request from a branch to some replicas, and the replies that it has had so far.
-part replies
+part proofs/round/quorum_of_replies
 
 import ./charges { Charge }
 import ./cluster { Cluster, is_blank_or_real, is_granted }

@@ -1,5 +1,7 @@
 // Runs branches and replicas over the network. The same setup and steps always give the same run.
-part delivery, innocence, cancels
+part proofs/simulation/messages_in_flight
+part proofs/simulation/fair_accusations
+part proofs/simulation/cancels
 
 import random { Rng }
 import ./audit { Audit, Finding }

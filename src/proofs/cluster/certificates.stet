@@ -1,5 +1,6 @@
-// The rules of NOTES.md, proved for every state that a cluster can reach. Each follows from what
-// honest replicas endorse, since any two quorums have an honest replica in common.
+// Rules 1 to 4 and 6 of NOTES.md, which are about certificates, proved for every state that a
+// cluster can reach. Each follows from what honest replicas endorse, since any two quorums have an
+// honest replica in common.
 part of cluster
 
 pub spec fn Cluster.is_certified(self, write: Write) -> Bool {
