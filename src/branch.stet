@@ -61,7 +61,7 @@ pub fn Branch.unfinished_jobs(self) -> Size { @jobs.size }
 
 pub fn Branch.assign(edit self, job: Job, cluster: Cluster) -> List<Effect> {
   proved require @is_sound(cluster)
-  claim @has_stepped(old self, result, cluster)
+  claim @keeps_promises(old self, result, cluster)
   claim @has_queued(old self, job)
 
   @jobs.push_back(job)
@@ -79,7 +79,7 @@ pub fn Branch.receive(
   proved require @is_sound(cluster), @may_be_answered(round_number, replica, reply)
   proved require @is_answered_fairly(round_number, replica, reply, cluster)
   proved require @is_told_the_truth(round_number, replica, reply, cluster)
-  claim @has_stepped(old self, result, cluster)
+  claim @keeps_promises(old self, result, cluster)
   claim @loses_no_job(old self, result)
 
   // A reply to a round that has ended, or was cancelled, comes to nothing.
@@ -96,7 +96,7 @@ pub fn Branch.receive(
 // stopped ones are left, an honest branch goes on waiting, and a cheat moves on.
 pub fn Branch.retry(edit self, stopped: Set<Size>, cluster: Cluster) -> List<Effect> {
   proved require @is_sound(cluster)
-  claim @has_stepped(old self, result, cluster)
+  claim @keeps_promises(old self, result, cluster)
   claim @loses_no_job(old self, result)
 
   some(round) = @round else return []
@@ -112,7 +112,7 @@ pub fn Branch.retry(edit self, stopped: Set<Size>, cluster: Cluster) -> List<Eff
 // Drops all its jobs, and returns how many there were. Late replies find no round to count them.
 pub fn Branch.cancel(edit self, cluster: Cluster) -> Size {
   proved require @is_sound(cluster)
-  claim @has_stepped(old self, [], cluster)
+  claim @keeps_promises(old self, [], cluster)
   claim result == (old @jobs).size and @jobs.size == 0 and @round is none
 
   if @round.take() is some(round) { @set_aside(round.request, cluster.notary) }
@@ -144,7 +144,7 @@ fn Branch.is_round_over(self, notary: Notary) -> Bool {
 
 fn Branch.begin_job(edit self, cluster: Cluster) -> List<Effect> {
   proved require @round is none, @keeps_its_books(cluster)
-  claim @has_stepped(old self, result, cluster)
+  claim @keeps_promises(old self, result, cluster)
   claim result.all(effect => effect is not :report(_))
   claim identical(@jobs, old @jobs)
 
@@ -185,7 +185,7 @@ fn Branch.end_round(edit self, stopped: Set<Size>, cluster: Cluster) -> List<Eff
     and (@skips_stopped(over)
       or @catches_up_in_vain(cluster.notary)
       or @is_round_over(cluster.notary))
-  claim @has_stepped(old self, result, cluster)
+  claim @keeps_promises(old self, result, cluster)
   claim @loses_no_job(old self, result)
 
   proof round_ends_in_order(self, cluster)
@@ -260,7 +260,7 @@ fn Branch.next_in_write(self, value: Str, round: Round, notary: Notary) -> Next 
 }
 
 fn store_of(approved: Round) -> Request {
-  :store(approved.evidence() else panic("it isn't a query"))
+  :store(approved.evidence() else panic("a proposal's round has evidence"))
 }
 
 // A cheat queries as anyone would, and then goes through its plan whatever the replies are.
@@ -296,7 +296,7 @@ fn Branch.proposal(self, record: Str, value: Str, base: Evidence?) -> Proposal {
 
 fn Branch.keep_receipt(edit self, round: Round, notary: Notary) {
   if round.request is not :store(_) or not round.has_quorum(notary) { return }
-  receipt = round.evidence() else panic("it isn't a query")
+  receipt = round.evidence() else panic("a store's round has evidence")
   write = receipt.write
   if write.writer != @name { return }
   if @receipts.get(write.record) is not some(kept) or write.is_newer_than(kept.write) {

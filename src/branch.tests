@@ -79,10 +79,10 @@ test "a read waits for a whole quorum, however many replicas there are" {
   var cluster = Cluster(replicas, corrupt: 0), south = Branch("south")
   _ = south.assign(read_physics, cluster)
   for replica in 0..needed - 1 {
-    expect south.receive(1, replica, :holds(none), stopped: Set(), cluster).is_empty()
+    expect south.receive(1, replica, :newest(none), stopped: Set(), cluster).is_empty()
   }
 
-  expect south.receive(1, needed - 1, :holds(none), stopped: Set(), cluster)
+  expect south.receive(1, needed - 1, :newest(none), stopped: Set(), cluster)
     == [:report(:found("physics", none))]
 }
 
@@ -91,7 +91,7 @@ test "late replies to an earlier read don't answer a new one" {
   _ = south.run(read_physics, edit cluster, [0, 1, 2])
   _ = south.assign(read_physics, cluster)
   for replica in 0..4 {
-    expect south.receive(1, replica, :holds(none), stopped: Set(), cluster).is_empty()
+    expect south.receive(1, replica, :newest(none), stopped: Set(), cluster).is_empty()
   }
 }
 
@@ -167,11 +167,11 @@ test "a cancel drops every job, and late replies end neither those nor the next"
   _ = south.run(trick_on_physics(:forge("A")), edit cluster, [0, 1])
   expect south.cancel(cluster) == 2 and south.unfinished_jobs() == 0
   expect south.retry(stopped: Set(), cluster).is_empty()
-  expect south.receive(1, 2, :holds(none), stopped: Set(), cluster).is_empty()
+  expect south.receive(1, 2, :newest(none), stopped: Set(), cluster).is_empty()
 
   effects = south.assign(read_physics, cluster)
   for replica in all_four {
-    expect south.receive(1, replica, :holds(none), stopped: Set(), cluster).is_empty()
+    expect south.receive(1, replica, :newest(none), stopped: Set(), cluster).is_empty()
   }
 
   expect south.carry_out(effects, edit cluster, all_four) == [:found("physics", none)]
@@ -304,7 +304,7 @@ test "a corrupt replica's refusal doesn't make an honest branch give up its canc
   var cluster = Cluster(4, corrupt: 1), south = Branch("south")
   _ = south.assign(write_physics("A"), cluster)
   for replica in 0..3 {
-    _ = south.receive(1, replica, :holds(none), stopped: Set(), cluster)
+    _ = south.receive(1, replica, :newest(none), stopped: Set(), cluster)
   }
 
   expect south.cancel(cluster) == 1

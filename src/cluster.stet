@@ -47,7 +47,7 @@ pub fn Cluster.deliver(edit self, replica: Size, sender: Str, request: Request) 
 
   // It answers a query with the newest write that it has ever said it stored, or a newer one.
   claim if request is :query(record) {
-    result is :holds(held) and (old self).is_up_to_date(replica, record, held?.write)
+    result is :newest(held) and (old self).is_up_to_date(replica, record, held?.write)
   }
 
   // It does all that an honest branch asks, and its reply is true.
@@ -56,7 +56,7 @@ pub fn Cluster.deliver(edit self, replica: Size, sender: Str, request: Request) 
   // It answers an inquiry with all the charges that it holds for the record, and no others.
   claim if request is :inquire(record) {
     result is :charges(made) and every charge: Charge {
-      made.has(charge) == (old self).holds(replica, record, charge)
+      made.has(charge) == (old self).holds_charge(replica, record, charge)
     }
   }
 
@@ -64,8 +64,8 @@ pub fn Cluster.deliver(edit self, replica: Size, sender: Str, request: Request) 
   claim every id: Size {
     every record: Text {
       every charge: Charge {
-        @holds(id, record, charge)
-          == ((old self).holds(id, record, charge)
+        @holds_charge(id, record, charge)
+          == ((old self).holds_charge(id, record, charge)
             or (id == replica and earns(sender, request, result, record, charge)))
       }
     }

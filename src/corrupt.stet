@@ -24,7 +24,7 @@ pub fn Conspiracy.answer(
   edit rng: Rng,
 ) -> Reply {
   if request is :query(record) {
-    return :holds(@lie_about(record, edit rng).map(write => claimed(write, cluster)))
+    return :newest(@lie_about(record, edit rng).map(write => claimed(write, cluster)))
   }
 
   if request is :inquire(record) {

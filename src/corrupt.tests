@@ -11,7 +11,7 @@ test "corrupt replicas hide a record, invent a version and show one that's held 
   var shown = Set<Text>()
   for _ in 0..30 {
     reply = conspiracy.answer(3, :query("physics"), audit, edit cluster, edit rng)
-    :holds(held) = reply else panic("a query isn't refused")
+    :newest(held) = reply else panic("a query isn't refused")
     shown.add(held?.write.value else "blank")
   }
 

@@ -19,7 +19,7 @@ pub fn Request.subject(self) -> (Stage, Write)? {
 }
 
 pub type Reply =
-  | holds(certificate: Evidence?)  // This is none for a blank record.
+  | newest(certificate: Evidence?)  // This is none for a blank record.
   | endorsed
   | refused(Refusal)
   | charges(Set<Charge>)
@@ -54,14 +54,14 @@ pub type Replica {
 
 pub fn Replica.new() -> Replica { Replica {} }
 
-pub spec fn Replica.holds(self, record: Text, charge: Charge) -> Bool {
+pub spec fn Replica.holds_charge(self, record: Text, charge: Charge) -> Bool {
   @charges.get(record) is some(held) and held.has(charge)
 }
 
 // The caller endorses the request's write, in this replica's name, if the reply is `:endorsed`.
 pub fn Replica.answer(edit self, sender: Str, request: Request, notary: Notary) -> Reply {
   reply = match request {
-    :query(record) => :holds(@certificates.get(record))
+    :query(record) => :newest(@certificates.get(record))
     :prepare(proposal) => @prepare(proposal, notary)
     :store(certificate) => @store(certificate, notary)
     :inquire(record) => :charges(@charges.get(record) else Set())

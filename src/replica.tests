@@ -92,7 +92,7 @@ test "an unsigned proposal is refused, and doesn't get in its writer's way" {
 test "a replica holds the newest certified write, whatever order they come in" {
   var bench = Bench {}
   expect bench.ask(:store(evidence(third))) == :refused(:forged_certificate)
-  expect bench.ask(:query("physics")) == :holds(none)
+  expect bench.ask(:query("physics")) == :newest(none)
 
   tied = write(2, "south", "A")
   arrivals: List<Write> = each([first, second, tied], [tied, second, first], [second, tied, first])
@@ -101,7 +101,7 @@ test "a replica holds the newest certified write, whatever order they come in" {
     expect bench.ask(:store(evidence(arrival))) == :endorsed
   }
 
-  expect bench.ask(:query("physics")) == :holds(evidence(tied))
+  expect bench.ask(:query("physics")) == :newest(evidence(tied))
 }
 
 fn drawn_write(edit rng: Rng) -> Write {

@@ -52,7 +52,7 @@ pub fn Round.receive(edit self, replica: Size, reply: Reply, notary: Notary) {
   // A query keeps the newest of the answers that it counts.
   claim if old @newest is some(kept) { is_at_least(@newest?.write, kept.write) }
   claim if @request is :query(_) and @agreed.has(replica) and not (old @agreed).has(replica) {
-    reply is :holds(held) and (held is not some(shown) or is_at_least(@newest?.write, shown.write))
+    reply is :newest(held) and (held is not some(shown) or is_at_least(@newest?.write, shown.write))
   }
 
   // An inquiry keeps each charge of the answers that it counts, and no other.
@@ -76,14 +76,14 @@ pub fn Round.receive(edit self, replica: Size, reply: Reply, notary: Notary) {
 
   _ = @unanswered.swap_remove(replica)
   if reply is :refused(refusal) { @refusals[replica] = refusal } else { @agreed.add(replica) }
-  if reply is :holds(some(certificate)) { @note_holder(replica, certificate) }
+  if reply is :newest(some(certificate)) { @note_holder(replica, certificate) }
   if reply is :charges(made) { @note_accuser(replica, made) }
 }
 
 fn is_believable(request: Request, replica: Size, reply: Reply, notary: Notary) -> Bool {
   match reply {
-    :holds(none) => request is :query(_)
-    :holds(some(certificate)) =>
+    :newest(none) => request is :query(_)
+    :newest(some(certificate)) =>
       request == :query(certificate.write.record) and notary.verifies(:approved, certificate)
     :endorsed =>
       request.subject() is some((stage, write)) and notary.has_endorsed(replica, stage, write)

@@ -9,7 +9,7 @@ test "a replica counts once, and only if it really endorsed the write" {
   endorse_by_quorum(edit notary, :approved, first)
   var round = Round(Ask.everyone(:prepare(proposal(first)), notary))
   for replica in [0, 0, 1, 3] { round.receive(replica, :endorsed, notary) }
-  round.receive(3, :holds(none), notary)
+  round.receive(3, :newest(none), notary)
   expect not round.has_quorum(notary)
 
   round.receive(2, :endorsed, notary)
@@ -36,7 +36,7 @@ test "a query ignores forged certificates, and those of other records" {
   endorse_by_quorum(edit notary, :approved, elsewhere)
   var round = Round(Ask.everyone(:query("physics"), notary))
   lie: Reply =
-    each(:holds(evidence(second)), :holds(evidence(elsewhere)), :endorsed, :refused(:unsigned))
+    each(:newest(evidence(second)), :newest(evidence(elsewhere)), :endorsed, :refused(:unsigned))
   round.receive(3, lie, notary)
   expect round.newest is none and round.unanswered.has(3)
 }
@@ -48,7 +48,11 @@ test "a query finds the newest write, which is half finished unless a quorum hol
   var round = Round(Ask.everyone(:query("physics"), notary))
   behind = each(0..4)
   for replica in 0..3 {
-    round.receive(replica, :holds(evidence(if replica == behind { first } else { second })), notary)
+    round.receive(
+      replica,
+      :newest(evidence(if replica == behind { first } else { second })),
+      notary,
+    )
   }
 
   expect round.has_quorum(notary) and round.newest == evidence(second)
@@ -82,7 +86,7 @@ test "a repeated answer, another offense and another branch add nothing to a cha
 test "only charges answer an inquiry, and they answer nothing else" {
   notary = Notary(4)
   (request, reply): (Request, Reply) = each(
-    (:inquire("physics"), :holds(none)),
+    (:inquire("physics"), :newest(none)),
     (:inquire("physics"), :endorsed),
     (:inquire("physics"), :refused(:unsigned)),
     (:query("physics"), :charges(Set())),

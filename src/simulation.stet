@@ -199,7 +199,7 @@ fn Simulation.answer(edit self, replica: Size, sender: Str, request: Request) ->
     result is not :refused(_)
   }
 
-  claim if request is :query(record) and result is :holds(held) {
+  claim if request is :query(record) and result is :newest(held) {
     (old @cluster).is_up_to_date(replica, record, held?.write)
   }
 

@@ -89,7 +89,7 @@ test "a replica starts again with what it knew, and nothing that it was sent mea
     _ = simulation.finish()
   }
 
-  expect simulation.answer(0, "south", :query("physics")) is :holds(some(held))
+  expect simulation.answer(0, "south", :query("physics")) is :newest(some(held))
     and held.write == write(1, "north", "A")
 }
 

@@ -2,7 +2,7 @@
 part of branch
 
 // Each function that gives effects claims this.
-pub spec fn Branch.has_stepped(self, earlier: Branch, effects: [Effect], now: Cluster) -> Bool {
+pub spec fn Branch.keeps_promises(self, earlier: Branch, effects: [Effect], now: Cluster) -> Bool {
   @is_sound(now)
     and @goes_on_from(earlier)
     and @asks_all(effects)
@@ -92,7 +92,7 @@ pub spec fn Branch.has_asked(self, round_number: Int, request: Request) -> Bool 
 pub spec fn Branch.may_be_answered(self, round_number: Int, replica: Size, reply: Reply) -> Bool {
   if round_number > @round_number { return false }
   some(:query(record)) = @request_of(round_number) else return true
-  :holds(held) = reply else return true
+  :newest(held) = reply else return true
   @began is some(began) and began.is_up_to_date(replica, record, held?.write)
 }
 
@@ -106,7 +106,7 @@ pub proof fn answer_is_timely(
   now: Cluster,
 ) {
   require asker.is_sound(now), asker.has_asked(round_number, request)
-  require if request is :query(record) and reply is :holds(held) {
+  require if request is :query(record) and reply is :newest(held) {
     now.is_up_to_date(replica, record, held?.write)
   }
 

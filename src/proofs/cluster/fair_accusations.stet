@@ -2,21 +2,21 @@
 part of cluster
 
 // Whether this is an honest replica, and holds the charge for the record.
-pub spec fn Cluster.holds(self, replica: Size, record: Text, charge: Charge) -> Bool {
-  replica < @honest.size and @honest[replica].holds(record, charge)
+pub spec fn Cluster.holds_charge(self, replica: Size, record: Text, charge: Charge) -> Bool {
+  replica < @honest.size and @honest[replica].holds_charge(record, charge)
 }
 
 pub spec fn Cluster.is_held_by_some(self, record: Text, charge: Charge) -> Bool {
-  any replica in 0..@honest.size { @holds(replica, record, charge) }
+  any replica in 0..@honest.size { @holds_charge(replica, record, charge) }
 }
 
 pub spec fn Cluster.is_held_by_all(self, record: Text, charge: Charge) -> Bool {
-  every replica in 0..@honest.size { @holds(replica, record, charge) }
+  every replica in 0..@honest.size { @holds_charge(replica, record, charge) }
 }
 
 // A corrupt replica may make any charge.
 pub spec fn Cluster.may_make(self, replica: Size, record: Text, charge: Charge) -> Bool {
-  @holds(replica, record, charge) or @honest.size <= replica < @notary.replicas
+  @holds_charge(replica, record, charge) or @honest.size <= replica < @notary.replicas
 }
 
 // Whether the replica could have answered with these charges, at some time since `began`.
@@ -29,9 +29,9 @@ pub spec fn Cluster.may_have_made(
 ) -> Bool {
   every charge: Charge {
     if made.has(charge) {
-      not @is_honest(replica) or @holds(replica, record, charge)
+      not @is_honest(replica) or @holds_charge(replica, record, charge)
     } else {
-      not began.holds(replica, record, charge)
+      not began.holds_charge(replica, record, charge)
     }
   }
 }
@@ -53,7 +53,7 @@ spec fn Cluster.keeps_charges_of(self, earlier: Cluster) -> Bool {
   every replica: Size {
     every record: Text {
       every charge: Charge {
-        if earlier.holds(replica, record, charge) { @holds(replica, record, charge) }
+        if earlier.holds_charge(replica, record, charge) { @holds_charge(replica, record, charge) }
       }
     }
   }

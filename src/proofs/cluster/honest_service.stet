@@ -19,7 +19,7 @@ pub spec fn Cluster.is_valid(self, request: Request) -> Bool {
 // Whether the reply does what was asked, in a way that the branch can verify.
 pub spec fn is_granted(request: Request, replica: Size, reply: Reply, notary: Notary) -> Bool {
   match request {
-    :query(record) => reply is :holds(held) and is_blank_or_real(held, record, notary)
+    :query(record) => reply is :newest(held) and is_blank_or_real(held, record, notary)
     :prepare(proposal) =>
       reply is :endorsed and notary.has_endorsed(replica, :approved, proposal.write)
     :store(certificate) =>

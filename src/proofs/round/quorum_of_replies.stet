@@ -87,7 +87,7 @@ pub spec fn Round.has_true_charges(self, began: Cluster, now: Cluster) -> Bool {
   every id: Size {
     every charge: Charge {
       (not @has_made(id, charge) or now.may_make(id, record, charge))
-        and if @agreed.has(id) and began.holds(id, record, charge) { @has_made(id, charge) }
+        and if @agreed.has(id) and began.holds_charge(id, record, charge) { @has_made(id, charge) }
     }
   }
 }

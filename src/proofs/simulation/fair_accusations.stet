@@ -18,7 +18,7 @@ spec fn replicas_charge_only_cheats(branches: Map<Text, Branch>, now: Cluster) -
   every replica: Size {
     every record: Text {
       every charge: Charge {
-        if now.holds(replica, record, charge) { may_be_blamed(charge.branch, branches, now) }
+        if now.holds_charge(replica, record, charge) { may_be_blamed(charge.branch, branches, now) }
       }
     }
   }
