@@ -4,7 +4,6 @@ import ./branch { Outcome }
 import ./charges { Charge, charged_branches, offenses_of }
 import ./quorums { quorum, tolerated }
 import ./replica { Refusal, Request }
-import ./script { Order }
 import ./simulation { Event, Setup, Simulation }
 
 pub fn heading(setup: Setup) -> List<Text> {
@@ -22,9 +21,11 @@ pub fn heading(setup: Setup) -> List<Text> {
 pub fn event_lines(event: Event) -> List<Text> {
   match event {
     :outcome(branch, outcome) => outcome_lines(branch, outcome)
-    :obeyed(order) => [order_line(order)]
+    :removed(branch) => ["{branch} has lost its key"]
     :cancelled(branch, 0) => ["{branch} has no step to cancel"]
     :cancelled(branch, jobs) => ["{branch} cancelled {jobs.with_noun("step", "steps")}"]
+    :stopped(replica) => ["replica {replica + 1} is stopped"]
+    :started(replica) => ["replica {replica + 1} is running"]
     :noticed(finding) => [finding_line(finding)]
   }
 }
@@ -61,15 +62,6 @@ fn attempt(request: Request) -> Text {
     :prepare(proposal) => "preparing {proposal.write.text()}"
     :store(certificate) => "storing {certificate.write.text()}"
     :inquire(record) => "investigating {record}"
-  }
-}
-
-fn order_line(order: Order) -> Text {
-  match order {
-    :remove(branch) => "{branch} has lost its key"
-    :cancel(_) => panic("a cancel has an event of its own")
-    :stop(replica) => "replica {replica + 1} is stopped"
-    :start(replica) => "replica {replica + 1} is running"
   }
 }
 

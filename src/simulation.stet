@@ -29,8 +29,10 @@ pub data Setup {
 
 pub type Event =
   | outcome(branch: Text, Outcome)
-  | obeyed(Order)  // any but a cancel
+  | removed(branch: Text)
   | cancelled(branch: Text, jobs: Size)
+  | stopped(replica: Size)
+  | started(replica: Size)
   | noticed(Finding)
 
 type Body = request(Request) | reply(Reply)
@@ -125,18 +127,22 @@ fn Simulation.obey(edit self, order: Order) {
     identical(@branches, old @branches)
   }
 
-  if order is not :cancel(_) { @events.push(:obeyed(order)) }
   match order {
     :remove(branch) => {
       @cluster.remove(branch)
       proof nothing_is_upset(@branches, @network.in_flight, old @cluster, @cluster)
       @audit.note_removal(branch)
+      @events.push(:removed(branch))
     }
     :cancel(branch) => @cancel(branch)
-    :stop(replica) => @stopped.add(replica)
+    :stop(replica) => {
+      @stopped.add(replica)
+      @events.push(:stopped(replica))
+    }
     :start(replica) => {
       _ = @stopped.swap_remove(replica)
       @busy.add_all(replace(edit @stalled, Set()))
+      @events.push(:started(replica))
     }
   }
 }

@@ -40,12 +40,11 @@ test "writers at the same time all finish, and readers get the newest of them" (
 
 test "a write waits while two of four replicas are stopped" (seed: u64) {
   var simulation = Simulation(Setup { faults: rough, seed })
-  expect simulation.play("stop 1 & stop 2\nnorth writes physics A")
-    == [:obeyed(:stop(0)), :obeyed(:stop(1))]
+  expect simulation.play("stop 1 & stop 2\nnorth writes physics A") == [:stopped(0), :stopped(1)]
   expect simulation.waiting() == [("north", 1)]
   written = write(1, "north", "A")
   expect simulation.play("start 2")
-    == [:obeyed(:start(1)), :noticed(:certified(written)), :outcome("north", :wrote(written))]
+    == [:started(1), :noticed(:certified(written)), :outcome("north", :wrote(written))]
 }
 
 test "waiting branches keep their steps through a start that isn't enough" (seed: u64) {
@@ -274,7 +273,7 @@ test "a cheat that accuses itself is expelled before its next step" (seed: u64) 
     simulation.play("east forges physics A & east investigates physics & east writes physics B")
   expect events[1..] == [
     :outcome("east", :investigated("physics", east_forged)),
-    :obeyed(:remove("east")),
+    :removed("east"),
     :outcome("east", :refused(:prepare(proposal(write(1, "east", "B"))), :unsigned)),
   ]
 }
@@ -283,7 +282,7 @@ test "investigations at the same time expel a branch once" (seed: u64) {
   var simulation = Simulation(Setup { faults: rough, seed, expels: true })
   _ = simulation.play("east forges physics A")
   events = simulation.play("north investigates physics & south investigates physics")
-  expect events is [:outcome(_, _), :obeyed(:remove("east")), :outcome(_, _)]
+  expect events is [:outcome(_, _), :removed("east"), :outcome(_, _)]
 }
 
 test "with too many corrupt replicas, a framed branch is expelled like any other" (seed: u64) {
@@ -294,7 +293,7 @@ test "with too many corrupt replicas, a framed branch is expelled like any other
     :outcome("south", :investigated("physics", Set.of([
       Charge { branch: "north", offense: :forging },
     ]))),
-    :obeyed(:remove("north")),
+    :removed("north"),
   ]
 }
 
@@ -355,7 +354,7 @@ fn check_investigations(setup: Setup, lines: Size) -> Set<Offense> {
     expect after.all(held => held.all(charge => not honest_branches.has(charge.branch)))
 
     for event in events {
-      if event is :obeyed(:remove(branch)) and honest_branches.has(branch) {
+      if event is :removed(branch) and honest_branches.has(branch) {
         expect steps.has(:order(:remove(branch)))
       }
 
