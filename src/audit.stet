@@ -6,9 +6,10 @@ import ./writes { Stage, Write }
 pub type Finding =
   | certified(Write)
   | surfaced(Write)  // It was unfinished when its writer was removed, and can now be read.
-  | broken(Rule, Write)
-  | held_up(branch: Text)          // This breaks the rule `served`.
-  | falsely_accused(branch: Text)  // This breaks the rule `fair_blame`.
+  | broken(Rule, Affected)
+
+// The write at which a rule was broken, or the branch that was wronged.
+pub type Affected = write(Write) | branch(Text)
 
 pub table Rule | wording: Str {
   one_value    | "two values never earn certificates for one version and writer"
@@ -116,7 +117,7 @@ pub fn Audit.note_stall(edit self, branch: Str, honest_running: Size) {
 // `found` is none if the record was read as blank.
 pub fn Audit.note_read(edit self, branch: Str, found: Write?) {
   if @floors[branch] is some(floor) and (found is not some(write) or floor.is_newer_than(write)) {
-    @note_breach(:no_way_back, floor)
+    @note_breach(:no_way_back, :write(floor))
   }
 
   if found is some(write) {
@@ -127,7 +128,7 @@ pub fn Audit.note_read(edit self, branch: Str, found: Write?) {
 
 pub fn Audit.note_write(edit self, branch: Str, write: Write) {
   if @floors[branch] is some(floor) and not write.is_newer_than(floor) {
-    @note_breach(:no_way_back, floor)
+    @note_breach(:no_way_back, :write(floor))
   }
 
   @settle(write)
@@ -137,9 +138,7 @@ pub fn Audit.note_write(edit self, branch: Str, write: Write) {
 pub fn Audit.note_accusations(edit self, standing: Set<Charge>) {
   @accusations.add_all(standing)
   for branch in charged_branches(standing) {
-    if @cheats.has(branch) { continue }
-    @broken.add(:fair_blame)
-    @findings.push(:falsely_accused(branch))
+    if not @cheats.has(branch) { @note_breach(:fair_blame, :branch(branch)) }
   }
 }
 
@@ -147,20 +146,20 @@ fn Audit.note_certificate(edit self, write: Write) {
   @certified.push(write)
   @writers.get_or_insert(write.record, Set()).add(write.writer)
   @findings.push(:certified(write))
-  if not @proposed.has(write) { @note_breach(:own_name, write) }
+  if not @proposed.has(write) { @note_breach(:own_name, :write(write)) }
 
   series = (write.record, write.writer)
-  if @versions.has((series, write.number)) { @note_breach(:one_value, write) }
+  if @versions.has((series, write.number)) { @note_breach(:one_value, :write(write)) }
   @versions.add((series, write.number))
 
   highest = @highest_number.get(write.record) else 0
-  if write.number - 1 > highest { @note_breach(:next_number, write) }
+  if write.number - 1 > highest { @note_breach(:next_number, :write(write)) }
   @highest_number[write.record] = max(highest, write.number)
 
   rival = @highest_write.get_or_insert(series, write)
   if rival.number == write.number { return }
   (lower, higher) = if rival.number < write.number { (rival, write) } else { (write, rival) }
-  if not @is_finished(lower) { @note_breach(:in_turn, higher) }
+  if not @is_finished(lower) { @note_breach(:in_turn, :write(higher)) }
   @highest_write[series] = higher
 }
 
@@ -173,7 +172,7 @@ fn Audit.note_visible(edit self, write: Write) {
   @surfaced.add(write)
   @findings.push(:surfaced(write))
   series = (write.record, write.writer)
-  if @surfaced_series.has(series) { @note_breach(:one_late, write) }
+  if @surfaced_series.has(series) { @note_breach(:one_late, :write(write)) }
   @surfaced_series.add(series)
 }
 
@@ -190,12 +189,10 @@ fn Audit.settle(edit self, write: Write) {
 }
 
 fn Audit.note_hold_up(edit self, branch: Str) {
-  if not @is_honest(branch) { return }
-  @broken.add(:served)
-  @findings.push(:held_up(branch))
+  if @is_honest(branch) { @note_breach(:served, :branch(branch)) }
 }
 
-fn Audit.note_breach(edit self, rule: Rule, write: Write) {
+fn Audit.note_breach(edit self, rule: Rule, affected: Affected) {
   @broken.add(rule)
-  @findings.push(:broken(rule, write))
+  @findings.push(:broken(rule, affected))
 }

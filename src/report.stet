@@ -1,5 +1,5 @@
 // Puts a run into words.
-import ./audit { Audit, Finding, Rule }
+import ./audit { Audit, Finding }
 import ./branch { Outcome }
 import ./charges { Charge, charged_branches, offenses_of }
 import ./quorums { quorum, tolerated }
@@ -69,9 +69,8 @@ fn finding_line(finding: Finding) -> Text {
   match finding {
     :certified(write) => "certified: {write.text()}"
     :surfaced(write) => "surfaced: {write.text()}, after {write.writer} was removed"
-    :broken(rule, write) => "RULE BROKEN at {write.text()}: {rule.wording}"
-    :held_up(branch) => "RULE BROKEN for {branch}: {Rule.served.wording}"
-    :falsely_accused(branch) => "RULE BROKEN for {branch}: {Rule.fair_blame.wording}"
+    :broken(rule, :write(write)) => "RULE BROKEN at {write.text()}: {rule.wording}"
+    :broken(rule, :branch(branch)) => "RULE BROKEN for {branch}: {rule.wording}"
   }
 }
 

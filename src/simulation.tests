@@ -199,7 +199,7 @@ fn check_for_hold_up(seed: u64) -> Text? {
       has_quorum = not simulation.stopped.has(0) and not simulation.stopped.has(1)
       is_held_up = is_refused or (is_waiting and has_quorum)
       expect simulation.audit.broken.has(:served) == is_held_up
-      expect events.has(:noticed(:held_up("honest"))) == is_held_up
+      expect events.has(:noticed(:broken(:served, :branch("honest")))) == is_held_up
       if is_held_up {
         return if is_refused { "refused" } else { "kept waiting" }
       }
@@ -289,7 +289,7 @@ test "with too many corrupt replicas, a framed branch is expelled like any other
   var simulation = Simulation(Setup { corrupt: 2, seed, expels: true })
   _ = simulation.play("stop 1\nnorth writes physics A")
   expect simulation.play("south investigates physics") == [
-    :noticed(:falsely_accused("north")),
+    :noticed(:broken(:fair_blame, :branch("north"))),
     :outcome("south", :investigated("physics", Set.of([
       Charge { branch: "north", offense: :forging },
     ]))),
