@@ -186,7 +186,7 @@ still replace one that was made after it.
   when it was removed. A quorum never stores a write that has no certificate.
 - If a writer has certificates for two writes to a record, the earlier one is finished.
 - Nothing is certified in a branch's name unless it was signed with that branch's key. The simulator
-  signs only when a branch sends a request, and only in that branch's name (`Simulation.carry_out`).
+  signs only when a branch sends a request, and only in that branch's name (`Simulation.send`).
 
 **Reads and writes** (src/proofs/\*/reads_never_go_back.stet)
 
@@ -229,7 +229,6 @@ still replace one that was made after it.
 - A reply to a cancelled request changes nothing at its branch and gives no result, however late it
   comes. A branch gives no result while it has no step, or while it's finishing a cancelled write.
 - A branch that has lost its key sends no request to finish a cancelled write (`Simulation.post`).
-  The simulator checks that before each request, and has the branch choose another.
 - **That doesn't mean that a cancelled write is never stored.** One that was past its opening query
   can still land, even on top of a later write (see "Cancelling steps"). It's only tested that one
   which is cancelled sooner leaves no trace.

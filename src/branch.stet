@@ -34,7 +34,6 @@ pub type Outcome =
   | investigated(record: Text, standing: Set<Charge>)
 
 // What a branch wants done. Replies have to come back with the number of the round that asked.
-// Nothing comes after a send, in a list of these.
 pub type Effect = began(Job) | send(round: Int, Ask) | report(Outcome)
 
 pub type Branch {
@@ -58,6 +57,8 @@ pub fn Branch.new(name: Str) -> Branch {
 }
 
 pub fn Branch.unfinished_jobs(self) -> Size { @jobs.size }
+
+pub fn Branch.is_in_a_round(self) -> Bool { @round is not none }
 
 pub fn Branch.assign(edit self, job: Job, cluster: Cluster) -> List<Effect> {
   proved require @is_sound(cluster)
@@ -142,8 +143,10 @@ fn Branch.is_round_over(self, notary: Notary) -> Bool {
   round.has_quorum(notary) or round.is_hopeless(notary)
 }
 
-fn Branch.begin_job(edit self, cluster: Cluster) -> List<Effect> {
-  proved require @round is none, @keeps_its_books(cluster)
+// Begins the job whose turn it is, if there is one. A job that ends leaves this call to the caller,
+// who first acts on its report. That may take the branch's key, and so change how the next begins.
+pub fn Branch.begin_job(edit self, cluster: Cluster) -> List<Effect> {
+  proved require not @is_in_a_round(), @is_sound(cluster)
   claim @keeps_promises(old self, result, cluster)
   claim result.all(effect => effect is not :report(_))
   claim identical(@jobs, old @jobs)
@@ -165,7 +168,7 @@ fn Branch.take_left_over(edit self, job: Job, notary: Notary) -> Request? {
 }
 
 // It has been removed meanwhile, so it could never write over the cancelled value.
-pub fn Branch.catches_up_in_vain(self, notary: Notary) -> Bool {
+fn Branch.catches_up_in_vain(self, notary: Notary) -> Bool {
   @is_catching_up and notary.removed.has(@name)
 }
 
@@ -199,7 +202,10 @@ fn Branch.end_round(edit self, stopped: Set<Size>, cluster: Cluster) -> List<Eff
   // A cancelled write reports nothing. Once it's stored or given up, the job begins afresh.
   if @is_catching_up {
     is_approved = round.request is :prepare(_) and round.has_quorum(notary)
-    if not is_approved or @catches_up_in_vain(notary) { return @begin_job(cluster) }
+    if not is_approved or @catches_up_in_vain(notary) {
+      @is_catching_up = false
+      return []
+    }
 
     return @begin_round(Ask.everyone(store_of(round), notary))
   }
@@ -221,13 +227,7 @@ fn Branch.end_round(edit self, stopped: Set<Size>, cluster: Cluster) -> List<Eff
 
   var effects = List<Effect>()
   if next.outcome is some(outcome) { effects.push(:report(outcome)) }
-  if next.ask is some(ask) {
-    effects += @begin_round(ask)
-  } else {
-    _ = @jobs.pop_front()
-    effects += @begin_job(cluster)
-  }
-
+  if next.ask is some(ask) { effects += @begin_round(ask) } else { _ = @jobs.pop_front() }
   effects
 }
 

@@ -4,6 +4,13 @@ const read_physics = Job { record: "physics", action: :read }
 
 fn write_physics(value: Str) -> Job { Job { record: "physics", action: :write(value) } }
 
+// Removes the next effect. If there's none, it does as the simulation would, and has a branch
+// that's out of its round begin a job.
+fn Branch.next_effect(edit self, edit effects: List<Effect>, cluster: Cluster) -> Effect? {
+  if effects.is_empty() and not @is_in_a_round() { effects = @begin_job(cluster) }
+  if effects.is_empty() { none } else { effects.remove(0) }
+}
+
 // Carries out effects, and those that they lead to, in order. Only some replicas can be reached.
 fn Branch.carry_out(
   edit self,
@@ -12,8 +19,8 @@ fn Branch.carry_out(
   reachable: [Size],
 ) -> List<Outcome> {
   var outcomes = List<Outcome>()
-  while not effects.is_empty() {
-    match effects.remove(0) {
+  while @next_effect(edit effects, cluster) is some(effect) {
+    match effect {
       :began(_) => {}
       :report(outcome) => outcomes.push(outcome)
       :send(round, ask) => {
@@ -151,6 +158,7 @@ fn trick_on_physics(trick: Trick) -> Job { Job { record: "physics", action: :che
 fn Branch.run_part_way(edit self, job: Job, edit cluster: Cluster, rounds: Size, reached: [Size]) {
   var effects = @assign(job, cluster)
   for done in 0..=rounds {
+    if not @is_in_a_round() { effects = @begin_job(cluster) }
     :send(round, ask) = effects.pop() else panic("it has more to ask")
     if ask.request is :prepare(proposed) { cluster.sign(proposed) }
     for replica in ask.replicas.filter(asked => done < rounds or reached.has(asked)) {

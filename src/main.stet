@@ -13,7 +13,7 @@ import ./simulation { Event, Setup, SimulatedReplicas, Simulation }
 
 // A signature is only made for a request that a branch sends, where it's proved to be in that
 // branch's own name. So neither a corrupt replica nor a trick can come by one.
-claim never uses notary.Notary.sign except [Simulation.carry_out]
+claim never uses notary.Notary.sign except [Simulation.send]
 
 // Only an order takes a branch's key, so a cheat can't stop an honest writer that way.
 claim never uses notary.Notary.remove except [Simulation.obey]

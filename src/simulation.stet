@@ -1,5 +1,6 @@
 // Runs branches and replicas over the network. The same setup and steps always give the same run.
 part proofs/simulation/messages_in_flight
+part proofs/simulation/honest_service
 part proofs/simulation/fair_accusations
 part proofs/simulation/cancels
 
@@ -14,6 +15,7 @@ import ./corrupt { Conspiracy }
 import ./network { Faults, Network }
 import ./quorums { quorum }
 import ./replica { Refusal, Reply, Request }
+import ./round { Ask }
 import ./script { Order, Step }
 
 // The rules hold for any number, but a run's time grows with the square of it.
@@ -62,8 +64,13 @@ pub type Simulation {
   claim replicas_charge_only_cheats(@branches, @cluster)
   claim blames_only_cheats(@audit.accusations, @branches, @cluster)
   claim every method { @cluster.follows(old @cluster) }
+  claim every method {
+    if all_keep_working(old @branches) { all_keep_working(@branches) }
+  }
 
 pub fn Simulation.new(setup: Setup) -> Simulation {
+  claim all_keep_working(result.branches)
+
   Simulation {
     cluster: Cluster(setup.replicas, setup.corrupt),
     network: Network.new(setup.faults),
@@ -84,13 +91,7 @@ pub fn Simulation.run(edit self, steps: [Step]) -> List<Event> {
     }
   }
 
-  // Each order takes effect at a random point in the work. A write takes six messages a replica.
-  while orders.pop_front() is some(order) {
-    var delay = @rng.below(6 * @cluster.notary.replicas)
-    while delay > 0 and @advance() { delay -= 1 }
-    @obey(order)
-  }
-
+  while orders.pop_front() is some(order) { @obey_during_work(order) }
   while @advance() {}
   replace(edit @events, [])
 }
@@ -111,6 +112,13 @@ fn Simulation.assign(edit self, name: Str, job: Job) {
   effects = @branches.get_or_insert_by(name, () => Branch(name)).assign(job, @cluster)
   if not @stalled.has(name) { @busy.add(name) }
   @carry_out(name, effects)
+}
+
+// Each order takes effect at a random point in the work. A write takes six messages a replica.
+fn Simulation.obey_during_work(edit self, order: Order) {
+  var delay = @rng.below(6 * @cluster.notary.replicas)
+  while delay > 0 and @advance() { delay -= 1 }
+  @obey(order)
 }
 
 fn Simulation.obey(edit self, order: Order) {
@@ -191,6 +199,7 @@ fn Simulation.deliver(edit self) -> Bool {
     :reply(reply) => {
       effects = @branches[branch].receive(round, replica, reply, @stopped, @cluster)
       @carry_out(branch, effects)
+      @move_on(branch)
     }
   }
 
@@ -228,16 +237,34 @@ fn Simulation.answer(edit self, replica: Size, sender: Str, request: Request) ->
   reply
 }
 
-// A quiet network stands for a timeout. A branch that has nothing left to try is set aside.
+// A quiet network stands for a timeout. A branch stalls if it has nobody left to ask in its round.
 fn Simulation.retry(edit self) {
   for name in @busy.keys() {
     effects = @branches[name].retry(@stopped, @cluster)
-    @carry_out(name, effects)
-    if effects.is_empty() and @busy.swap_remove(name) { @stall(name) }
+    if effects.is_empty() and @branches[name].is_in_a_round() {
+      @stall(name)
+    } else {
+      @carry_out(name, effects)
+      @move_on(name)
+    }
   }
 }
 
+// A branch that's out of its round begins the job whose turn it is, or has no more to do.
+fn Simulation.move_on(edit self, name: Str) {
+  claim @branches.get(name) is some(moved) and moved.keeps_working()
+  claim every other: Text {
+    if other != name { identical(@branches.get(other), (old @branches).get(other)) }
+  }
+
+  edit member = @branches[name]
+  if member.is_in_a_round() { return }
+  effects = member.begin_job(@cluster)
+  if effects.is_empty() { _ = @busy.swap_remove(name) } else { @carry_out(name, effects) }
+}
+
 fn Simulation.stall(edit self, branch: Str) {
+  _ = @busy.swap_remove(branch)
   @stalled.add(branch)
   running = @cluster.notary.all_replicas().filter(replica => not @stopped.has(replica))
   @audit.note_stall(branch, honest_running: running.count(replica => @cluster.is_honest(replica)))
@@ -245,50 +272,54 @@ fn Simulation.stall(edit self, branch: Str) {
 }
 
 fn Simulation.carry_out(edit self, branch: Str, effects: [Effect]) {
-  proved require @branches.get(branch) is some(sender) and sender.asks_all(effects)
+  proved require @branches.get(branch) is some(sender) and sender.asks_all(effects, @cluster)
   proved require every effect in effects {
     if effect is :report(:investigated(_, standing)) {
       blames_only_cheats(standing, @branches, @cluster)
     }
   }
 
-  // Nobody can sign in another branch's name.
-  claim every signature in @cluster.notary.signatures {
-    (old @cluster).notary.signatures.has(signature) or signature.write.writer == branch
-  }
+  claim identical(@branches, old @branches)
 
   for effect in effects {
+    invariant @branches[branch].asks_all(effects, @cluster)
+
     match effect {
       :began(job) => {
         @audit.note_start(branch, job.record)
         if job.action is :cheat(_) { @audit.note_trick(branch) }
       }
-      // The report just before this got it expelled, so it has to choose its request again.
-      :send(_, _) if @branches[branch].catches_up_in_vain(@cluster.notary) => {
-        instead = @branches[branch].retry(@stopped, @cluster)
-        @carry_out(branch, instead)
-        return
-      }
-      :send(round, ask) => {
-        if ask.request is :prepare(proposal) { @audit.note_proposal(branch, proposal.write) }
-
-        // A branch holds only its own key.
-        if ask.request is :prepare(proposal) and proposal.write.writer == branch {
-          spec unsigned = @cluster
-          @cluster.sign(proposal)
-          proof signature_is_in_turn(@branches[branch], round, proposal, unsigned, @cluster)
-          proof nothing_is_upset(@branches, @network.in_flight, unsigned, @cluster)
-        }
-
-        for replica in ask.replicas {
-          @post(Packet { branch, replica, round, body: :request(ask.request) })
-        }
-      }
+      :send(round, ask) => @send(branch, round, ask)
       :report(outcome) => @log_outcome(branch, outcome)
     }
   }
+}
 
-  if @branches[branch].unfinished_jobs() == 0 { _ = @busy.swap_remove(branch) }
+fn Simulation.send(edit self, branch: Str, round: Int, ask: Ask) {
+  proved require @branches.get(branch) is some(sender) and sender.may_ask(round, ask, @cluster)
+  claim identical(@branches, old @branches)
+  claim @cluster.notary.removed == (old @cluster).notary.removed
+
+  // Nobody can sign in another branch's name.
+  claim every signature in @cluster.notary.signatures {
+    (old @cluster).notary.signatures.has(signature) or signature.write.writer == branch
+  }
+
+  if ask.request is :prepare(proposal) {
+    @audit.note_proposal(branch, proposal.write)
+
+    // A branch holds only its own key.
+    if proposal.write.writer == branch {
+      spec unsigned = @cluster
+      @cluster.sign(proposal)
+      proof signature_is_in_turn(@branches[branch], round, proposal, unsigned, @cluster)
+      proof nothing_is_upset(@branches, @network.in_flight, unsigned, @cluster)
+    }
+  }
+
+  for replica in ask.replicas {
+    @post(Packet { branch, replica, round, body: :request(ask.request) })
+  }
 }
 
 fn Simulation.log_outcome(edit self, branch: Str, outcome: Outcome) {

@@ -1,10 +1,10 @@
 // What branches do for rule 7 of NOTES.md, that cheats can't stop an honest branch.
 part of branch
 
-// Any read or investigation is owed service, and so is a write by a branch that has its key and has
-// never cheated.
+// Any read or investigation that's under way is owed service, and so is a write by a branch that
+// has its key and has never cheated.
 spec fn Branch.is_owed_service(self, now: Cluster) -> Bool {
-  now.has_few_corrupt() and @jobs.size > 0 and match @jobs[0].action {
+  now.has_few_corrupt() and @round is not none and @jobs.size > 0 and match @jobs[0].action {
     :read | :investigate => true
     :write(_) => not @has_cheated and not now.notary.removed.has(@name)
     :cheat(_) => false
@@ -13,7 +13,8 @@ spec fn Branch.is_owed_service(self, now: Cluster) -> Bool {
 
 // It only counts as a cheat once it begins a trick, and then does for good.
 spec fn Branch.is_blamed_fairly(self, earlier: Branch) -> Bool {
-  @has_cheated == (earlier.has_cheated or @jobs.first()?.action is some(:cheat(_)))
+  @has_cheated
+    == (earlier.has_cheated or (@round is not none and @jobs.first()?.action is some(:cheat(_))))
 }
 
 // A job that's owed service is never refused.
@@ -22,6 +23,9 @@ spec fn Branch.reports_no_unfair_refusal(self, effects: [Effect], now: Cluster) 
     every effect in effects { effect is not :report(:refused(_, _)) }
   }
 }
+
+// If it has any job, the first is under way.
+pub spec fn Branch.keeps_working(self) -> Bool { @jobs.size == 0 or @round is not none }
 
 // A new job goes behind the others.
 spec fn Branch.has_queued(self, earlier: Branch, job: Job) -> Bool {

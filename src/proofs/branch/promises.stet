@@ -5,7 +5,7 @@ part of branch
 pub spec fn Branch.keeps_promises(self, earlier: Branch, effects: [Effect], now: Cluster) -> Bool {
   @is_sound(now)
     and @goes_on_from(earlier)
-    and @asks_all(effects)
+    and @asks_all(effects, now)
     and @marks_beginning(effects, now)
     and @is_blamed_fairly(earlier)
     and earlier.reports_in_order(effects, now)
@@ -35,7 +35,7 @@ pub spec fn Branch.is_for_its_job(self, request: Request, now: Cluster) -> Bool 
 // The simulation claims this of all its branches.
 pub spec fn Branch.is_sound(self, now: Cluster) -> Bool {
   if not @keeps_its_books(now) { return false }
-  if @round is none { return @jobs.size == 0 }
+  if @round is none { return not @is_catching_up }
   began = @began else return false
   @jobs.size > 0
     and now.follows(began)
@@ -74,12 +74,21 @@ spec fn Branch.request_of(self, round_number: Int) -> Request? {
   if round_number == @round_number { @round?.request } else { none }
 }
 
-pub spec fn Branch.asks_all(self, effects: [Effect]) -> Bool {
+// It may ask for each send, and still may if a report among the effects costs it its key.
+pub spec fn Branch.asks_all(self, effects: [Effect], now: Cluster) -> Bool {
   every effect in effects {
-    if effect is :send(round_number, ask) {
-      identical(@request_of(round_number), some(ask.request))
+    match effect {
+      :send(round_number, ask) => @may_ask(round_number, ask, now)
+      :report(_) => not @is_catching_up
+      :began(_) => true
     }
   }
+}
+
+// The request is that of the round under way. If that's for a cancelled write, it has its key.
+pub spec fn Branch.may_ask(self, round_number: Int, ask: Ask, now: Cluster) -> Bool {
+  identical(@request_of(round_number), some(ask.request))
+    and if @is_catching_up { not now.notary.removed.has(@name) }
 }
 
 // Whether the request could be from that round. Any could be from one that's over.
