@@ -1,9 +1,10 @@
 // The rules that a branch follows. It does one job at a time, in rounds.
 // - A write queries a quorum for the newest certificate, has the next version approved, and then
-//   has it stored. If a cancel cut short its last write to that record, it finishes that one first.
+//   has it stored. It may first finish a cancelled write, as cancelled_writes.stet explains.
 // - A read queries a quorum, and has the newest write stored if that looks half finished.
 // - An investigation asks a quorum for their charges, and reports those that stand.
 // - A cheat sends what cheats.stet plans for it.
+part cancelled_writes
 part proofs/branch/promises
 part proofs/branch/reads_never_go_back
 part proofs/branch/honest_service
@@ -38,14 +39,14 @@ pub type Effect = began(Job) | send(round: Int, Ask) | report(Outcome)
 
 pub type Branch {
   pub readonly name: Text,
-  jobs: Deque<Job> = Deque(),  // The first is under way.
+  jobs: Deque<Job> = Deque(),  // It's the first one's turn.
   round: Round? = none,
   round_number: Int = 0,
-  receipts: Map<Text, Evidence> = Map(),     // for its last write to each record
-  plan: Deque<Ask> = Deque(),                // the rest of a trick
-  held_back: Map<Text, Deque<Ask>> = Map(),  // what tricks have kept for later, by record
-  left_over: Map<Text, Request> = Map(),     // what a cancelled write was asking for, by record
-  is_catching_up: Bool = false,              // whether the round is for one of those
+  receipts: Map<Text, Evidence> = Map(),         // for its last write to each record
+  plan: Deque<Ask> = Deque(),                    // the rest of a trick
+  held_back: Map<Text, Deque<Ask>> = Map(),      // what tricks have kept for later, by record
+  cancelled_writes: Map<Text, Request> = Map(),  // what each was asking for, by record
+  is_finishing_cancelled_write: Bool = false,    // whether the round is for one of those
   has_cheated: Bool = false,
   began: ProofOnly<Cluster?> = proof_only(none),  // the cluster, when the job under way began
 }
@@ -100,14 +101,14 @@ pub fn Branch.retry(edit self, stopped: Set<Size>, cluster: Cluster) -> List<Eff
   claim @keeps_promises(old self, result, cluster)
   claim @loses_no_job(old self, result)
 
+  if @give_up_cancelled_write(stopped, cluster.notary) { return [] }
   some(round) = @round else return []
-  if @catches_up_in_vain(cluster.notary) { return @end_round(stopped, cluster) }
   replicas = round.unanswered.keys().filter(replica => not stopped.has(replica))
   if not replicas.is_empty() {
     return [:send(@round_number, Ask { request: round.request, replicas })]
   }
 
-  if @skips_stopped(round) { @end_round(stopped, cluster) } else { [] }
+  if @waits_for_all(round) { @end_round(stopped, cluster) } else { [] }
 }
 
 // Drops all its jobs, and returns how many there were. Late replies find no round to count them.
@@ -116,25 +117,24 @@ pub fn Branch.cancel(edit self, cluster: Cluster) -> Size {
   claim @keeps_promises(old self, [], cluster)
   claim result == (old @jobs).size and @jobs.size == 0 and @round is none
 
-  if @round.take() is some(round) { @set_aside(round.request, cluster.notary) }
+  if @round.take() is some(round) {
+    job = @jobs[0]
+    match job.action {
+      :write(_) => @keep_cancelled_write(job.record, round.request)
+      :cheat(:release) => @hold_back_again(job.record, round.request, cluster.notary)
+      :read | :investigate | :cheat(_) => {}
+    }
+  }
+
   @plan.clear()
-  @is_catching_up = false
   replace(edit @jobs, Deque()).size
 }
 
-// Keeps what a later job will need, of one that's cancelled while it's asking for this.
-fn Branch.set_aside(edit self, request: Request, notary: Notary) {
+// A release that's cut short still holds back the request under way, and those after it.
+fn Branch.hold_back_again(edit self, record: Str, request: Request, notary: Notary) {
   if request is :query(_) { return }
-  job = @jobs[0]
-  match job.action {
-    // Replicas may have approved it, and would take a different proposal for cheating.
-    :write(_) => @left_over[job.record] = request
-    :cheat(:release) => {
-      @plan.push_front(Ask.everyone(request, notary))
-      @held_back[job.record] = replace(edit @plan, Deque())
-    }
-    :read | :investigate | :cheat(_) => {}
-  }
+  @plan.push_front(Ask.everyone(request, notary))
+  @held_back[record] = replace(edit @plan, Deque())
 }
 
 fn Branch.is_round_over(self, notary: Notary) -> Bool {
@@ -154,22 +154,10 @@ pub fn Branch.begin_job(edit self, cluster: Cluster) -> List<Effect> {
   job = @jobs.first() else return []
   @began = proof_only(cluster)
   @has_cheated = @has_cheated or job.action is :cheat(_)
-  left_over = @take_left_over(job, cluster.notary)
-  @is_catching_up = left_over is not none
+  request = @resume_cancelled_write(job, cluster.notary) else job.opening()
   var effects: List<Effect> = [:began(job)]
-  effects += @begin_round(Ask.everyone(left_over else job.opening(), cluster.notary))
+  effects += @begin_round(Ask.everyone(request, cluster.notary))
   effects
-}
-
-// Only a write has to finish a cancelled one, and it would gain nothing by that without a key.
-fn Branch.take_left_over(edit self, job: Job, notary: Notary) -> Request? {
-  if job.action is not :write(_) or notary.removed.has(@name) { return none }
-  @left_over.swap_remove(job.record)
-}
-
-// It has been removed meanwhile, so it could never write over the cancelled value.
-fn Branch.catches_up_in_vain(self, notary: Notary) -> Bool {
-  @is_catching_up and notary.removed.has(@name)
 }
 
 fn Job.opening(self) -> Request {
@@ -184,10 +172,7 @@ fn Branch.begin_round(edit self, ask: Ask) -> List<Effect> {
 
 fn Branch.end_round(edit self, stopped: Set<Size>, cluster: Cluster) -> List<Effect> {
   proved require @is_sound(cluster)
-  proved require @round is some(over)
-    and (@skips_stopped(over)
-      or @catches_up_in_vain(cluster.notary)
-      or @is_round_over(cluster.notary))
+  proved require @round is some(over) and (@waits_for_all(over) or @is_round_over(cluster.notary))
   claim @keeps_promises(old self, result, cluster)
   claim @loses_no_job(old self, result)
 
@@ -195,36 +180,11 @@ fn Branch.end_round(edit self, stopped: Set<Size>, cluster: Cluster) -> List<Eff
   proof round_is_won(self, cluster)
   proof inquiry_is_just(self, cluster)
   proof stored_write_was_signed(self, cluster)
-  notary = cluster.notary
   round = @round.take() else panic("a round is under way")
-  @keep_receipt(round, notary)
+  @keep_receipt(round, cluster.notary)
+  if @is_finishing_cancelled_write { return @continue_cancelled_write(round, cluster.notary) }
 
-  // A cancelled write reports nothing. Once it's stored or given up, the job begins afresh.
-  if @is_catching_up {
-    is_approved = round.request is :prepare(_) and round.has_quorum(notary)
-    if not is_approved or @catches_up_in_vain(notary) {
-      @is_catching_up = false
-      return []
-    }
-
-    return @begin_round(Ask.everyone(store_of(round), notary))
-  }
-
-  job = @jobs[0]
-  next = match job.action {
-    :cheat(trick) => {
-      if round.request is :query(record) {
-        @plan_trick(trick, record, round.newest, stopped, cluster)
-      }
-
-      Next { outcome: refusal_of(round, notary) else planting_of(round), ask: @plan.pop_front() }
-    }
-    _ if refusal_of(round, notary) is some(refused) => Next { outcome: refused }
-    :read => next_in_read(job.record, round, notary)
-    :write(value) => @next_in_write(value, round, notary)
-    :investigate => Next { outcome: :investigated(job.record, round.standing_charges(notary)) }
-  }
-
+  next = @next_in_job(round, stopped, cluster)
   var effects = List<Effect>()
   if next.outcome is some(outcome) { effects.push(:report(outcome)) }
   if next.ask is some(ask) { effects += @begin_round(ask) } else { _ = @jobs.pop_front() }
@@ -236,6 +196,18 @@ type Next { outcome: Outcome? = none, ask: Ask? = none }
 
 fn Next.asking(request: Request, notary: Notary) -> Next {
   Next { ask: Ask.everyone(request, notary) }
+}
+
+fn Branch.next_in_job(edit self, round: Round, stopped: Set<Size>, cluster: Cluster) -> Next {
+  job = @jobs[0]
+  notary = cluster.notary
+  match job.action {
+    :cheat(trick) => @next_in_trick(trick, round, stopped, cluster)
+    _ if refusal_of(round, notary) is some(refused) => Next { outcome: refused }
+    :read => next_in_read(job.record, round, notary)
+    :write(value) => @next_in_write(value, round, notary)
+    :investigate => Next { outcome: :investigated(job.record, round.standing_charges(notary)) }
+  }
 }
 
 fn next_in_read(record: Str, round: Round, notary: Notary) -> Next {
@@ -264,28 +236,28 @@ fn store_of(approved: Round) -> Request {
 }
 
 // A cheat queries as anyone would, and then goes through its plan whatever the replies are.
-fn Branch.plan_trick(
+fn Branch.next_in_trick(
   edit self,
   trick: Trick,
-  record: Str,
-  base: Evidence?,
+  round: Round,
   stopped: Set<Size>,
   cluster: Cluster,
-) {
-  honest = @proposal(record, value: "", base)
-  edit held_back = @held_back.get_or_insert(record, Deque())
-  @plan = cheats.plan(trick, honest, edit held_back, stopped, cluster)
+) -> Next {
+  if round.request is :query(record) {
+    honest = @proposal(record, value: "", base: round.newest)
+    edit held_back = @held_back.get_or_insert(record, Deque())
+    @plan = cheats.plan(trick, honest, edit held_back, stopped, cluster)
+  }
+
+  Next {
+    outcome: refusal_of(round, cluster.notary) else planting_of(round),
+    ask: @plan.pop_front(),
+  }
 }
 
 // A cheat waits for every replica that it asked, so that its requests arrive in the planned order.
 fn Branch.waits_for_all(self, round: Round) -> Bool {
   @jobs[0].action is :cheat(_) and round.request is not :query(_)
-}
-
-// A cheat may have split the replicas over its cancelled write, and doesn't get stuck on it again.
-fn Branch.skips_stopped(self, round: Round) -> Bool {
-  @waits_for_all(round)
-    or (@is_catching_up and @has_cheated and round.commonest_refusal() is not none)
 }
 
 fn Branch.proposal(self, record: Str, value: Str, base: Evidence?) -> Proposal {
@@ -301,7 +273,7 @@ fn Branch.keep_receipt(edit self, round: Round, notary: Notary) {
   if write.writer != @name { return }
   if @receipts.get(write.record) is not some(kept) or write.is_newer_than(kept.write) {
     @receipts[write.record] = receipt
-    _ = @left_over.swap_remove(write.record)
+    @forget_cancelled_write(write.record)
   }
 }
 

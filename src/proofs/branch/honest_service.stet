@@ -45,7 +45,7 @@ spec fn Branch.loses_no_job(self, earlier: Branch, effects: [Effect]) -> Bool {
 }
 
 // An innocent writer's receipts are real. While it has its key, it has one for all that it has
-// signed, apart from the write under way and those that are left over from a cancel.
+// signed, apart from the write under way and its cancelled writes.
 spec fn Branch.keeps_its_books(self, now: Cluster) -> Bool {
   if not @is_innocent(now) { return true }
   (every record, receipt in @receipts {
@@ -59,13 +59,13 @@ spec fn Branch.can_finish_all(self, now: Cluster) -> Bool {
   (every signature in now.notary.signatures {
     signed = signature.write
     @may_sign(signed)
-      or (@left_over.get(signed.record) is some(request) and is_about(request, signed))
+      or (@cancelled_writes.get(signed.record) is some(request) and is_about(request, signed))
       or signed.number <= (@receipts.get(signed.record)?.write.number else 0)
   })
-    and (every record, request in @left_over { @can_finish(record, request, now) })
+    and (every record, request in @cancelled_writes { @can_finish(record, request, now) })
     and if @round is some(round) and @jobs.first() is some(job) and job.action is :write(_) {
-      not @left_over.has(job.record)
-        and ((round.request is :query(_) and not @is_catching_up)
+      not @cancelled_writes.has(job.record)
+        and ((round.request is :query(_) and not @is_finishing_cancelled_write)
           or @can_finish(job.record, round.request, now))
     }
 }
@@ -86,7 +86,7 @@ spec fn Branch.can_finish(self, record: Text, request: Request, now: Cluster) ->
   }
 }
 
-// So if a read gets the branch a new receipt of its own, that's for the write that was left over.
+// So if a read gets the branch a new receipt of its own, that's for its cancelled write.
 proof fn stored_write_was_signed(branch: Branch, now: Cluster) {
   require branch.is_sound(now)
   claim if branch.is_owed_service(now) and branch.round?.request is some(:store(certificate)) {

@@ -15,14 +15,14 @@ pub spec fn Branch.keeps_promises(self, earlier: Branch, effects: [Effect], now:
 
 // It reports nothing while it has no job, or while it's finishing a cancelled write.
 spec fn Branch.reports_nothing_cancelled(self, effects: [Effect]) -> Bool {
-  if @jobs.size == 0 or @is_catching_up {
+  if @jobs.size == 0 or @is_finishing_cancelled_write {
     every effect in effects { effect is not :report(_) }
   }
 }
 
 // Whether the request is for the job under way, and not for a write that was cancelled.
 pub spec fn Branch.is_for_its_job(self, request: Request, now: Cluster) -> Bool {
-  not @is_catching_up
+  not @is_finishing_cancelled_write
     and if @honest_round(now) is not none {
       match request {
         :query(_) | :inquire(_) => true
@@ -35,10 +35,11 @@ pub spec fn Branch.is_for_its_job(self, request: Request, now: Cluster) -> Bool 
 // The simulation claims this of all its branches.
 pub spec fn Branch.is_sound(self, now: Cluster) -> Bool {
   if not @keeps_its_books(now) { return false }
-  if @round is none { return not @is_catching_up }
+  if @round is none { return not @is_finishing_cancelled_write }
   began = @began else return false
   @jobs.size > 0
     and now.follows(began)
+    and (not @is_finishing_cancelled_write or @jobs[0].action is :write(_))
     and (@jobs[0].action is not :cheat(_) or @has_cheated)
     and (@round is not some(owed) or not @is_owed_service(now) or @is_in_line(owed, began, now))
     and (@round is not some(asking) or @may_send(asking.request, now))
@@ -79,7 +80,7 @@ pub spec fn Branch.asks_all(self, effects: [Effect], now: Cluster) -> Bool {
   every effect in effects {
     match effect {
       :send(round_number, ask) => @may_ask(round_number, ask, now)
-      :report(_) => not @is_catching_up
+      :report(_) => not @is_finishing_cancelled_write
       :began(_) => true
     }
   }
@@ -88,7 +89,7 @@ pub spec fn Branch.asks_all(self, effects: [Effect], now: Cluster) -> Bool {
 // The request is that of the round under way. If that's for a cancelled write, it has its key.
 pub spec fn Branch.may_ask(self, round_number: Int, ask: Ask, now: Cluster) -> Bool {
   identical(@request_of(round_number), some(ask.request))
-    and if @is_catching_up { not now.notary.removed.has(@name) }
+    and if @is_finishing_cancelled_write { not now.notary.removed.has(@name) }
 }
 
 // Whether the request could be from that round. Any could be from one that's over.

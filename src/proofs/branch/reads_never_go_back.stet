@@ -77,7 +77,7 @@ spec fn Branch.may_write(self, write: Write) -> Bool {
     }
 }
 
-// `began` isn't left over from an earlier job.
+// `began` doesn't date from an earlier job.
 spec fn Branch.marks_beginning(self, effects: [Effect], now: Cluster) -> Bool {
   every effect in effects {
     if effect is :began(job) {
@@ -89,7 +89,7 @@ spec fn Branch.marks_beginning(self, effects: [Effect], now: Cluster) -> Bool {
 // An honest job's round is on its way to a result that it may report. One that's for a cancelled
 // write reports none.
 spec fn Branch.is_in_order(self, round: Round, began: Cluster) -> Bool {
-  if @is_catching_up {
+  if @is_finishing_cancelled_write {
     return round.is_up_to_date(began) and @jobs.first()?.action is some(:write(_))
   }
 
