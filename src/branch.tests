@@ -4,11 +4,31 @@ const read_physics = Job { record: "physics", action: :read }
 
 fn write_physics(value: Str) -> Job { Job { record: "physics", action: :write(value) } }
 
-// Removes the next effect. If there's none, it does as the simulation would, and has a branch
-// that's out of its round begin a job.
+const all_four: List<Size> = [0, 1, 2, 3]
+
+// As in the simulation, a branch that's out of its round begins a job once its effects are done.
 fn Branch.next_effect(edit self, edit effects: List<Effect>, cluster: Cluster) -> Effect? {
   if effects.is_empty() and not @is_in_a_round() { effects = @begin_job(cluster) }
   if effects.is_empty() { none } else { effects.remove(0) }
+}
+
+// Signs the request and delivers it to those asked that can be reached. Returns the effects of
+// their replies.
+fn Branch.exchange(
+  edit self,
+  round: Int,
+  ask: Ask,
+  edit cluster: Cluster,
+  reachable: [Size],
+) -> List<Effect> {
+  if ask.request is :prepare(proposed) { cluster.sign(proposed) }
+  var effects = List<Effect>()
+  for replica in ask.replicas.filter(asked => reachable.has(asked)) {
+    reply = cluster.deliver(replica, @name, ask.request)
+    effects += @receive(round, replica, reply, stopped: Set(), cluster)
+  }
+
+  effects
 }
 
 // Carries out effects, and those that they lead to, in order. Only some replicas can be reached.
@@ -23,13 +43,7 @@ fn Branch.carry_out(
     match effect {
       :began(_) => {}
       :report(outcome) => outcomes.push(outcome)
-      :send(round, ask) => {
-        if ask.request is :prepare(proposed) { cluster.sign(proposed) }
-        for replica in ask.replicas.filter(asked => reachable.has(asked)) {
-          reply = cluster.deliver(replica, @name, ask.request)
-          effects += @receive(round, replica, reply, stopped: Set(), cluster)
-        }
-      }
+      :send(round, ask) => effects += @exchange(round, ask, edit cluster, reachable)
     }
   }
 
@@ -107,12 +121,9 @@ test "a corrupt replica's refusals don't stop a write" {
   var effects = north.assign(write_physics("A"), cluster)
   for _ in ["query", "prepare", "store"] {
     :send(round, ask) = effects.pop() else panic("it has more to ask")
-    if ask.request is :prepare(proposed) { cluster.sign(proposed) }
     expect north.receive(round, 3, :refused(:unsigned), stopped: Set(), cluster).is_empty()
-    for replica in 0..3 {
-      reply = cluster.deliver(replica, "north", ask.request)
-      effects = north.receive(round, replica, reply, stopped: Set(), cluster)
-    }
+    expect north.exchange(round, ask, edit cluster, [0, 1]).is_empty()
+    effects = north.exchange(round, ask, edit cluster, [2])
   }
 
   expect effects == [:report(:wrote(write(1, "north", "A")))]
@@ -120,12 +131,11 @@ test "a corrupt replica's refusals don't stop a write" {
 
 test "a receipt for an old write doesn't displace the one for the last" {
   var cluster = Cluster(4, corrupt: 0), east = Branch("east")
-  everyone: List<Size> = [0, 1, 2, 3]
-  _ = east.run(Job { record: "physics", action: :cheat(:abandon("A")) }, edit cluster, everyone)
-  expect east.run(read_physics, edit cluster, everyone) == [:wrote_back(write(1, "east", "A"))]
-  _ = east.run(write_physics("B"), edit cluster, everyone)
-  _ = east.run(Job { record: "physics", action: :cheat(:release) }, edit cluster, everyone)
-  expect east.run(write_physics("C"), edit cluster, everyone) == [:wrote(write(3, "east", "C"))]
+  _ = east.run(Job { record: "physics", action: :cheat(:abandon("A")) }, edit cluster, all_four)
+  expect east.run(read_physics, edit cluster, all_four) == [:wrote_back(write(1, "east", "A"))]
+  _ = east.run(write_physics("B"), edit cluster, all_four)
+  _ = east.run(Job { record: "physics", action: :cheat(:release) }, edit cluster, all_four)
+  expect east.run(write_physics("C"), edit cluster, all_four) == [:wrote(write(3, "east", "C"))]
 }
 
 test "a removed branch's write is refused" {
@@ -150,8 +160,6 @@ test "an investigation decides on its first quorum of answers, and not on late o
   }
 }
 
-const all_four: List<Size> = [0, 1, 2, 3]
-
 fn trick_on_physics(trick: Trick) -> Job { Job { record: "physics", action: :cheat(trick) } }
 
 // Begins a job, and has its first `rounds` rounds answered. The next reaches only some replicas.
@@ -160,11 +168,12 @@ fn Branch.run_part_way(edit self, job: Job, edit cluster: Cluster, rounds: Size,
   for done in 0..=rounds {
     if not @is_in_a_round() { effects = @begin_job(cluster) }
     :send(round, ask) = effects.pop() else panic("it has more to ask")
-    if ask.request is :prepare(proposed) { cluster.sign(proposed) }
-    for replica in ask.replicas.filter(asked => done < rounds or reached.has(asked)) {
-      reply = cluster.deliver(replica, @name, ask.request)
-      effects += @receive(round, replica, reply, stopped: Set(), cluster)
-    }
+    effects += @exchange(
+      round,
+      ask,
+      edit cluster,
+      if done < rounds { ask.replicas } else { reached },
+    )
   }
 }
 

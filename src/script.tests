@@ -144,6 +144,12 @@ fn answer_to(script: Str) -> (List<Line>, Mistake?) {
   (lines, none)
 }
 
+// An LF straight after a CR would be part of that ending, so such an empty line gets a space.
+fn add_line(edit script: Text, line: Str, ending: Ending) {
+  if script.ends_with("\r") and line.is_empty() and ending is :lf { script.add(" ") }
+  script.add("{line}{ending.text}")
+}
+
 type EndedLines = List<(Content, Ending)> where it.size <= 6
 
 test "a script is read the same, whichever ending each line has" (
@@ -152,9 +158,7 @@ test "a script is read the same, whichever ending each line has" (
 ) {
   var mixed = "", plain = ""
   for (content, ending) in lines {
-    // An LF straight after a CR would be part of that ending, and not an empty line.
-    if mixed.ends_with("\r") and content is :empty and ending is :lf { mixed.add(" ") }
-    mixed.add("{content.text}{ending.text}")
+    add_line(edit mixed, content.text, ending)
     plain.add("{content.text}\n")
   }
 
@@ -174,11 +178,7 @@ test "a script is read the same, however many byte order marks begin each line" 
 ) {
   var marked = "", plain = ""
   for (marks, content, ending) in lines {
-    line = "\u{feff}".repeat(marks) + content.text
-
-    // An LF straight after a CR would be part of that ending, and not an empty line.
-    if marked.ends_with("\r") and line.is_empty() and ending is :lf { marked.add(" ") }
-    marked.add("{line}{ending.text}")
+    add_line(edit marked, "\u{feff}".repeat(marks) + content.text, ending)
     plain.add("{content.text}\n")
   }
 
