@@ -2,30 +2,24 @@
 import ./network { Faults }
 import ./quorums { quorum, tolerated }
 import ./replica { Refusal }
+import ./samples { FaultRate, FewReplicas }
 import ./script { Line, Step }
-import ./simulation { Event, Setup, SimulatedReplicas, Simulation }
+import ./simulation { Event, Setup, SimulatedReplicas, Simulation, play_lines }
 
-type Run { simulation: Simulation, steps: List<Step> = [], events: List<Event> = [] }
-
-fn made_up(replicas: ReplicaCount, lines: Size, seed: u64) -> List<Line> {
+pub fn made_up(replicas: ReplicaCount, lines: Size, seed: u64) -> List<Line> {
   var text = "", generator = Generator(replicas, seed)
   generator.each_line(lines, line => text.add("{line}\n"))
   script.parse(text, replicas)
 }
 
-fn play(setup: Setup, lines: Size) -> Run {
-  var run = Run { simulation: Simulation(setup) }
-  for line in made_up(setup.replicas, lines, setup.seed) {
-    run.steps += line.steps
-    run.events += run.simulation.run(line.steps)
-  }
+type Run { simulation: Simulation, steps: List<Step>, events: List<Event> }
 
-  run.events += run.simulation.finish()
-  run
+fn made_up_run(setup: Setup, lines: Size) -> Run {
+  var simulation = Simulation(setup)
+  parsed = made_up(setup.replicas, lines, setup.seed)
+  events = play_lines(edit simulation, parsed) + simulation.finish()
+  Run { simulation, steps: parsed.flat_map(line => line.steps), events }
 }
-
-type Replicas = u8 where 1 <= it <= 13
-type Percent = u8 where it <= 50
 
 test "a script is accepted, and removes only cheats that have done a step" (
   replicas: SimulatedReplicas,
@@ -61,14 +55,14 @@ test "most scripts of the usual length have a removal with a release after it" {
 }
 
 test "the rules hold, and every honest step succeeds" (
-  replicas: Replicas,
+  replicas: FewReplicas,
   has_corrupt: Bool,
-  loss: Percent,
-  repeats: Percent,
+  loss: FaultRate,
+  repeats: FaultRate,
   seed: u64,
 ) {
   corrupt = if has_corrupt { tolerated(replicas) } else { 0 }
-  run = play(Setup { replicas, corrupt, faults: Faults { loss, repeats }, seed }, lines: 25)
+  run = made_up_run(Setup { replicas, corrupt, faults: Faults { loss, repeats }, seed }, lines: 25)
   expect run.simulation.audit.broken.is_empty()
   expect run.simulation.waiting().is_empty()
 
@@ -88,17 +82,17 @@ test "the rules hold, and every honest step succeeds" (
 }
 
 test "a long script meets every refusal, and has writes surface" {
-  run = play(Setup { corrupt: 1, faults: Faults { loss: 10, repeats: 10 } }, lines: 1000)
+  run = made_up_run(Setup { corrupt: 1, faults: Faults { loss: 10, repeats: 10 } }, lines: 1000)
   expect Refusal.all.all(refusal => run.simulation.refusals.has(refusal))
   expect not run.simulation.audit.surfaced.is_empty()
   expect run.simulation.audit.broken.is_empty()
 }
 
 test "with too many corrupt replicas a run still ends, and skips no number and uses no false name" (
-  replicas: Replicas,
+  replicas: FewReplicas,
   seed: u64,
 ) {
-  run = play(Setup { replicas, corrupt: quorum(replicas) - 1, seed }, lines: 25)
+  run = made_up_run(Setup { replicas, corrupt: quorum(replicas) - 1, seed }, lines: 25)
   expect run.simulation.waiting().is_empty()
   expect not run.simulation.audit.broken.has(:next_number)
   expect not run.simulation.audit.broken.has(:own_name)

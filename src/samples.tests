@@ -1,6 +1,10 @@
-// Values that several modules' tests share. All are about the record "physics".
+// Values that several modules' tests share. The writes are all to the record "physics".
 import ./notary { Notary }
 import ./writes { Evidence, Number, Proposal, Stage, Write }
+
+// Tests of whole runs draw from these, which keep each run short.
+pub type FewReplicas = u8 where 1 <= it <= 13
+pub type FaultRate = u8 where it <= 50
 
 pub fn write(number: Number, writer: Str, value: Str) -> Write {
   Write { record: "physics", number, writer, value }

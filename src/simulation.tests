@@ -1,13 +1,17 @@
 import sim
 import ./charges { Offense }
-import ./generator { Generator, honest_branches }
+import ./generator { honest_branches, made_up }
 import ./quorums { tolerated }
-import ./samples { proposal, write }
+import ./samples { FaultRate, FewReplicas, proposal, write }
 import ./writes { Write }
 
-fn Simulation.play(edit self, text: Str) -> List<Event> {
+pub fn play(edit simulation: Simulation, text: Str) -> List<Event> {
+  play_lines(edit simulation, script.parse(text, simulation.cluster.notary.replicas))
+}
+
+pub fn play_lines(edit simulation: Simulation, lines: [script.Line]) -> List<Event> {
   var events = List<Event>()
-  for line in script.parse(text, @cluster.notary.replicas) { events += @run(line.steps) }
+  for line in lines { events += simulation.run(line.steps) }
   events
 }
 
@@ -24,36 +28,38 @@ const rough = Faults { loss: 40, repeats: 30 }
 
 test "reads and writes get through a rough network" (seed: u64) {
   var simulation = Simulation(Setup { replicas: each(1, 2, 4, 7), faults: rough, seed })
-  events = simulation.play("north writes physics A\nsouth writes physics B\nwest reads physics")
+  events =
+    play(edit simulation, "north writes physics A\nsouth writes physics B\nwest reads physics")
   expect last_read(events) == write(2, "south", "B")
   expect simulation.waiting().is_empty()
 }
 
 test "writers at the same time all finish, and readers get the newest of them" (seed: u64) {
   var simulation = Simulation(Setup { faults: rough, seed })
-  events = simulation.play("a writes physics A & b writes physics B & c writes physics C")
+  events = play(edit simulation, "a writes physics A & b writes physics B & c writes physics C")
   written = events.filter_map(event => if event is :outcome(_, :wrote(it)) { it } else { none })
   expect written.size == 3
   newest = written.max_by(it => (it.number, it.writer))
-  expect last_read(simulation.play("d reads physics")) == newest
+  expect last_read(play(edit simulation, "d reads physics")) == newest
 }
 
 test "a write waits while two of four replicas are stopped" (seed: u64) {
   var simulation = Simulation(Setup { faults: rough, seed })
-  expect simulation.play("stop 1 & stop 2\nnorth writes physics A") == [:stopped(0), :stopped(1)]
+  expect play(edit simulation, "stop 1 & stop 2\nnorth writes physics A")
+    == [:stopped(0), :stopped(1)]
   expect simulation.waiting() == [("north", 1)]
   written = write(1, "north", "A")
-  expect simulation.play("start 2")
+  expect play(edit simulation, "start 2")
     == [:started(1), :noticed(:certified(written)), :outcome("north", :wrote(written))]
 }
 
 test "waiting branches keep their steps through a start that isn't enough" (seed: u64) {
   var simulation = Simulation(Setup { faults: rough, seed })
-  _ = simulation.play("stop 1 & stop 2 & stop 3\nnorth writes physics A & south reads maths")
-  _ = simulation.play("start 1\nnorth reads physics")
+  _ = play(edit simulation, "stop 1 & stop 2 & stop 3\nnorth writes physics A & south reads maths")
+  _ = play(edit simulation, "start 1\nnorth reads physics")
   expect simulation.waiting() == [("north", 2), ("south", 1)]
 
-  events = simulation.play("start 3")
+  events = play(edit simulation, "start 3")
   expect events.count(event => event is :outcome(_, _)) == 3
   expect simulation.waiting().is_empty()
 }
@@ -61,17 +67,17 @@ test "waiting branches keep their steps through a start that isn't enough" (seed
 test "jobs end while a bare quorum runs, and wait with one replica fewer" (seed: u64) {
   (replicas, spare): (u8, Int) = each((4, 1), (7, 2), (9, 3), (13, 4))
   var simulation = Simulation(Setup { replicas, faults: rough, seed })
-  for replica in 1..=spare { _ = simulation.play("stop {replica}") }
-  events = simulation.play("north writes physics A\nsouth reads physics")
+  for replica in 1..=spare { _ = play(edit simulation, "stop {replica}") }
+  events = play(edit simulation, "north writes physics A\nsouth reads physics")
   expect last_read(events) == write(1, "north", "A")
 
-  _ = simulation.play("stop {replicas}\nsouth reads physics\nnorth writes physics B")
+  _ = play(edit simulation, "stop {replicas}\nsouth reads physics\nnorth writes physics B")
   expect simulation.waiting() == [("north", 1), ("south", 1)]
 }
 
 test "a stopped replica answers no request of any kind, even if it's corrupt" (seed: u64) {
   var simulation = Simulation(Setup { corrupt: each(0, 1), seed })
-  _ = simulation.play("stop 4\nnorth writes physics A")
+  _ = play(edit simulation, "stop 4\nnorth writes physics A")
   _ = simulation.finish()
   expect not simulation.cluster.notary.endorsements.any(given => given.replica == 3)
 
@@ -84,7 +90,7 @@ test "a replica starts again with what it knew, and nothing that it was sent mea
 ) {
   var simulation = Simulation(Setup { seed })
   for line in ["north writes physics A", "stop 1", "north writes physics B", "start 1"] {
-    _ = simulation.play(line)
+    _ = play(edit simulation, line)
     _ = simulation.finish()
   }
 
@@ -96,7 +102,7 @@ test "a removal during a write comes sometimes before its signature and sometime
   var written = 0, surfaced = 0
   for seed in 0..50 {
     var simulation = Simulation(Setup { seed: u64(seed) })
-    events = simulation.play("north writes physics A & remove north")
+    events = play(edit simulation, "north writes physics A & remove north")
     written += events.count(event => event is :outcome(_, :wrote(_)))
     surfaced += simulation.audit.surfaced.size
   }
@@ -124,7 +130,7 @@ fn jobs_in_turn(lines: Size, seed: u64) -> Text {
 fn check_for_going_back(seed: u64, edit seen: Set<(Text, Bool)>) {
   var simulation = Simulation(Setup { corrupt: 2, faults: Faults { loss: 20 }, seed })
   var newest = Map<Text, (Int, Text)>(), is_reported = false
-  for event in simulation.play(jobs_in_turn(lines: 200, seed)) {
+  for event in play(edit simulation, jobs_in_turn(lines: 200, seed)) {
     if event is :noticed(:broken(:no_way_back, _)) { is_reported = true }
     :outcome(_, outcome) = event else continue
     (kind, record, given): (Text, Text, Write?) = match outcome {
@@ -158,9 +164,9 @@ test "the audit reports a write that only repeats the last version" {
   var repeats = 0
   for seed in 0..20 {
     var simulation = Simulation(Setup { corrupt: 2, seed: u64(seed) })
-    _ = simulation.play("stop 2\nnorth writes physics A")
+    _ = play(edit simulation, "stop 2\nnorth writes physics A")
     _ = simulation.finish()
-    events = simulation.play("start 2\nstop 1\nnorth writes physics A")
+    events = play(edit simulation, "start 2\nstop 1\nnorth writes physics A")
     is_repeat = events.has(:outcome("north", :wrote(write(1, "north", "A"))))
     expect simulation.audit.broken.has(:no_way_back) == is_repeat
     if is_repeat { repeats += 1 }
@@ -189,11 +195,11 @@ fn check_for_hold_up(seed: u64) -> Text? {
   var rng = random.new(seed)
   faults = Faults { loss: if rng.chance(0.5) { 50 } else { 0 } }
   var simulation = Simulation(Setup { replicas: 3, corrupt: 1, faults, seed })
-  _ = simulation.play("cheat forges physics A")
+  _ = play(edit simulation, "cheat forges physics A")
   _ = simulation.run([:order(:remove("removed"))])
   for record in 0..30 {
     for line in two_writes("r{record}", edit rng) {
-      events = simulation.play(line)
+      events = play(edit simulation, line)
       is_refused = events.any(event => event is :outcome("honest", :refused(_, _)))
       is_waiting = simulation.waiting().any(((name, _)) => name == "honest")
       has_quorum = not simulation.stopped.has(0) and not simulation.stopped.has(1)
@@ -222,10 +228,10 @@ const east_forged = Set.of([Charge { branch: "east", offense: :forging }])
 
 test "charges outlast a stop and aren't used up, and any branch may investigate" (seed: u64) {
   var simulation = Simulation(Setup { corrupt: each(0, 1), faults: rough, seed })
-  _ = simulation.play("north writes physics A\neast forges physics B\nremove north")
-  _ = simulation.play("stop 1 & stop 2 & stop 3\nstart 1 & start 2 & start 3")
+  _ = play(edit simulation, "north writes physics A\neast forges physics B\nremove north")
+  _ = play(edit simulation, "stop 1 & stop 2 & stop 3\nstart 1 & start 2 & start 3")
   for branch in ["south", "east", "north"] {
-    expect simulation.play("{branch} investigates physics")
+    expect play(edit simulation, "{branch} investigates physics")
       == [:outcome(branch, :investigated("physics", east_forged))]
   }
 
@@ -234,12 +240,12 @@ test "charges outlast a stop and aren't used up, and any branch may investigate"
 
 test "an investigation takes its turn, and waits for a quorum" (seed: u64) {
   var simulation = Simulation(Setup { faults: rough, seed })
-  _ = simulation.play("stop 1 & stop 2")
-  expect simulation.play("east investigates physics & east forges physics A").is_empty()
-  expect simulation.play("east investigates physics").is_empty()
+  _ = play(edit simulation, "stop 1 & stop 2")
+  expect play(edit simulation, "east investigates physics & east forges physics A").is_empty()
+  expect play(edit simulation, "east investigates physics").is_empty()
   expect simulation.waiting() == [("east", 3)]
 
-  [_, before, :outcome(_, :refused(_, _)), after] = simulation.play("start 2") else {
+  [_, before, :outcome(_, :refused(_, _)), after] = play(edit simulation, "start 2") else {
     panic("each step ends in turn")
   }
 
@@ -249,8 +255,8 @@ test "an investigation takes its turn, and waits for a quorum" (seed: u64) {
 
 test "an investigation waits behind a cheat's own stuck write, which holds up no other branch" {
   var simulation = Simulation(Setup {})
-  _ = simulation.play("east equivocates k A B\nstop 4\neast writes k A\neast investigates k")
-  expect simulation.play("north investigates k") is [:outcome("north", :investigated(_, _))]
+  _ = play(edit simulation, "east equivocates k A B\nstop 4\neast writes k A\neast investigates k")
+  expect play(edit simulation, "north investigates k") is [:outcome("north", :investigated(_, _))]
   expect simulation.waiting() == [("east", 2)]
 }
 
@@ -258,10 +264,10 @@ test "an investigation is one message each way, and leaves a half-finished write
   seed: u64,
 ) {
   var simulation = Simulation(Setup { corrupt: each(0, 1), seed })
-  _ = simulation.play("east abandons physics A\nremove east")
+  _ = play(edit simulation, "east abandons physics A\nremove east")
   _ = simulation.finish()
   before = copy simulation
-  expect simulation.play("north investigates physics") + simulation.finish()
+  expect play(edit simulation, "north investigates physics") + simulation.finish()
     == [:outcome("north", :investigated("physics", Set()))]
   expect simulation.network.traffic.sent == before.network.traffic.sent + 8
   expect simulation.cluster.notary.endorsements == before.cluster.notary.endorsements
@@ -269,8 +275,10 @@ test "an investigation is one message each way, and leaves a half-finished write
 
 test "a cheat that accuses itself is expelled before its next step" (seed: u64) {
   var simulation = Simulation(Setup { faults: rough, seed, expels: true })
-  events =
-    simulation.play("east forges physics A & east investigates physics & east writes physics B")
+  events = play(
+    edit simulation,
+    "east forges physics A & east investigates physics & east writes physics B",
+  )
   expect events[1..] == [
     :outcome("east", :investigated("physics", east_forged)),
     :removed("east"),
@@ -280,15 +288,15 @@ test "a cheat that accuses itself is expelled before its next step" (seed: u64) 
 
 test "investigations at the same time expel a branch once" (seed: u64) {
   var simulation = Simulation(Setup { faults: rough, seed, expels: true })
-  _ = simulation.play("east forges physics A")
-  events = simulation.play("north investigates physics & south investigates physics")
+  _ = play(edit simulation, "east forges physics A")
+  events = play(edit simulation, "north investigates physics & south investigates physics")
   expect events is [:outcome(_, _), :removed("east"), :outcome(_, _)]
 }
 
 test "with too many corrupt replicas, a framed branch is expelled like any other" (seed: u64) {
   var simulation = Simulation(Setup { corrupt: 2, seed, expels: true })
-  _ = simulation.play("stop 1\nnorth writes physics A")
-  expect simulation.play("south investigates physics") == [
+  _ = play(edit simulation, "stop 1\nnorth writes physics A")
+  expect play(edit simulation, "south investigates physics") == [
     :noticed(:broken(:fair_blame, :branch("north"))),
     :outcome("south", :investigated("physics", Set.of([
       Charge { branch: "north", offense: :forging },
@@ -297,18 +305,15 @@ test "with too many corrupt replicas, a framed branch is expelled like any other
   ]
 }
 
-type Replicas = u8 where 1 <= it <= 13
-type Percent = u8 where it <= 50
-
 test "any branch's investigation ends while a bare quorum of honest replicas runs" (
-  replicas: Replicas,
+  replicas: FewReplicas,
   seed: u64,
 ) {
   var simulation = Simulation(Setup { replicas, corrupt: tolerated(replicas), faults: rough, seed })
-  _ = simulation.play("east forges physics A\nsouth reads physics\nremove south")
-  for replica in quorum(replicas)..replicas { _ = simulation.play("stop {replica + 1}") }
+  _ = play(edit simulation, "east forges physics A\nsouth reads physics\nremove south")
+  for replica in quorum(replicas)..replicas { _ = play(edit simulation, "stop {replica + 1}") }
   for branch in ["north", "east", "south"] {
-    expect simulation.play("{branch} investigates physics")
+    expect play(edit simulation, "{branch} investigates physics")
       == [:outcome(branch, :investigated("physics", east_forged))]
   }
 }
@@ -328,9 +333,8 @@ fn Simulation.honest_answers(self, record: Str) -> List<Set<Charge>> {
 // Adds an investigation to each line of a made-up script, at the same time as its other steps, and
 // sometimes removes an honest branch. The generator's honest branches never begin a trick.
 fn with_investigations(setup: Setup, lines: Size) -> List<(List<Step>, Text)> {
-  var rng = random.new(setup.seed), generator = Generator(setup.replicas, setup.seed), text = ""
-  generator.each_line(lines, line => text.add("{line}\n"))
-  script.parse(text, setup.replicas).map(line => {
+  var rng = random.new(setup.seed)
+  made_up(setup.replicas, lines, setup.seed).map(line => {
     var steps = line.steps
     record: Text = ["physics", "maths"][rng.below(2)]
     investigator = ["north", "cheat1", "cheat2", "inspector"][rng.below(4)]
@@ -377,10 +381,10 @@ fn check_investigations(setup: Setup, lines: Size) -> Set<Offense> {
 }
 
 test "in made-up scripts no honest branch is even charged, and what all replicas hold stands" (
-  replicas: Replicas,
+  replicas: FewReplicas,
   has_corrupt: Bool,
-  loss: Percent,
-  repeats: Percent,
+  loss: FaultRate,
+  repeats: FaultRate,
   expels: Bool,
   seed: u64,
 ) {
@@ -398,16 +402,17 @@ test "a cancel during a write comes at any point in it, and the next write alway
   var seen = Set<(Size, Int)>()
   for seed in 0..100 {
     var simulation = Simulation(Setup { corrupt: 1, seed: u64(seed) })
-    events = simulation.play("cancel south & south writes physics A")
+    events = play(edit simulation, "cancel south & south writes physics A")
     some(:cancelled("south", dropped)) = events.last() else panic("the line ends with the cancel")
     expect events.count(event => event is :outcome(_, _)) == 1 - dropped
 
-    [:outcome("south", :wrote(written))] = simulation.play("south writes physics B")
+    [:outcome("south", :wrote(written))] = play(edit simulation, "south writes physics B")
         .filter(event => event is not :noticed(_)) else {
       panic("only the new write has a result")
     }
 
-    expect written.value == "B" and last_read(simulation.play("west reads physics")) == written
+    expect written.value == "B"
+      and last_read(play(edit simulation, "west reads physics")) == written
     seen.add((dropped, written.number))
   }
 
@@ -419,7 +424,7 @@ test "a cancel isn't a trick, and undoes only one that hadn't begun" {
   var simulation = Simulation(Setup {})
   text =
     "stop 1 & stop 2\neast forges k A\nwest reads k & west forges k A\ncancel east & cancel west"
-  expect simulation.play(text)[2..] == [:cancelled("east", 1), :cancelled("west", 2)]
+  expect play(edit simulation, text)[2..] == [:cancelled("east", 1), :cancelled("west", 2)]
   expect not simulation.audit.is_honest("east") and simulation.audit.is_honest("west")
 }
 
@@ -427,8 +432,8 @@ test "a cancel isn't a trick, and undoes only one that hadn't begun" {
 // line starts every replica.
 fn with_cancels(setup: Setup, lines: Size) -> List<List<Step>> {
   var rng = random.new(setup.seed), writes = 0
-  var made_up = with_investigations(setup, lines).map(((steps, _)) => steps)
-  for edit steps in made_up {
+  var script_steps = with_investigations(setup, lines).map(((steps, _)) => steps)
+  for edit steps in script_steps {
     steps.retain(step => step is not :order(:remove(name)) or name != "north")
     for step in copy steps {
       if step is :job(branch, _) and rng.chance(0.3) { steps.push(:order(:cancel(branch))) }
@@ -446,8 +451,8 @@ fn with_cancels(setup: Setup, lines: Size) -> List<List<Step>> {
     if rng.chance(0.3) { steps += start_all(setup) }
   }
 
-  made_up.push(start_all(setup))
-  made_up
+  script_steps.push(start_all(setup))
+  script_steps
 }
 
 fn start_all(setup: Setup) -> List<Step> {
@@ -501,10 +506,10 @@ fn check_cancels(setup: Setup, lines: Size) {
 }
 
 test "in made-up scripts a cancel drops just its branch's steps, and gets no honest one charged" (
-  replicas: Replicas,
+  replicas: FewReplicas,
   has_corrupt: Bool,
-  loss: Percent,
-  repeats: Percent,
+  loss: FaultRate,
+  repeats: FaultRate,
   expels: Bool,
   seed: u64,
 ) {
@@ -528,7 +533,7 @@ fn Simulation.other_writes_in_flight(self, branch: Str, value: Str) -> Size {
 // reader may write back any write.
 fn Simulation.check_sending_without_key(edit self, cheat: Str, edit rng: Rng) {
   record = "key_of_{cheat}"
-  _ = @play("{cheat} forges {record} X")
+  _ = play(edit self, "{cheat} forges {record} X")
   var cancels = 0
   for _ in 0..150 {
     before = @other_writes_in_flight(cheat, "{cancels}")
@@ -552,8 +557,8 @@ fn Simulation.check_sending_without_key(edit self, cheat: Str, edit rng: Rng) {
 }
 
 test "a branch sends nothing for a cancelled write once it has lost its key, in any way" (
-  loss: Percent,
-  repeats: Percent,
+  loss: FaultRate,
+  repeats: FaultRate,
   seed: u64,
 ) {
   setup = Setup { replicas: each(1, 2, 4), faults: Faults { loss, repeats }, seed, expels: true }
@@ -571,7 +576,7 @@ fn Simulation.asked_to_approve(self) -> List<Size> {
 
 // Replicas stop and start before the opening query and during it, so too few may be left.
 test "a stockpile's first value goes to the last bare quorum that's running when its query ends" (
-  replicas: Replicas,
+  replicas: FewReplicas,
   has_corrupt: Bool,
   seed: u64,
 ) {
@@ -596,7 +601,7 @@ test "a stockpile's first value goes to the last bare quorum that's running when
 
   // So while a quorum runs, it earns its certificate and can be released without a charge.
   if not has_quorum { return }
-  expect simulation.play("east releases physics\nnorth investigates physics").last()
+  expect play(edit simulation, "east releases physics\nnorth investigates physics").last()
     == :outcome("north", :investigated("physics", Set()))
   expect simulation.audit.is_finished(write(1, "east", "A"))
 }
@@ -604,7 +609,7 @@ test "a stockpile's first value goes to the last bare quorum that's running when
 // All that it asks the heap for while it plays the script, which is more than it can keep.
 fn Simulation.bytes_to_play(edit self, text: Str) -> Int {
   sim.bytes_allocated(() => {
-    _ = @play(text)
+    _ = play(edit self, text)
     _ = @finish()
   })
 }
