@@ -1,11 +1,12 @@
 // These tests run the real main on a simulated machine.
 import server/scenarios { CommandResult, run_command, write_file }
+import ./transcripts { Transcript, expect_transcript }
 
-fn with_tool(scene: fn()) {
+pub fn with_tool(scene: fn()) {
   scenarios.run(main, autostart: false, files: [("one.txt", "north writes physics A\n")], scene)
 }
 
-fn complaint(message: Str) -> CommandResult {
+pub fn complaint(message: Str) -> CommandResult {
   CommandResult { exit_code: 2, stderr: "register: {message}\n" }
 }
 
@@ -35,28 +36,21 @@ test "a script is played from a file or from standard input" with scenarios {
 }
 
 test "a script whose lines end in a bare CR is played" with scenarios {
-  with_tool(() => {
-    write_file("keys.txt", "# keys\rnorth writes physics A\rnorth reads physics\r")
-    expected = """
-      4 replicas, 0 corrupt, quorum 3, seed 1
-
+  expected = Transcript {
+    steps: """
       > north writes physics A
         certified: physics v1/north = A
         north wrote physics v1/north = A
       > north reads physics
         north read physics v1/north = A
+      """,
+    accepted: ["physics v1/north = A"],
+    sent: 32,
+  }
 
-      Accepted versions:
-        physics v1/north = A
-      Refused tricks:
-        none
-      Writes that surfaced after a removal:
-        none
-      Messages: 32 sent, 0 lost, 0 repeated.
-      Every rule held.
-
-      """
-    expect run_command("run keys.txt") == CommandResult { stdout: expected }
+  with_tool(() => {
+    write_file("keys.txt", "# keys\rnorth writes physics A\rnorth reads physics\r")
+    expect run_command("run keys.txt") == expected.result()
     expect run_command("run -", input: "east stockpiles physics A\rnorth reads physics\r").stdout
       .contains("\n> north reads physics\n")
   })
@@ -106,11 +100,8 @@ test "the report lists every version, refusal and late write" with scenarios {
 }
 
 test "a writer whose write a reader finished is refused for want of a receipt" with scenarios {
-  with_tool(() => {
-    input = "east abandons physics A\nstop 4\nnorth reads physics\nstart 4\neast writes physics B\n"
-    expected = """
-      4 replicas, 0 corrupt, quorum 3, seed 1
-
+  expect_transcript(Transcript {
+    steps: """
       > east abandons physics A
         certified: physics v1/east = A
         east had physics v1/east = A stored at 1 replica
@@ -122,18 +113,10 @@ test "a writer whose write a reader finished is refused for want of a receipt" w
         replica 4 is running
       > east writes physics B
         refused: east preparing physics v2/east = B: the writer showed no receipt for its last write
-
-      Accepted versions:
-        physics v1/east = A
-      Refused tricks:
-        1 because the writer showed no receipt for its last write
-      Writes that surfaced after a removal:
-        none
-      Messages: 49 sent, 0 lost, 0 repeated.
-      Every rule held.
-
-      """
-    expect run_command("run -", input: input) == CommandResult { stdout: expected }
+      """,
+    accepted: ["physics v1/east = A"],
+    refused: ["1 because the writer showed no receipt for its last write"],
+    sent: 49,
   })
 }
 
@@ -286,11 +269,8 @@ test "a misspelled removal is refused before anything runs" with scenarios {
 }
 
 test "a removal may name a branch that a later step uses, or impersonates" with scenarios {
-  with_tool(() => {
-    input = "remove east\nremove north\neast impersonates physics A as north\n"
-    expected = """
-      4 replicas, 0 corrupt, quorum 3, seed 1
-
+  expect_transcript(Transcript {
+    steps: """
       > remove east
         east has lost its key
       > remove north
@@ -298,19 +278,9 @@ test "a removal may name a branch that a later step uses, or impersonates" with 
       > east impersonates physics A as north
         refused: east preparing physics v1/north = A: the writer didn't sign it
         refused: east storing physics v1/north = A: the certificate is forged
-
-      Accepted versions:
-        none
-      Refused tricks:
-        1 because the certificate is forged
-        1 because the writer didn't sign it
-      Writes that surfaced after a removal:
-        none
-      Messages: 24 sent, 0 lost, 0 repeated.
-      Every rule held.
-
-      """
-    expect run_command("run -", input: input) == CommandResult { stdout: expected }
+      """,
+    refused: ["1 because the certificate is forged", "1 because the writer didn't sign it"],
+    sent: 24,
   })
 }
 
@@ -322,16 +292,8 @@ test "a script can't send control codes to the terminal" with scenarios {
 }
 
 test "an impersonator is accused, and not its victim" with scenarios {
-  with_tool(() => {
-    input = """
-      north writes physics A
-      east impersonates physics B as north
-      south investigates physics
-      south investigates maths
-      """
-    expected = """
-      4 replicas, 0 corrupt, quorum 3, seed 1
-
+  expect_transcript(Transcript {
+    steps: """
       > north writes physics A
         certified: physics v1/north = A
         north wrote physics v1/north = A
@@ -342,36 +304,17 @@ test "an impersonator is accused, and not its victim" with scenarios {
         south accuses east over physics: forging, impersonating
       > south investigates maths
         south accuses no branch over maths
-
-      Accepted versions:
-        physics v1/north = A
-      Refused tricks:
-        1 because the certificate is forged
-        1 because the writer didn't sign it
-      Accused branches:
-        east: forging, impersonating
-      Writes that surfaced after a removal:
-        none
-      Messages: 64 sent, 0 lost, 0 repeated.
-      Every rule held.
-
-      """
-    expect run_command("run -", input: input) == CommandResult { stdout: expected }
+      """,
+    accepted: ["physics v1/north = A"],
+    refused: ["1 because the certificate is forged", "1 because the writer didn't sign it"],
+    accused: ["east: forging, impersonating"],
+    sent: 64,
   })
 }
 
 test "the summary has all that each branch was accused of, over any record" with scenarios {
-  with_tool(() => {
-    input = """
-      west equivocates physics A B
-      east jumps physics C to 9
-      east stockpiles maths A B
-      north investigates physics
-      north investigates maths
-      """
-    expected = """
-      4 replicas, 0 corrupt, quorum 3, seed 1
-
+  expect_transcript(Transcript {
+    steps: """
       > west equivocates physics A B
         refused: west preparing physics v1/west = B: another value is approved for that version
         refused: west preparing physics v1/west = A: another value is approved for that version
@@ -390,41 +333,23 @@ test "the summary has all that each branch was accused of, over any record" with
         north accuses west over physics: equivocating, forging
       > north investigates maths
         north accuses east over maths: forging, stockpiling
-
-      Accepted versions:
-        maths v1/east = A (unfinished)
-      Refused tricks:
-        4 because the certificate is forged
-        1 because the receipt is forged
-        1 because the number isn't one above a certified one
-        2 because another value is approved for that version
-        1 because the writer showed no receipt for its last write
-      Accused branches:
-        east: forging, jumping, stockpiling
-        west: equivocating, forging
-      Writes that surfaced after a removal:
-        none
-      Messages: 122 sent, 0 lost, 0 repeated.
-      Every rule held.
-
-      """
-    expect run_command("run -", input: input) == CommandResult { stdout: expected }
+      """,
+    accepted: ["maths v1/east = A (unfinished)"],
+    refused: [
+      "4 because the certificate is forged",
+      "1 because the receipt is forged",
+      "1 because the number isn't one above a certified one",
+      "2 because another value is approved for that version",
+      "1 because the writer showed no receipt for its last write",
+    ],
+    accused: ["east: forging, jumping, stockpiling", "west: equivocating, forging"],
+    sent: 122,
   })
 }
 
 test "an investigation waits while there's no quorum" with scenarios {
-  with_tool(() => {
-    input = """
-      east forges physics A
-      stop 1 & stop 2
-      north investigates physics
-      start 1
-      stop 3
-      north investigates physics
-      """
-    expected = """
-      4 replicas, 0 corrupt, quorum 3, seed 1
-
+  expect_transcript(Transcript {
+    steps: """
       > east forges physics A
         refused: east storing physics v1/east = A: the certificate is forged
       > stop 1 & stop 2
@@ -437,21 +362,11 @@ test "an investigation waits while there's no quorum" with scenarios {
       > stop 3
         replica 3 is stopped
       > north investigates physics
-
-      Accepted versions:
-        none
-      Refused tricks:
-        1 because the certificate is forged
-      Accused branches:
-        east: forging
-      Writes that surfaced after a removal:
-        none
-      north still has 1 step waiting for a quorum.
-      Messages: 30 sent, 0 lost, 0 repeated.
-      Every rule held.
-
-      """
-    expect run_command("run -", input: input) == CommandResult { stdout: expected }
+      """,
+    refused: ["1 because the certificate is forged"],
+    accused: ["east: forging"],
+    waiting: ["north still has 1 step waiting for a quorum."],
+    sent: 30,
   })
 }
 
@@ -479,16 +394,13 @@ test "an investigation takes a record and nothing more" with scenarios {
 }
 
 test "too many corrupt replicas frame an honest writer, which breaks a rule" with scenarios {
-  with_tool(() => {
-    input = """
-      stop 1
-      north writes physics A
-      south investigates physics
-      """
-    expected = """
+  expect_transcript(Transcript {
+    options: "--corrupt 2",
+    heading: """
       4 replicas, 2 corrupt, quorum 3, seed 1
       At least a third are corrupt, so the rules aren't promised.
-
+      """,
+    steps: """
       > stop 1
         replica 1 is stopped
       > north writes physics A
@@ -497,21 +409,12 @@ test "too many corrupt replicas frame an honest writer, which breaks a rule" wit
       > south investigates physics
         RULE BROKEN for north: a branch that has begun no trick is never accused
         south accuses north over physics: forging
-
-      Accepted versions:
-        physics v1/north = A
-      Refused tricks:
-        none
-      Accused branches:
-        north: forging
-      Writes that surfaced after a removal:
-        none
-      Messages: 30 sent, 0 lost, 0 repeated.
-      RULE BROKEN: a branch that has begun no trick is never accused.
-
-      """
-    expect run_command("run - --corrupt 2", input: input)
-      == CommandResult { exit_code: 1, stdout: expected }
+      """,
+    accepted: ["physics v1/north = A"],
+    accused: ["north: forging"],
+    sent: 30,
+    verdict: "RULE BROKEN: a branch that has begun no trick is never accused.",
+    exit_code: 1,
   })
 }
 
@@ -546,18 +449,9 @@ test "each false accusation is reported ahead of them all, even of a removed bra
 }
 
 test "the accused are expelled once, and a held-back write may still surface" with scenarios {
-  with_tool(() => {
-    input = """
-      east stockpiles physics A B
-      west forges physics C
-      north investigates physics
-      east releases physics
-      east writes physics D
-      north investigates physics
-      """
-    expected = """
-      4 replicas, 0 corrupt, quorum 3, seed 1
-
+  expect_transcript(Transcript {
+    options: "--expel",
+    steps: """
       > east stockpiles physics A B
         certified: physics v1/east = A
         refused: east preparing physics v2/east = B: the writer showed no receipt for its last write
@@ -579,38 +473,24 @@ test "the accused are expelled once, and a held-back write may still surface" wi
       > north investigates physics
         north accuses east over physics: forging, stockpiling
         north accuses west over physics: forging
-
-      Accepted versions:
-        physics v1/east = A
-      Refused tricks:
-        2 because the certificate is forged
-        1 because the receipt is forged
-        2 because the writer didn't sign it
-        1 because the writer showed no receipt for its last write
-      Accused branches:
-        east: forging, stockpiling (removed)
-        west: forging (removed)
-      Writes that surfaced after a removal:
-        physics v1/east = A
-      Messages: 110 sent, 0 lost, 0 repeated.
-      Every rule held.
-
-      """
-    expect run_command("run - --expel", input: input) == CommandResult { stdout: expected }
+      """,
+    accepted: ["physics v1/east = A"],
+    refused: [
+      "2 because the certificate is forged",
+      "1 because the receipt is forged",
+      "2 because the writer didn't sign it",
+      "1 because the writer showed no receipt for its last write",
+    ],
+    accused: ["east: forging, stockpiling (removed)", "west: forging (removed)"],
+    surfaced: ["physics v1/east = A"],
+    sent: 110,
   })
 }
 
 test "nobody is expelled for writing without a key, or for abandoning a write" with scenarios {
-  with_tool(() => {
-    input = """
-      remove south
-      south writes physics B
-      east abandons physics A
-      south investigates physics
-      """
-    expected = """
-      4 replicas, 0 corrupt, quorum 3, seed 1
-
+  expect_transcript(Transcript {
+    options: "--expel",
+    steps: """
       > remove south
         south has lost its key
       > south writes physics B
@@ -620,37 +500,20 @@ test "nobody is expelled for writing without a key, or for abandoning a write" w
         east had physics v1/east = A stored at 1 replica
       > south investigates physics
         south accuses no branch over physics
-
-      Accepted versions:
-        physics v1/east = A (unfinished)
-      Refused tricks:
-        1 because the writer didn't sign it
-      Accused branches:
-        none
-      Writes that surfaced after a removal:
-        none
-      Messages: 42 sent, 0 lost, 0 repeated.
-      Every rule held.
-
-      """
-    expect run_command("run - --expel", input: input) == CommandResult { stdout: expected }
+      """,
+    accepted: ["physics v1/east = A (unfinished)"],
+    refused: ["1 because the writer didn't sign it"],
+    accused: [],
+    sent: 42,
   })
 }
 
 test "a corrupt replica may hide a charge that some missed, but can't have a writer expelled"
     with scenarios {
-  with_tool(() => {
-    input = """
-      stop 1
-      north writes physics A
-      east forges physics B
-      start 1
-      stop 2
-      south investigates physics
-      """
-    expected = """
-      4 replicas, 1 corrupt, quorum 3, seed 1
-
+  expect_transcript(Transcript {
+    options: "--corrupt 1 --expel",
+    heading: "4 replicas, 1 corrupt, quorum 3, seed 1",
+    steps: """
       > stop 1
         replica 1 is stopped
       > north writes physics A
@@ -664,21 +527,11 @@ test "a corrupt replica may hide a charge that some missed, but can't have a wri
         replica 2 is stopped
       > south investigates physics
         south accuses no branch over physics
-
-      Accepted versions:
-        physics v1/north = A
-      Refused tricks:
-        1 because the certificate is forged
-      Accused branches:
-        none
-      Writes that surfaced after a removal:
-        none
-      Messages: 42 sent, 0 lost, 0 repeated.
-      Every rule held.
-
-      """
-    expect run_command("run - --corrupt 1 --expel", input: input)
-      == CommandResult { stdout: expected }
+      """,
+    accepted: ["physics v1/north = A"],
+    refused: ["1 because the certificate is forged"],
+    accused: [],
+    sent: 42,
   })
 }
 
@@ -691,18 +544,8 @@ test "a script with no investigation plays the same with --expel" with scenarios
 }
 
 test "a cancelled draft doesn't land on top of the final key" with scenarios {
-  with_tool(() => {
-    input = """
-      stop 1 & stop 2
-      south writes physics DRAFT
-      north writes physics FINAL
-      cancel south
-      start 1
-      west reads physics
-      """
-    expected = """
-      4 replicas, 0 corrupt, quorum 3, seed 1
-
+  expect_transcript(Transcript {
+    steps: """
       > stop 1 & stop 2
         replica 1 is stopped
         replica 2 is stopped
@@ -716,35 +559,15 @@ test "a cancelled draft doesn't land on top of the final key" with scenarios {
         north wrote physics v1/north = FINAL
       > west reads physics
         west read physics v1/north = FINAL
-
-      Accepted versions:
-        physics v1/north = FINAL
-      Refused tricks:
-        none
-      Writes that surfaced after a removal:
-        none
-      Messages: 35 sent, 0 lost, 0 repeated.
-      Every rule held.
-
-      """
-    expect run_command("run -", input: input) == CommandResult { stdout: expected }
+      """,
+    accepted: ["physics v1/north = FINAL"],
+    sent: 35,
   })
 }
 
 test "a cancel drops queued steps on every record, and later ones run" with scenarios {
-  with_tool(() => {
-    input = """
-      stop 1 & stop 2
-      north reads maths
-      north writes physics A
-      north investigates physics
-      cancel north
-      start 1
-      north writes physics B
-      """
-    expected = """
-      4 replicas, 0 corrupt, quorum 3, seed 1
-
+  expect_transcript(Transcript {
+    steps: """
       > stop 1 & stop 2
         replica 1 is stopped
         replica 2 is stopped
@@ -758,33 +581,16 @@ test "a cancel drops queued steps on every record, and later ones run" with scen
       > north writes physics B
         certified: physics v1/north = B
         north wrote physics v1/north = B
-
-      Accepted versions:
-        physics v1/north = B
-      Refused tricks:
-        none
-      Accused branches:
-        none
-      Writes that surfaced after a removal:
-        none
-      Messages: 27 sent, 0 lost, 0 repeated.
-      Every rule held.
-
-      """
-    expect run_command("run -", input: input) == CommandResult { stdout: expected }
+      """,
+    accepted: ["physics v1/north = B"],
+    accused: [],
+    sent: 27,
   })
 }
 
 test "a cancel may find no step, and a branch may be called cancel" with scenarios {
-  with_tool(() => {
-    input = """
-      north writes physics A
-      cancel north
-      cancel reads maths
-      """
-    expected = """
-      4 replicas, 0 corrupt, quorum 3, seed 1
-
+  expect_transcript(Transcript {
+    steps: """
       > north writes physics A
         certified: physics v1/north = A
         north wrote physics v1/north = A
@@ -792,34 +598,15 @@ test "a cancel may find no step, and a branch may be called cancel" with scenari
         north has no step to cancel
       > cancel reads maths
         cancel read maths, which is blank
-
-      Accepted versions:
-        physics v1/north = A
-      Refused tricks:
-        none
-      Writes that surfaced after a removal:
-        none
-      Messages: 32 sent, 0 lost, 0 repeated.
-      Every rule held.
-
-      """
-    expect run_command("run -", input: input) == CommandResult { stdout: expected }
+      """,
+    accepted: ["physics v1/north = A"],
+    sent: 32,
   })
 }
 
 test "a cancel frees an investigation from behind a cheat's stuck write" with scenarios {
-  with_tool(() => {
-    input = """
-      east equivocates physics A B
-      stop 4
-      east writes physics A
-      east investigates physics
-      cancel east
-      east investigates physics
-      """
-    expected = """
-      4 replicas, 0 corrupt, quorum 3, seed 1
-
+  expect_transcript(Transcript {
+    steps: """
       > east equivocates physics A B
         refused: east preparing physics v1/east = B: another value is approved for that version
         refused: east preparing physics v1/east = A: another value is approved for that version
@@ -833,36 +620,19 @@ test "a cancel frees an investigation from behind a cheat's stuck write" with sc
         east cancelled 2 steps
       > east investigates physics
         east accuses east over physics: equivocating, forging
-
-      Accepted versions:
-        none
-      Refused tricks:
-        2 because the certificate is forged
-        2 because another value is approved for that version
-      Accused branches:
-        east: equivocating, forging
-      Writes that surfaced after a removal:
-        none
-      Messages: 65 sent, 0 lost, 0 repeated.
-      Every rule held.
-
-      """
-    expect run_command("run -", input: input) == CommandResult { stdout: expected }
+      """,
+    refused: [
+      "2 because the certificate is forged",
+      "2 because another value is approved for that version",
+    ],
+    accused: ["east: equivocating, forging"],
+    sent: 65,
   })
 }
 
 test "the summary counts only the steps that weren't cancelled" with scenarios {
-  with_tool(() => {
-    input = """
-      stop 1 & stop 2
-      east stockpiles physics A B
-      west reads physics
-      cancel east
-      cancel east
-      """
-    expected = """
-      4 replicas, 0 corrupt, quorum 3, seed 1
-
+  expect_transcript(Transcript {
+    steps: """
       > stop 1 & stop 2
         replica 1 is stopped
         replica 2 is stopped
@@ -872,37 +642,15 @@ test "the summary counts only the steps that weren't cancelled" with scenarios {
         east cancelled 1 step
       > cancel east
         east has no step to cancel
-
-      Accepted versions:
-        none
-      Refused tricks:
-        none
-      Writes that surfaced after a removal:
-        none
-      west still has 1 step waiting for a quorum.
-      Messages: 12 sent, 0 lost, 0 repeated.
-      Every rule held.
-
-      """
-    expect run_command("run -", input: input) == CommandResult { stdout: expected }
+      """,
+    waiting: ["west still has 1 step waiting for a quorum."],
+    sent: 12,
   })
 }
 
 test "a removed branch's cancelled release leaves its write held back" with scenarios {
-  with_tool(() => {
-    input = """
-      stop 4
-      east abandons physics A
-      remove east
-      stop 3
-      east releases physics
-      cancel east
-      start 3
-      east releases physics
-      """
-    expected = """
-      4 replicas, 0 corrupt, quorum 3, seed 1
-
+  expect_transcript(Transcript {
+    steps: """
       > stop 4
         replica 4 is stopped
       > east abandons physics A
@@ -920,18 +668,10 @@ test "a removed branch's cancelled release leaves its write held back" with scen
       > east releases physics
         surfaced: physics v1/east = A, after east was removed
         east had physics v1/east = A stored at 3 replicas
-
-      Accepted versions:
-        physics v1/east = A
-      Refused tricks:
-        none
-      Writes that surfaced after a removal:
-        physics v1/east = A
-      Messages: 36 sent, 0 lost, 0 repeated.
-      Every rule held.
-
-      """
-    expect run_command("run -", input: input) == CommandResult { stdout: expected }
+      """,
+    accepted: ["physics v1/east = A"],
+    surfaced: ["physics v1/east = A"],
+    sent: 36,
   })
 }
 
@@ -960,18 +700,10 @@ test "a cancel may name a branch that a later step uses, or impersonates" with s
 }
 
 test "a branch that expels itself doesn't go on to finish its cancelled write" with scenarios {
-  with_tool(() => {
-    input = """
-      south forges physics X
-      south writes physics DRAFT & stop 1 & stop 2 & stop 3 & stop 4
-      cancel south
-      start 1 & start 2 & start 3 & start 4
-      north writes physics FINAL
-      south investigates physics & south writes physics NEW
-      """
-    expected = """
-      4 replicas, 0 corrupt, quorum 3, seed 111
-
+  expected = Transcript {
+    options: "--expel --seed 111",
+    heading: "4 replicas, 0 corrupt, quorum 3, seed 111",
+    steps: """
       > south forges physics X
         refused: south storing physics v1/south = X: the certificate is forged
       > south writes physics DRAFT & stop 1 & stop 2 & stop 3 & stop 4
@@ -994,40 +726,26 @@ test "a branch that expels itself doesn't go on to finish its cancelled write" w
         south accuses south over physics: forging
         south has lost its key
         refused: south preparing physics v2/south = NEW: the writer didn't sign it
+      """,
+    accepted: ["physics v1/north = FINAL", "physics v1/south = DRAFT (unfinished)"],
+    refused: ["1 because the certificate is forged", "1 because the writer didn't sign it"],
+    accused: ["south: forging (removed)"],
+    sent: 83,
+  }
 
-      Accepted versions:
-        physics v1/north = FINAL
-        physics v1/south = DRAFT (unfinished)
-      Refused tricks:
-        1 because the certificate is forged
-        1 because the writer didn't sign it
-      Accused branches:
-        south: forging (removed)
-      Writes that surfaced after a removal:
-        none
-      Messages: 83 sent, 0 lost, 0 repeated.
-      Every rule held.
-
-      """
-    expect run_command("run - --expel --seed 111", input: input)
-      == CommandResult { stdout: expected }
-    expect run_command("run - --expel --seed 111", input: "{input}\nwest reads physics").stdout
+  with_tool(() => {
+    command = "run - {expected.options}"
+    expect run_command(command, input: expected.script()) == expected.result()
+    expect run_command(command, input: "{expected.script()}west reads physics").stdout
       .contains("\n  west read physics v1/north = FINAL\n")
   })
 }
 
 test "a stockpile is certified with the last replica stopped, and its release is no forgery"
     with scenarios {
-  with_tool(() => {
-    input = """
-      stop 4
-      east stockpiles physics A
-      east releases physics
-      north investigates physics
-      """
-    expected = """
-      4 replicas, 0 corrupt, quorum 3, seed 1
-
+  expect_transcript(Transcript {
+    options: "--expel",
+    steps: """
       > stop 4
         replica 4 is stopped
       > east stockpiles physics A
@@ -1036,34 +754,18 @@ test "a stockpile is certified with the last replica stopped, and its release is
         east had physics v1/east = A stored at 3 replicas
       > north investigates physics
         north accuses no branch over physics
-
-      Accepted versions:
-        physics v1/east = A
-      Refused tricks:
-        none
-      Accused branches:
-        none
-      Writes that surfaced after a removal:
-        none
-      Messages: 34 sent, 0 lost, 0 repeated.
-      Every rule held.
-
-      """
-    expect run_command("run - --expel", input: input) == CommandResult { stdout: expected }
+      """,
+    accepted: ["physics v1/east = A"],
+    accused: [],
+    sent: 34,
   })
 }
 
 test "a stockpile passes over each stopped replica" with scenarios {
-  with_tool(() => {
-    input = """
-      stop 3
-      stop 7
-      east stockpiles physics A B
-      north investigates physics
-      """
-    expected = """
-      7 replicas, 0 corrupt, quorum 5, seed 1
-
+  expect_transcript(Transcript {
+    options: "--replicas 7",
+    heading: "7 replicas, 0 corrupt, quorum 5, seed 1",
+    steps: """
       > stop 3
         replica 3 is stopped
       > stop 7
@@ -1074,35 +776,20 @@ test "a stockpile passes over each stopped replica" with scenarios {
         refused: east preparing physics v2/east = B: the receipt is forged
       > north investigates physics
         north accuses east over physics: forging, stockpiling
-
-      Accepted versions:
-        physics v1/east = A (unfinished)
-      Refused tricks:
-        1 because the receipt is forged
-        1 because the writer showed no receipt for its last write
-      Accused branches:
-        east: forging, stockpiling
-      Writes that surfaced after a removal:
-        none
-      Messages: 58 sent, 0 lost, 0 repeated.
-      Every rule held.
-
-      """
-    expect run_command("run - --replicas 7", input: input) == CommandResult { stdout: expected }
+      """,
+    accepted: ["physics v1/east = A (unfinished)"],
+    refused: [
+      "1 because the receipt is forged",
+      "1 because the writer showed no receipt for its last write",
+    ],
+    accused: ["east: forging, stockpiling"],
+    sent: 58,
   })
 }
 
 test "abandoning or releasing a write that has no certificate is forging" with scenarios {
-  with_tool(() => {
-    input = """
-      remove east
-      east abandons physics A
-      east releases physics
-      north investigates physics
-      """
-    expected = """
-      4 replicas, 0 corrupt, quorum 3, seed 1
-
+  expect_transcript(Transcript {
+    steps: """
       > remove east
         east has lost its key
       > east abandons physics A
@@ -1112,31 +799,16 @@ test "abandoning or releasing a write that has no certificate is forging" with s
         refused: east storing physics v1/east = A: the certificate is forged
       > north investigates physics
         north accuses east over physics: forging
-
-      Accepted versions:
-        none
-      Refused tricks:
-        2 because the certificate is forged
-        1 because the writer didn't sign it
-      Accused branches:
-        east: forging (removed)
-      Writes that surfaced after a removal:
-        none
-      Messages: 42 sent, 0 lost, 0 repeated.
-      Every rule held.
-
-      """
-    expect run_command("run -", input: input) == CommandResult { stdout: expected }
+      """,
+    refused: ["2 because the certificate is forged", "1 because the writer didn't sign it"],
+    accused: ["east: forging (removed)"],
+    sent: 42,
   })
 }
 
 test "a removed branch can't write behind the byte order mark of a joined script" with scenarios {
-  with_tool(() => {
-    input = "\u{feff}east writes physics A\r\n\u{feff}# The second \u{feff} file\rremove east\n"
-      + "\u{feff}\u{feff}east writes physics B\n"
-    expected = """
-      4 replicas, 0 corrupt, quorum 3, seed 1
-
+  expected = Transcript {
+    steps: """
       > east writes physics A
         certified: physics v1/east = A
         east wrote physics v1/east = A
@@ -1144,18 +816,16 @@ test "a removed branch can't write behind the byte order mark of a joined script
         east has lost its key
       > east writes physics B
         refused: east preparing physics v2/east = B: the writer didn't sign it
+      """,
+    accepted: ["physics v1/east = A"],
+    refused: ["1 because the writer didn't sign it"],
+    sent: 40,
+  }
 
-      Accepted versions:
-        physics v1/east = A
-      Refused tricks:
-        1 because the writer didn't sign it
-      Writes that surfaced after a removal:
-        none
-      Messages: 40 sent, 0 lost, 0 repeated.
-      Every rule held.
-
-      """
-    expect run_command("run -", input: input) == CommandResult { stdout: expected }
+  with_tool(() => {
+    input = "\u{feff}east writes physics A\r\n\u{feff}# The second \u{feff} file\rremove east\n"
+      + "\u{feff}\u{feff}east writes physics B\n"
+    expect run_command("run -", input: input) == expected.result()
   })
 }
 
@@ -1177,31 +847,23 @@ test "a missing space doesn't turn a removal into a stockpile's values" with sce
 }
 
 test "other words and comments may have an ampersand" with scenarios {
-  with_tool(() => {
-    input = """
-      east stockpiles R&D A # B& C
-      north writes P&C A&B
-      """
-    expected = """
-      4 replicas, 0 corrupt, quorum 3, seed 1
-
+  expected = Transcript {
+    steps: """
       > east stockpiles R&D A
         certified: R&D v1/east = A
       > north writes P&C A&B
         certified: P&C v1/north = A&B
         north wrote P&C v1/north = A&B
+      """,
+    accepted: ["P&C v1/north = A&B", "R&D v1/east = A (unfinished)"],
+    sent: 38,
+  }
 
-      Accepted versions:
-        P&C v1/north = A&B
-        R&D v1/east = A (unfinished)
-      Refused tricks:
-        none
-      Writes that surfaced after a removal:
-        none
-      Messages: 38 sent, 0 lost, 0 repeated.
-      Every rule held.
-
+  with_tool(() => {
+    input = """
+      east stockpiles R&D A # B& C
+      north writes P&C A&B
       """
-    expect run_command("run -", input: input) == CommandResult { stdout: expected }
+    expect run_command("run -", input: input) == expected.result()
   })
 }
