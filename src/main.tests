@@ -1,4 +1,5 @@
-// These tests run the real main on a simulated machine.
+// The commands and their options. These tests run the real main on a simulated machine, and so do
+// many in tests/, which has a file for each subject.
 import server/scenarios { CommandResult, run_command, write_file }
 import ./transcripts { Transcript, expect_transcript }
 
@@ -32,144 +33,6 @@ test "a script is played from a file or from standard input" with scenarios {
       """
     expect from_file == CommandResult { stdout: expected }
     expect run_command("run -", input: "north writes physics A") == from_file
-  })
-}
-
-test "a script whose lines end in a bare CR is played" with scenarios {
-  expected = Transcript {
-    steps: """
-      > north writes physics A
-        certified: physics v1/north = A
-        north wrote physics v1/north = A
-      > north reads physics
-        north read physics v1/north = A
-      """,
-    accepted: ["physics v1/north = A"],
-    sent: 32,
-  }
-
-  with_tool(() => {
-    write_file("keys.txt", "# keys\rnorth writes physics A\rnorth reads physics\r")
-    expect run_command("run keys.txt") == expected.result()
-    expect run_command("run -", input: "east stockpiles physics A\rnorth reads physics\r").stdout
-      .contains("\n> north reads physics\n")
-  })
-}
-
-test "the report lists every version, refusal and late write" with scenarios {
-  with_tool(() => {
-    input = """
-      north writes physics A
-      north writes maths B
-      east stockpiles physics C D & east stockpiles maths E F
-      east forges art G
-      west stockpiles art H
-      remove east
-      east releases physics
-      east releases maths
-      stop 2
-      start 2
-      """
-    expected = """
-      > stop 2
-        replica 2 is stopped
-      > start 2
-        replica 2 is running
-
-      Accepted versions:
-        art v1/west = H (unfinished)
-        maths v1/north = B
-        maths v2/east = E
-        physics v1/north = A
-        physics v2/east = C
-      Refused tricks:
-        3 because the certificate is forged
-        2 because the receipt is forged
-        2 because the writer didn't sign it
-        2 because the writer showed no receipt for its last write
-      Writes that surfaced after a removal:
-        physics v2/east = C
-        maths v2/east = E
-      Messages:
-      """
-    result = run_command("run - --corrupt 1 --loss 20 --repeats 5", input: input)
-    expect result.exit_code == 0
-    expect result.stdout.starts_with("4 replicas, 1 corrupt, quorum 3, seed 1\n\n> north")
-    expect result.stdout.contains(expected)
-  })
-}
-
-test "a writer whose write a reader finished is refused for want of a receipt" with scenarios {
-  expect_transcript(Transcript {
-    steps: """
-      > east abandons physics A
-        certified: physics v1/east = A
-        east had physics v1/east = A stored at 1 replica
-      > stop 4
-        replica 4 is stopped
-      > north reads physics
-        north read physics v1/east = A, after writing it back
-      > start 4
-        replica 4 is running
-      > east writes physics B
-        refused: east preparing physics v2/east = B: the writer showed no receipt for its last write
-      """,
-    accepted: ["physics v1/east = A"],
-    refused: ["1 because the writer showed no receipt for its last write"],
-    sent: 49,
-  })
-}
-
-test "a repeated message doesn't make a write surface" with scenarios {
-  with_tool(() => {
-    // Replica 1 stores the write before the removal, and nobody reads it or sends it on.
-    for seed in 1..=8 {
-      result = run_command("run - --repeats 50 --seed {seed}", input: "e abandons k A\nremove e")
-      expect result.stdout.contains("\nWrites that surfaced after a removal:\n  none\n")
-    }
-  })
-}
-
-test "the report counts late messages, and the faults that were asked for" with scenarios {
-  with_tool(() => {
-    for seed in 0..10 {
-      expect run_command("run one.txt --seed {seed}").stdout
-        .contains("\nMessages: 24 sent, 0 lost, 0 repeated.\n")
-    }
-
-    lossy = run_command("run one.txt --loss 50").stdout
-    expect not lossy.contains(" 0 lost") and lossy.contains(" 0 repeated")
-    repetitive = run_command("run one.txt --repeats 50").stdout
-    expect repetitive.contains(" 0 lost") and not repetitive.contains(" 0 repeated")
-  })
-}
-
-test "steps that never reach a quorum are reported" with scenarios {
-  with_tool(() => {
-    result = run_command("run - --replicas 3", input: "stop 1 & stop 3\na reads k\na writes k X")
-    expect result.exit_code == 0
-    expect result.stdout.contains("\na still has 2 steps waiting for a quorum.\n")
-  })
-}
-
-test "too many corrupt replicas break a rule, and the exit code says so" with scenarios {
-  with_tool(() => {
-    result = run_command("run - --corrupt 2", input: "e equivocates k A B")
-    expect result.exit_code == 1
-    expect result.stdout.contains("the rules aren't promised")
-    expect result.stdout.ends_with(
-      "RULE BROKEN: two values never earn certificates for one version and writer.\n"
-    )
-  })
-}
-
-test "the report names each rule that was broken" with scenarios {
-  with_tool(() => {
-    result = run_command("run - --corrupt 2", input: "e stockpiles k A B\nremove e\ne releases k")
-    expect result.stdout.lines().last_items(2) == [
-      "RULE BROKEN: a writer finishes each write before it earns another certificate.",
-      "RULE BROKEN: at most one of a removed writer's writes to a record surfaces.",
-    ]
   })
 }
 
@@ -252,42 +115,6 @@ test "both commands take 1 to 1,000 replicas, and their help says so" with scena
     }
 
     expect run_command("{command} --help").stdout.contains("(1 to 1000)")
-  })
-}
-
-test "a misspelled removal is refused before anything runs" with scenarios {
-  with_tool(() => {
-    misspelled = "east writes physics A\nremove eats\neast writes physics B\n"
-    expect run_command("run -", input: misspelled)
-      == complaint("line 2: can't remove `eats`, since no step uses it as a branch")
-
-    capital =
-      "# East cheats\r\neast writes East East\rnorth reads East & remove East\nremove East\n"
-    expect run_command("run -", input: capital)
-      == complaint("line 3: can't remove `East`, since no step uses it as a branch")
-  })
-}
-
-test "a removal may name a branch that a later step uses, or impersonates" with scenarios {
-  expect_transcript(Transcript {
-    steps: """
-      > remove east
-        east has lost its key
-      > remove north
-        north has lost its key
-      > east impersonates physics A as north
-        refused: east preparing physics v1/north = A: the writer didn't sign it
-        refused: east storing physics v1/north = A: the certificate is forged
-      """,
-    refused: ["1 because the certificate is forged", "1 because the writer didn't sign it"],
-    sent: 24,
-  })
-}
-
-test "a script can't send control codes to the terminal" with scenarios {
-  with_tool(() => {
-    result = run_command("run -", input: "a writes k \u{1b}[2J")
-    expect result.exit_code == 0 and not result.stdout.contains("\u{1b}")
   })
 }
 
@@ -383,13 +210,6 @@ test "an accused branch is marked if it loses its key, before or after" with sce
     expect run_command("run -", input: input).stdout.contains(
       "\nAccused branches:\n  a: forging (removed)\n  b: forging\n  c: forging (removed)\nWrites"
     )
-  })
-}
-
-test "an investigation takes a record and nothing more" with scenarios {
-  with_tool(() => {
-    expect run_command("run -", input: "east forges physics A\nnorth investigates physics east\n")
-      == complaint("line 2: expected `BRANCH investigates RECORD`")
   })
 }
 
@@ -675,30 +495,6 @@ test "a removed branch's cancelled release leaves its write held back" with scen
   })
 }
 
-test "a misspelled cancel is refused before anything runs" with scenarios {
-  with_tool(() => {
-    input = "south reads physics\ncancel south\ncancel suoth\nremove suoth\n"
-    expect run_command("run -", input: input)
-      == complaint("line 3: can't cancel `suoth`, since no step uses it as a branch")
-  })
-}
-
-test "a cancel may name a branch that a later step uses, or impersonates" with scenarios {
-  with_tool(() => {
-    input = "cancel east\ncancel north\neast impersonates physics A as north\n"
-    expected = """
-      > cancel east
-        east has no step to cancel
-      > cancel north
-        north has no step to cancel
-      > east impersonates physics A as north
-        refused: east preparing
-      """
-    result = run_command("run -", input: input)
-    expect result.exit_code == 0 and result.stdout.contains(expected)
-  })
-}
-
 test "a branch that expels itself doesn't go on to finish its cancelled write" with scenarios {
   expected = Transcript {
     options: "--expel --seed 111",
@@ -803,67 +599,5 @@ test "abandoning or releasing a write that has no certificate is forging" with s
     refused: ["2 because the certificate is forged", "1 because the writer didn't sign it"],
     accused: ["east: forging (removed)"],
     sent: 42,
-  })
-}
-
-test "a removed branch can't write behind the byte order mark of a joined script" with scenarios {
-  expected = Transcript {
-    steps: """
-      > east writes physics A
-        certified: physics v1/east = A
-        east wrote physics v1/east = A
-      > remove east
-        east has lost its key
-      > east writes physics B
-        refused: east preparing physics v2/east = B: the writer didn't sign it
-      """,
-    accepted: ["physics v1/east = A"],
-    refused: ["1 because the writer didn't sign it"],
-    sent: 40,
-  }
-
-  with_tool(() => {
-    input = "\u{feff}east writes physics A\r\n\u{feff}# The second \u{feff} file\rremove east\n"
-      + "\u{feff}\u{feff}east writes physics B\n"
-    expect run_command("run -", input: input) == expected.result()
-  })
-}
-
-test "a byte order mark inside a line is bad input" with scenarios {
-  with_tool(() => {
-    input = "east writes physics A\nremove east & \u{feff}east writes physics B\n"
-    expect run_command("run -", input: input)
-      == complaint("line 2: `<U+FEFF>east` has a byte order mark, which may only begin a line")
-  })
-}
-
-test "a missing space doesn't turn a removal into a stockpile's values" with scenarios {
-  with_tool(() => {
-    input = "north writes physics A\neast stockpiles physics B C&remove east\n"
-    expect run_command("run -", input: input) == complaint(
-      "line 2: the stockpile's value `C&remove` has `&`, which needs a space on each side"
-    )
-  })
-}
-
-test "other words and comments may have an ampersand" with scenarios {
-  expected = Transcript {
-    steps: """
-      > east stockpiles R&D A
-        certified: R&D v1/east = A
-      > north writes P&C A&B
-        certified: P&C v1/north = A&B
-        north wrote P&C v1/north = A&B
-      """,
-    accepted: ["P&C v1/north = A&B", "R&D v1/east = A (unfinished)"],
-    sent: 38,
-  }
-
-  with_tool(() => {
-    input = """
-      east stockpiles R&D A # B& C
-      north writes P&C A&B
-      """
-    expect run_command("run -", input: input) == expected.result()
   })
 }
