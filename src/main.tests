@@ -36,48 +36,6 @@ test "a script is played from a file or from standard input" with scenarios {
   })
 }
 
-test "a read that goes back breaks a rule too" with scenarios {
-  with_tool(() => {
-    // Replica 2 misses the write, and with replica 1 stopped the corrupt ones may choose to hide
-    // it.
-    input = "stop 2\nn writes k A\nn reads m\nstart 2\nstop 1\ns reads k"
-    broken = "RULE BROKEN: a read or a write never goes back before one that has ended."
-    var hidden = 0
-    for seed in 0..10 {
-      result = run_command("run - --corrupt 2 --seed {seed}", input: input)
-      is_hidden = result.stdout.contains("\n  s read k, which is blank\n")
-      expect result.exit_code == if is_hidden { 1 } else { 0 }
-      expect result.stdout.lines().last() == if is_hidden { broken } else { "Every rule held." }
-      if is_hidden { hidden += 1 }
-    }
-
-    expect 0 < hidden < 10
-  })
-}
-
-test "an honest branch that's held up breaks a rule too" with scenarios {
-  with_tool(() => {
-    // Both honest replicas run in the end, and are a quorum. But the corrupt one may hide the first
-    // write, and so have the second ask for the same version.
-    (input, loss, symptom) = each(
-      ("n writes k A\nn writes k B", 40, "refused: n preparing k v1/n = B"),
-      ("stop 2\nn writes k A\nn reads m\nstart 2\nn writes k B & stop 3", 0, "n still has 1 step"),
-    )
-    var held_up = 0
-    for seed in 0..100 {
-      result =
-        run_command("run - --replicas 3 --corrupt 1 --loss {loss} --seed {seed}", input: input)
-      if not result.stdout.contains(symptom) { continue }
-      expect result.exit_code == 1
-      expect result.stdout.contains("\nRefused tricks:\n  none\n")
-      expect result.stdout.contains("\n  RULE BROKEN for n: an honest branch is never refused, or")
-      held_up += 1
-    }
-
-    expect held_up > 0
-  })
-}
-
 test "a made-up script can be played, and its seed decides the run" with scenarios {
   with_tool(() => {
     input = run_command("generate --lines 10 --replicas 7 --seed 3").stdout

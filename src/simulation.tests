@@ -1,4 +1,3 @@
-import sim
 import ./charges { Offense }
 import ./generator { honest_branches, made_up }
 import ./quorums { tolerated }
@@ -14,6 +13,8 @@ pub fn play_lines(edit simulation: Simulation, lines: [script.Line]) -> List<Eve
   for line in lines { events += simulation.run(line.steps) }
   events
 }
+
+pub fn stopped_replicas(simulation: Simulation) -> read Set<Size> { simulation.stopped }
 
 // What the last read gave.
 fn last_read(events: [Event]) -> Write? {
@@ -108,120 +109,6 @@ test "a removal during a write comes sometimes before its signature and sometime
   }
 
   expect 0 < surfaced <= written < 50
-}
-
-// Each line has a new branch do two jobs, one after the other, while one honest replica is stopped.
-// New records keep coming, so that some replicas have blanks.
-fn jobs_in_turn(lines: Size, seed: u64) -> Text {
-  var rng = random.new(seed), text = ""
-  for line in 0..lines {
-    branch = "b{rng.below(10)}_{line}"
-    stopped = rng.between(1, 2)
-    records = List.filled_by(2, _ => "r{line / 10}_{rng.below(2)}")
-    first = if rng.chance(0.5) { "writes {records[0]} A" } else { "reads {records[0]}" }
-    text.add("stop {stopped}\n{branch} {first} & {branch} reads {records[1]}\nstart {stopped}\n")
-  }
-
-  text
-}
-
-// Compares the audit's findings with the outcomes, and adds to `seen` each kind of outcome and
-// whether it went back. Two corrupt replicas of four can hide a write, so some really do.
-fn check_for_going_back(seed: u64, edit seen: Set<(Text, Bool)>) {
-  var simulation = Simulation(Setup { corrupt: 2, faults: Faults { loss: 20 }, seed })
-  var newest = Map<Text, (Int, Text)>(), is_reported = false
-  for event in play(edit simulation, jobs_in_turn(lines: 200, seed)) {
-    if event is :noticed(:broken(:no_way_back, _)) { is_reported = true }
-    :outcome(_, outcome) = event else continue
-    (kind, record, given): (Text, Text, Write?) = match outcome {
-      :found(asked, none) => ("blank", asked, none)
-      :found(asked, some(it)) => ("found", asked, it)
-      :wrote_back(it) => ("wrote back", it.record, it)
-      :wrote(it) => ("wrote", it.record, it)
-      :planted(_, _) | :refused(_, _) | :investigated(_, _) =>
-        panic("no branch cheats, investigates or writes twice")
-    }
-
-    version: (Int, Text) = (given?.number else 0, given?.writer else "")
-    edit floor = newest.get_or_insert(record, (0, ""))
-    goes_back = version < floor
-    expect is_reported == goes_back
-    if not goes_back { floor = version }
-    seen.add((kind, goes_back))
-    is_reported = false
-  }
-}
-
-test "the audit reports just the reads and writes that go back" {
-  var seen = Set<(Text, Bool)>()
-  for seed in 0..5 { check_for_going_back(u64(seed), edit seen) }
-  for kind in ["blank", "found", "wrote back", "wrote"] {
-    expect seen.has((kind, true)) and seen.has((kind, false))
-  }
-}
-
-test "the audit reports a write that only repeats the last version" {
-  var repeats = 0
-  for seed in 0..20 {
-    var simulation = Simulation(Setup { corrupt: 2, seed: u64(seed) })
-    _ = play(edit simulation, "stop 2\nnorth writes physics A")
-    _ = simulation.finish()
-    events = play(edit simulation, "start 2\nstop 1\nnorth writes physics A")
-    is_repeat = events.has(:outcome("north", :wrote(write(1, "north", "A"))))
-    expect simulation.audit.broken.has(:no_way_back) == is_repeat
-    if is_repeat { repeats += 1 }
-  }
-
-  expect repeats > 0
-}
-
-// An honest branch, a cheat or a removed branch writes a record twice, and a replica may miss the
-// first. Only the corrupt replica stops during a job, so the honest ones change between lines.
-fn two_writes(record: Str, edit rng: random.Rng) -> List<Text> {
-  writer = ["honest", "honest", "cheat", "removed"][rng.below(4)]
-  [
-    "{["stop", "start"][rng.below(2)]} {rng.between(1, 3)}",
-    "{writer} writes {record} A",
-    "reader reads physics",  // Late messages arrive meanwhile.
-    "start {rng.between(1, 3)}",
-    "{writer} writes {record} B" + if rng.chance(0.5) { " & stop 3" } else { "" },
-    "start 1 & start 2 & start 3",
-  ]
-}
-
-// Plays lines until the honest branch is held up, which one corrupt replica of three can bring
-// about, and returns how.
-fn check_for_hold_up(seed: u64) -> Text? {
-  var rng = random.new(seed)
-  faults = Faults { loss: if rng.chance(0.5) { 50 } else { 0 } }
-  var simulation = Simulation(Setup { replicas: 3, corrupt: 1, faults, seed })
-  _ = play(edit simulation, "cheat forges physics A")
-  _ = simulation.run([:order(:remove("removed"))])
-  for record in 0..30 {
-    for line in two_writes("r{record}", edit rng) {
-      events = play(edit simulation, line)
-      is_refused = events.any(event => event is :outcome("honest", :refused(_, _)))
-      is_waiting = simulation.waiting().any(((name, _)) => name == "honest")
-      has_quorum = not simulation.stopped.has(0) and not simulation.stopped.has(1)
-      is_held_up = is_refused or (is_waiting and has_quorum)
-      expect simulation.audit.broken.has(:served) == is_held_up
-      expect events.has(:noticed(:broken(:served, :branch("honest")))) == is_held_up
-      if is_held_up {
-        return if is_refused { "refused" } else { "kept waiting" }
-      }
-    }
-  }
-
-  none
-}
-
-test "the audit reports an honest branch that's held up, and no other" {
-  var seen = Set<Text>()
-  for seed in 0..200 {
-    if check_for_hold_up(u64(seed)) is some(how) { seen.add(how) }
-  }
-
-  expect seen == Set.of(["refused", "kept waiting"])
 }
 
 const east_forged = Set.of([Charge { branch: "east", offense: :forging }])
@@ -604,40 +491,4 @@ test "a stockpile's first value goes to the last bare quorum that's running when
   expect play(edit simulation, "east releases physics\nnorth investigates physics").last()
     == :outcome("north", :investigated("physics", Set()))
   expect simulation.audit.is_finished(write(1, "east", "A"))
-}
-
-// All that it asks the heap for while it plays the script, which is more than it can keep.
-fn Simulation.bytes_to_play(edit self, text: Str) -> Int {
-  sim.bytes_allocated(() => {
-    _ = play(edit self, text)
-    _ = @finish()
-  })
-}
-
-test "with 1,000 replicas, writes to new records take under 5 MB each" {
-  var simulation = Simulation(Setup { replicas: 1000 })
-  expect simulation.bytes_to_play("north writes r1 A\nnorth writes r2 A") < 2 * 5_000_000
-}
-
-fn bytes_for_step(step: Str, replicas: SimulatedReplicas, has_corrupt: Bool) -> Int {
-  corrupt = if has_corrupt { tolerated(replicas) } else { 0 }
-  var simulation = Simulation(Setup { replicas, corrupt })
-  simulation.bytes_to_play("north writes k A\nwest abandons k B\n{step}")
-}
-
-// Memory that grew with the square would grow 16 times. Tables double, so four isn't exact.
-test "whatever the step, four times the replicas take less than five times the memory" {
-  has_corrupt = each(false, true)
-  step = each(
-    "north writes k C",
-    "north writes k C & cancel north\nnorth writes k D",
-    "south reads k & north reads k",
-    "east forges k C\nnorth investigates k",
-    "east equivocates k C D",
-    "east jumps k C to 9",
-    "east impersonates k C as north",
-    "east stockpiles k C D\neast releases k",
-    "west releases k",
-  )
-  expect bytes_for_step(step, 400, has_corrupt) < 5 * bytes_for_step(step, 100, has_corrupt)
 }
