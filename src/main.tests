@@ -495,52 +495,6 @@ test "a branch that expels itself doesn't go on to finish its cancelled write" w
   })
 }
 
-test "a stockpile is certified with the last replica stopped, and its release is no forgery"
-    with scenarios {
-  expect_transcript(Transcript {
-    options: "--expel",
-    steps: """
-      > stop 4
-        replica 4 is stopped
-      > east stockpiles physics A
-        certified: physics v1/east = A
-      > east releases physics
-        east had physics v1/east = A stored at 3 replicas
-      > north investigates physics
-        north accuses no branch over physics
-      """,
-    accepted: ["physics v1/east = A"],
-    accused: [],
-    sent: 34,
-  })
-}
-
-test "a stockpile passes over each stopped replica" with scenarios {
-  expect_transcript(Transcript {
-    options: "--replicas 7",
-    heading: "7 replicas, 0 corrupt, quorum 5, seed 1",
-    steps: """
-      > stop 3
-        replica 3 is stopped
-      > stop 7
-        replica 7 is stopped
-      > east stockpiles physics A B
-        certified: physics v1/east = A
-        refused: east preparing physics v2/east = B: the writer showed no receipt for its last write
-        refused: east preparing physics v2/east = B: the receipt is forged
-      > north investigates physics
-        north accuses east over physics: forging, stockpiling
-      """,
-    accepted: ["physics v1/east = A (unfinished)"],
-    refused: [
-      "1 because the receipt is forged",
-      "1 because the writer showed no receipt for its last write",
-    ],
-    accused: ["east: forging, stockpiling"],
-    sent: 58,
-  })
-}
-
 test "abandoning or releasing a write that has no certificate is forging" with scenarios {
   expect_transcript(Transcript {
     steps: """

@@ -14,7 +14,22 @@ pub fn play_lines(edit simulation: Simulation, lines: [script.Line]) -> List<Eve
   events
 }
 
+// The tests in tests/ look inside a simulation, and drive it a message at a time, through these.
+
 pub fn stopped_replicas(simulation: Simulation) -> read Set<Size> { simulation.stopped }
+
+pub fn requests_in_flight(simulation: Simulation) -> List<SentRequest> {
+  simulation.network.in_flight.filter_map(packet => {
+    :request(request) = packet.body else return none
+    SentRequest { branch: packet.branch, replica: packet.replica, request }
+  })
+}
+
+pub data SentRequest { branch: Text, replica: Size, request: Request }
+
+pub fn assign(edit simulation: Simulation, branch: Str, job: Job) { simulation.assign(branch, job) }
+pub fn obey(edit simulation: Simulation, order: Order) { simulation.obey(order) }
+pub fn advance(edit simulation: Simulation) -> Bool { simulation.advance() }
 
 // What the last read gave.
 fn last_read(events: [Event]) -> Write? {
@@ -453,42 +468,4 @@ test "a branch sends nothing for a cancelled write once it has lost its key, in 
   for cheat in 0..10 {
     simulation.check_sending_without_key("cheat{cheat}", edit rng)
   }
-}
-
-// The replicas that a proposal is on its way to, in order.
-fn Simulation.asked_to_approve(self) -> List<Size> {
-  proposals = @network.in_flight.filter(packet => packet.body is :request(:prepare(_)))
-  proposals.map(packet => packet.replica).sorted()
-}
-
-// Replicas stop and start before the opening query and during it, so too few may be left.
-test "a stockpile's first value goes to the last bare quorum that's running when its query ends" (
-  replicas: FewReplicas,
-  has_corrupt: Bool,
-  seed: u64,
-) {
-  corrupt = if has_corrupt { tolerated(replicas) } else { 0 }
-  var simulation = Simulation(Setup { replicas, corrupt, seed }), rng = random.new(seed)
-  for _ in 0..rng.below(replicas) { simulation.obey(:stop(rng.below(replicas))) }
-  simulation.assign("east", Job { record: "physics", action: :cheat(:stockpile(["A"])) })
-  while simulation.asked_to_approve().is_empty() {
-    replica = rng.below(replicas)
-    if rng.chance(0.3) { simulation.obey(:stop(replica)) }
-    if not simulation.advance() { simulation.obey(:start(replica)) }
-  }
-
-  var expected = List.filled_by(replicas, replica => Size(replica))
-  has_quorum = replicas - simulation.stopped.size >= quorum(replicas)
-  if has_quorum {
-    expected.retain(replica => not simulation.stopped.has(replica))
-  }
-
-  while expected.size > quorum(replicas) { _ = expected.remove(0) }
-  expect simulation.asked_to_approve() == expected
-
-  // So while a quorum runs, it earns its certificate and can be released without a charge.
-  if not has_quorum { return }
-  expect play(edit simulation, "east releases physics\nnorth investigates physics").last()
-    == :outcome("north", :investigated("physics", Set()))
-  expect simulation.audit.is_finished(write(1, "east", "A"))
 }
