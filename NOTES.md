@@ -38,8 +38,6 @@
 
 ### Replicas and branches
 
-- Of n replicas, f = (n - 1) / 3 may be corrupt, and a quorum is (n + f) / 2 + 1, both rounded down.
-  More than f may be asked for, to see the rules break, but not a whole quorum.
 - Corrupt replicas endorse anything, and answer queries with a blank, an invention or a held-back
   write. To make one silent, stop it.
 - A branch does its steps one at a time, so even an investigation waits behind a cheat's own write

@@ -1,54 +1,138 @@
 # A register with dishonest writers
 
-Replicas keep an institute's answer keys safe from branches that cheat. This program has the rules
-that the replicas and the branches follow, and plays a script through them on a simulated network.
+A coaching institute keeps its answer keys on several servers, called *replicas*, and lets its
+branch computers update them. Some branches may cheat, and some replicas may be corrupt and help
+them. This program has the rules that honest replicas and branches follow. You give it a script of
+what the branches do, and it plays that on a simulated network. It then reports which versions were
+accepted, which tricks were refused, and which writes surfaced after their branch was removed.
 
-- **A write** shows the previous version's certificate, and gets a quorum to approve one exact value
-  for the next number. Those approvals are its certificate. It then has a quorum store the value,
-  and keeps their word as a receipt, which it has to show before it can prepare another write to
-  that record.
+## A first run
+
+Build the program with `stet build`, which writes tmp/main. This script has north write the key for
+physics, and then has east cheat:
+
+```console
+$ cat examples/stockpile.txt
+# East tries to keep two answer keys in hand for after its removal. Only one gets through.
+north writes physics ABCD
+east stockpiles physics AAAA BBBB
+remove east
+east releases physics
+south reads physics
+```
+
+Play it with `run`:
+
+```console
+$ tmp/main run examples/stockpile.txt
+4 replicas, 0 corrupt, quorum 3, seed 1
+
+> north writes physics ABCD
+  certified: physics v1/north = ABCD
+  north wrote physics v1/north = ABCD
+> east stockpiles physics AAAA BBBB
+  certified: physics v2/east = AAAA
+  refused: east preparing physics v3/east = BBBB: the writer showed no receipt for its last write
+  refused: east preparing physics v3/east = BBBB: the receipt is forged
+> remove east
+  east has lost its key
+> east releases physics
+  surfaced: physics v2/east = AAAA, after east was removed
+  east had physics v2/east = AAAA stored at 4 replicas
+  refused: east preparing physics v3/east = BBBB: the writer didn't sign it
+  refused: east storing physics v3/east = BBBB: the certificate is forged
+> south reads physics
+  south read physics v2/east = AAAA
+
+Accepted versions:
+  physics v1/north = ABCD
+  physics v2/east = AAAA
+Refused tricks:
+  1 because the certificate is forged
+  1 because the receipt is forged
+  1 because the writer didn't sign it
+  1 because the writer showed no receipt for its last write
+Writes that surfaced after a removal:
+  physics v2/east = AAAA
+Messages: 94 sent, 0 lost, 0 repeated.
+Every rule held.
+```
+
+Each line of the script is printed after `>`, with what it led to. East got the replicas to approve
+AAAA, and held that write back. They refused to approve BBBB while AAAA was unfinished. So after
+east's removal only AAAA could surface, and the rules allow one such write for each record.
+
+The report at the end also lists the accused branches, if the script has an investigation. The
+program exits with 0 if every rule held, with 1 if a rule was broken, and with 2 for bad input.
+
+## What's proved, in short
+
+As long as fewer than a third of the replicas are corrupt, these are proved:
+
+- Two different values are never accepted for the same version and writer, no version number is
+  skipped, and nobody can write in another branch's name.
+- A removed branch has at most one unfinished write to each record that can surface later.
+- A read gives nothing older than a write or a read that ended before it began.
+- A branch that has begun no trick is never accused, and is never refused while it has its key.
+
+It's only tested that steps do end, that scripts are read correctly, and that the printed report is
+right. The signatures are simulated, and aren't real cryptography. "What's proved, and what's
+tested" below has the details.
+
+## How it works
+
+A *record* is one answer key, such as physics. Its versions look like `v2/east`, and are ordered by
+number and then by writer. A *quorum* is enough replicas to decide something, such as three of four.
+A branch signs its writes with its *key*, which it loses when it's removed.
+
+- **A write** gets a quorum to approve one exact value for the next number. Those approvals are its
+  *certificate*, and to get them it has to show the certificate of the version before. It then has a
+  quorum store the value, and keeps their word as a *receipt*. The branch has to show that receipt
+  before it can prepare another write to that record.
 - **A read** takes the newest certificate from a quorum, and writes it back if it's half finished.
 - **An investigation** asks a quorum which branches' requests they've refused, and accuses a branch
   if enough of them agree.
-- **Versions** look like `v2/east`, and are ordered by number and then by writer.
 
-## Running it
+## Commands and options
 
-Build it with `stet build`, which writes tmp/main.
+`tmp/main run SCRIPT` plays a script from a file, or from standard input if SCRIPT is `-`.
 
-    $ tmp/main run examples/stockpile.txt
-    4 replicas, 0 corrupt, quorum 3, seed 1
+| Option | Default | Range | What it sets |
+|-|-|-|-|
+| `--replicas N` | 4 | 1 to 1,000 | How many replicas there are |
+| `--corrupt N` | 0 | 0 to one less than a quorum | How many of them, counting from the last, help the cheats |
+| `--loss N` | 0 | 0 to 99 | The percentage of messages that are lost |
+| `--repeats N` | 0 | 0 to 99 | The percentage of deliveries that are repeated |
+| `--seed N` | 1 | 0 to 2^64 - 1 | The order of messages, and which of them go wrong |
+| `--expel` | off | on or off | Whether each branch that an investigation accuses is removed |
 
-    > north writes physics ABCD
-      certified: physics v1/north = ABCD
-      north wrote physics v1/north = ABCD
-    > east stockpiles physics AAAA BBBB
-      certified: physics v2/east = AAAA
-      refused: east preparing physics v3/east = BBBB: the writer showed no receipt for its last write
-      refused: east preparing physics v3/east = BBBB: the receipt is forged
-    > remove east
-      east has lost its key
-    > east releases physics
-      surfaced: physics v2/east = AAAA, after east was removed
-      ...
+`tmp/main generate` prints a made-up script.
 
-The run ends with the accepted versions, the refused tricks, the accused branches if the script has
-an investigation, the writes that surfaced after a removal, and whether every rule held. It exits
-with 1 if a rule was broken, and 2 for bad input.
+| Option | Default | Range | What it sets |
+|-|-|-|-|
+| `--lines N` | 20 | 0 to 2^56 | How many lines it makes up. One more may follow, to start a stopped replica |
+| `--replicas N` | 4 | 1 to 1,000 | How many replicas the script may stop and start |
+| `--seed N` | 1 | 0 to 2^64 - 1 | Which script it makes up |
 
-    # A made-up script, with two corrupt replicas of seven, on a bad network
+A value outside its range is bad input, and the same seed always gives the same output. This plays a
+made-up script on a bad network, with two corrupt replicas of seven:
+
     tmp/main generate --lines 100 --replicas 7 | tmp/main run - --replicas 7 --corrupt 2 --loss 20 --repeats 10
 
-    # With too many corrupt replicas, a trick works
+Of n replicas, the rules allow f = (n - 1) / 3 to be corrupt, and a quorum is (n + f) / 2 + 1, both
+rounded down. You can ask for more than f, to see a rule break:
+
     tmp/main run examples/tricks.txt --corrupt 2
 
-Both commands take `--seed`, and the same seed gives the same output. For both, `--replicas` is 1 to
-1,000, and anything else is bad input. Time grows with its square, since each replica checks a
-certificate that names a quorum. Memory grows with the replicas times the writes, finished or not,
-since every endorsement is kept until the run ends. With 1,000 replicas, a record's first write
-keeps about 1 MB, so 200 records take about 200 MB. A later write keeps 0.4 MB, or 0.8 MB if it's
-its branch's first to that record, and a write takes another 0.5 MB while it's under way. That's
-with short words: each byte of a write's value or names adds up to about 6 KB.
+### Time and memory
+
+Time grows with the square of the number of replicas, since each replica checks a certificate that
+names a quorum. Memory grows with the replicas times the writes, finished or not, since every
+replica's word that it approved or stored a write is kept until the run ends. With 1,000 replicas, a
+record's first write keeps about 1 MB, so 200 records take about 200 MB. A later write keeps 0.4 MB,
+or 0.8 MB if it's its branch's first to that record, and a write takes another 0.5 MB while it's
+under way. Those figures are for short words, and each byte of a write's value or names adds up to
+about 6 KB.
 
 ## Scripts
 
@@ -76,6 +160,9 @@ space, stay part of their word, so two names that look the same may still be dif
 | `cancel south` | Drops the branch's steps that haven't ended |
 | `stop 2`, `start 2` | Stops a replica, or starts it again |
 
+A stopped replica, honest or corrupt, drops the messages that reach it, and remembers everything
+when it starts again. The steps from `equivocates` to `releases` are called *tricks*.
+
 A stockpile's value that has `&` anywhere in it is bad input, since a missing space would otherwise
 turn the next step into values. Other words may have one, such as a record called `R&D`. So
 `east stockpiles physics& remove east` is read as one step, on a record called `physics&`.
@@ -91,17 +178,36 @@ matter.
 
 ## Cancelling steps
 
-    $ tmp/main run examples/cancel.txt
-    ...
-    > south writes physics DRAFT
-    > north writes physics FINAL
-    > cancel south
-      south cancelled 1 step
-    > start 1
-      replica 1 is running
-      certified: physics v1/north = FINAL
-      north wrote physics v1/north = FINAL
-    ...
+Here south calls off a draft that's waiting out an outage, so that it can't land on top of the final
+key:
+
+```console
+$ tmp/main run examples/cancel.txt
+4 replicas, 0 corrupt, quorum 3, seed 1
+
+> stop 1 & stop 2
+  replica 1 is stopped
+  replica 2 is stopped
+> south writes physics DRAFT
+> north writes physics FINAL
+> cancel south
+  south cancelled 1 step
+> start 1
+  replica 1 is running
+  certified: physics v1/north = FINAL
+  north wrote physics v1/north = FINAL
+> west reads physics
+  west read physics v1/north = FINAL
+
+Accepted versions:
+  physics v1/north = FINAL
+Refused tricks:
+  none
+Writes that surfaced after a removal:
+  none
+Messages: 35 sent, 0 lost, 0 repeated.
+Every rule held.
+```
 
 `cancel south` drops south's step under way and those queued behind it, on every record, and prints
 how many, or `south has no step to cancel`. It works for any step and any branch, even a removed
@@ -123,20 +229,38 @@ name a cancelled write.
 
 ## Finding out who cheated
 
-    $ tmp/main run examples/investigation.txt --expel
-    ...
-    > east impersonates physics AAAA as north
-      refused: east preparing physics v2/north = AAAA: the writer didn't sign it
-      refused: east storing physics v2/north = AAAA: the certificate is forged
-    > west abandons physics BBBB
-      certified: physics v2/west = BBBB
-      west had physics v2/west = BBBB stored at 1 replica
-    > south investigates physics
-      south accuses east over physics: forging, impersonating
-      east has lost its key
-    ...
-    Accused branches:
-      east: forging, impersonating (removed)
+Here east is caught and expelled, and north isn't blamed for what was sent in its name:
+
+```console
+$ tmp/main run examples/investigation.txt --expel
+4 replicas, 0 corrupt, quorum 3, seed 1
+
+> north writes physics ABCD
+  certified: physics v1/north = ABCD
+  north wrote physics v1/north = ABCD
+> east impersonates physics AAAA as north
+  refused: east preparing physics v2/north = AAAA: the writer didn't sign it
+  refused: east storing physics v2/north = AAAA: the certificate is forged
+> west abandons physics BBBB
+  certified: physics v2/west = BBBB
+  west had physics v2/west = BBBB stored at 1 replica
+> south investigates physics
+  south accuses east over physics: forging, impersonating
+  east has lost its key
+
+Accepted versions:
+  physics v1/north = ABCD
+  physics v2/west = BBBB (unfinished)
+Refused tricks:
+  1 because the certificate is forged
+  1 because the writer didn't sign it
+Accused branches:
+  east: forging, impersonating (removed)
+Writes that surfaced after a removal:
+  none
+Messages: 74 sent, 0 lost, 0 repeated.
+Every rule held.
+```
 
 An honest replica remembers a request that it refuses as a *charge*, for that record, against the
 branch that sent it. Charges outlast a stop, and are never used up.
@@ -178,6 +302,9 @@ as fewer than a third of the replicas are corrupt. A write is *finished* once a 
 it. *Older* and *newer* compare versions, and not times. So a write that was left unfinished can
 still replace one that was made after it.
 
+The files that hold only proofs are in src/proofs, in a folder for each module that they're about.
+The tests of a module are beside it, and those of whole runs are mostly in src/tests, by subject.
+
 **Certificates** (src/proofs/cluster/certificates.stet)
 
 - Two different values never earn certificates for the same version and writer.
@@ -205,8 +332,9 @@ still replace one that was made after it.
   record needs no receipt.
 - A read or an investigation is never refused. Nor is a write, if its branch has its key and has
   never begun a trick, wherever its earlier steps were cancelled.
-- A branch takes the steps that it's handed in order, and drops none unless it's cancelled. A read,
-  a write or an investigation otherwise only ends with its result or a refusal.
+- A branch takes the steps that it's handed in order, begins each as soon as its turn comes, and
+  drops none unless it's cancelled. A read, a write or an investigation otherwise only ends with its
+  result or a refusal.
 - An order to remove a branch takes that branch's key, and no order takes any other
   (`Simulation.obey`). No other code asks for a key to be taken.
 - The honest replicas' replies are enough for a quorum, whatever the corrupt ones do.
@@ -252,7 +380,7 @@ still replace one that was made after it.
 - They don't say that a read or a write ever ends, or that the program can't panic or run out of
   memory.
 
-**Only tested,** by examples and by made-up scripts
+**These are only tested,** by examples and by made-up scripts
 
 - Honest reads and writes do end while a quorum of honest replicas runs, despite cheats and lost
   messages, and wait while there's no quorum.
@@ -262,7 +390,7 @@ still replace one that was made after it.
   remembers what it knew.
 - A cancel takes effect within its own line, so it drops no step on a later one. It sends no
   message, and what tricks held back stays held back.
-- The script reader, the tricks, the corrupt replicas' lies and the report.
+- The script reader, the tricks, the corrupt replicas' lies and the report work as described.
 - A step's memory grows in proportion to the number of replicas.
 - The reason that a replica gives for refusing a proposal is true.
 - `run` accepts the scripts that `generate` prints, and reads a script the same whichever line
